@@ -1,0 +1,13 @@
+# Notes
+
+## Open questions about the spec
+- **How large is "too large to hold"?** SPEC.md doesn't say. 64 bits can't hold the length of a game of Snakes and Ladders, so fractions have big integers, and each question takes a limit, `max_bits`, which is 16,384 unless the caller gives another. It covers the numbers along the way too, so a question can overflow even though its answer would have fit.
+- **What does a walker do in a state that has no arrow out?** It stays there forever, so that state is a closed group with a period of 1. Refusing the chain would make every funnel spell out its end states.
+
+## Rules that must always hold
+1. The chances of ending in the closed groups sum to exactly one.
+2. An expected time is called infinite exactly when the walk might never arrive.
+3. A fraction too large to hold is reported as overflow, and is never silently rounded.
+4. A walker can never leave a closed group, and can get from each of its states to every other. No such group is missed.
+5. A group's period is the greatest common divisor of the lengths of its round trips.
+6. Every chance, number of visits, number of steps and share is the exact answer for the weights that were given.
