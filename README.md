@@ -1,0 +1,3 @@
+# walks
+
+Where random walks end: a Stet package that analyzes a Markov chain in exact fractions.
