@@ -1,0 +1,120 @@
+// Exact fractions that are never negative, and the limit on how large they may grow.
+import big { Nat }
+
+// A number needed more bits than the limit allows.
+pub data Overflow { max_bits: Size }
+
+Overflow is Shown {
+  fn text(self) -> Text { "overflow: a fraction needs more than {@max_bits} bits" }
+}
+
+// A fraction is always in lowest terms, so `==` compares values.
+pub type Fraction { pub readonly numerator: Nat, pub readonly denominator: Nat }
+  where not denominator.is_zero()
+
+pub Fraction is Equal
+
+// It prints as "3/4", or as "3" if it's whole.
+pub Fraction is Shown {
+  fn text(self) -> Text {
+    if @denominator.to_u64() == 1 { "{@numerator}" } else { "{@numerator}/{@denominator}" }
+  }
+}
+
+pub fn Fraction.new(numerator: u64, denominator: u64 = 1) -> Fraction {
+  require denominator > 0
+  claim result.is_ratio(numerator, denominator)
+
+  Fraction.of(Nat.from_u64(numerator), Nat.from_u64(denominator))
+}
+
+pub fn Fraction.of(numerator: Nat, denominator: Nat) -> Fraction {
+  require not denominator.is_zero()
+  claim result.is_ratio(numerator.value(), denominator.value())
+
+  common = numerator.gcd(denominator)
+  Fraction {
+    numerator: divide_exactly(numerator, common),
+    denominator: divide_exactly(denominator, common),
+  }
+}
+
+pub fn Fraction.add(self, other: Fraction) -> Fraction {
+  claim result.is_ratio(
+    @numerator.value() * other.denominator.value() + other.numerator.value() * @denominator.value(),
+    @denominator.value() * other.denominator.value(),
+  )
+
+  Fraction.of(
+    @numerator.mul(other.denominator).add(other.numerator.mul(@denominator)),
+    @denominator.mul(other.denominator),
+  )
+}
+
+pub fn Fraction.mul(self, other: Fraction) -> Fraction {
+  claim result.is_ratio(
+    @numerator.value() * other.numerator.value(),
+    @denominator.value() * other.denominator.value(),
+  )
+
+  Fraction.of(@numerator.mul(other.numerator), @denominator.mul(other.denominator))
+}
+
+// Returns -1, 0 or 1 as this fraction is less than, equal to or greater than the other.
+pub fn Fraction.compare(self, other: Fraction) -> Int {
+  @numerator.mul(other.denominator).compare(other.numerator.mul(@denominator))
+}
+
+// Returns the numerator and the denominator, or fails if either is too large for an Int.
+pub fn Fraction.to_ints(self) -> (Int, Int) fails Overflow {
+  claim fails == (max(@numerator.value(), @denominator.value()) > Int.max_value())
+  claim if succeeds {
+    result.0 == @numerator.value() and result.1 == @denominator.value()
+  }
+
+  (to_int(@numerator), to_int(@denominator))
+}
+
+// Rounds to the nearest float, for display. Returns none if that would be infinite.
+pub fn Fraction.nearest_float(self) -> F64? {
+  @numerator.to_integer().divide_to_float(@denominator.to_integer())
+}
+
+// Returns the fraction as it is, or fails if it doesn't fit in the limit.
+pub fn limited(take fraction: Fraction, max_bits: Size) -> Fraction fails Overflow {
+  claim succeeds == (old fraction).fits(max_bits)
+  claim if succeeds { result == old fraction }
+
+  check_size(fraction.numerator, max_bits)
+  check_size(fraction.denominator, max_bits)
+  fraction
+}
+
+pub fn check_size(number: Nat, max_bits: Size) fails Overflow {
+  claim succeeds == (big.bit_size(number.value()) <= max_bits)
+
+  if number.bit_length() > max_bits { fail Overflow { max_bits } }
+}
+
+// This is the package's only division. It panics before it would drop a remainder.
+pub fn divide_exactly(number: Nat, divisor: Nat) -> Nat {
+  claim divisor.value() > 0 and result.value() * divisor.value() == number.value()
+
+  division = number.div_rem(divisor) else panic("a common divisor isn't zero")
+  if not division.remainder.is_zero() { panic("a common divisor leaves no remainder") }
+  division.quotient
+}
+
+fn to_int(number: Nat) -> Int fails Overflow {
+  if number.to_u64() is some(word) and Int.of(word) is some(small) { return small }
+  fail Overflow { max_bits: 63 }
+}
+
+// Whether the fraction is exactly `top` divided by `bottom`.
+pub spec fn Fraction.is_ratio(self, top: Int, bottom: Int) -> Bool {
+  @numerator.value() * bottom == top * @denominator.value()
+}
+
+pub spec fn Fraction.fits(self, max_bits: Int) -> Bool {
+  big.bit_size(@numerator.value()) <= max_bits and big.bit_size(@denominator.value()) <= max_bits
+}
