@@ -1,0 +1,45 @@
+// Compares the package with the model, on every tiny chain and on many random ones.
+import random
+import walks { Arrow, Chain }
+import ./model { Model }
+
+fn expect_agreement(size: Size, arrows: [Arrow]) {
+  chain = Chain(size, arrows)
+  model = Model(size, arrows)
+  groups = model.closed_groups()
+  expect chain.closed_groups == groups
+  for start in 0..size {
+    expect chain.group_of(start) == groups.find_where(group => group.states.has(start))
+  }
+}
+
+test "every way to draw arrows among three states agrees with the model" {
+  for drawn in 0..1 << 9 {
+    expect_agreement(
+      3,
+      List.filled_by(9, at => Arrow(at / 3, at % 3, ((drawn >> at) & 1) * (at + 1))),
+    )
+  }
+}
+
+test "a random chain agrees with the model" (seed: u64) {
+  var rng = random.new(seed), arrows = List<Arrow>()
+  size = 1 + rng.below(8)
+
+  // Few arrows give several groups and long periods, and many give tangles.
+  most_arrows = 1 + rng.below(4)
+  for from in 0..size {
+    for _ in 0..=rng.below(most_arrows) {
+      weight = match rng.below(12) {
+        0 => 0
+        1 => Int.max_value() - rng.below(3)
+        else => 1 + rng.below(9)
+      }
+
+      arrows.push(Arrow(from, rng.below(size), weight))
+    }
+  }
+
+  rng.shuffle(edit arrows)
+  expect_agreement(size, arrows)
+}

@@ -1,0 +1,52 @@
+// A slow, plain model of a chain, written from the definitions. It calls none of the package's
+// code.
+import walks { Arrow, ClosedGroup }
+
+// `weights[from][to]` is the sum of the arrows between those states.
+pub data Model { size: Size, weights: List<List<i128>> }
+
+pub fn Model.new(size: Size, arrows: [Arrow]) -> Model {
+  var weights = List.filled(size, List.filled(size, i128(0)))
+  for arrow in arrows { weights[arrow.from][arrow.to] += arrow.weight }
+  for state in 0..size {
+    if weights[state].all(weight => weight == 0) { weights[state][state] = 1 }
+  }
+
+  Model { size, weights }
+}
+
+pub fn Model.states(self) -> List<Int> { List.filled_by(@size, state => state) }
+
+// Where a walker could be one step after it was in one of these states.
+fn Model.after_step(self, here: [Int]) -> List<Int> {
+  @states().filter(to => here.any(from => @weights[from][to] > 0))
+}
+
+pub fn Model.reachable(self, start: Int) -> List<Int> {
+  var found: List<Int> = [start]
+  for _ in 0..@size {
+    next = @after_step(found)
+    found = @states().filter(state => found.has(state) or next.has(state))
+  }
+
+  found
+}
+
+pub fn Model.closed_groups(self) -> List<ClosedGroup> {
+  reach = @states().map(state => @reachable(state))
+  @states()
+    .filter(first => reach[first][0] == first and reach[first].all(to => reach[to].has(first)))
+    .map(first => ClosedGroup { states: reach[first], period: @period(first) })
+}
+
+// Going to any cycle, around it and back takes less than three times as many steps as there are
+// states, so longer round trips change nothing.
+fn Model.period(self, state: Int) -> Int {
+  var here: List<Int> = [state], period = 0
+  for steps in 1..=3 * @size {
+    here = @after_step(here)
+    if here.has(state) { period = period.gcd(steps) }
+  }
+
+  period
+}
