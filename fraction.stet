@@ -39,6 +39,12 @@ pub fn Fraction.of(numerator: Nat, denominator: Nat) -> Fraction {
   }
 }
 
+pub fn Fraction.whole(take number: Nat) -> Fraction {
+  claim result.is_ratio((old number).value(), 1)
+
+  Fraction { numerator: number, denominator: Nat.from_u64(1) }
+}
+
 pub fn Fraction.add(self, other: Fraction) -> Fraction {
   claim result.is_ratio(
     @numerator.value() * other.denominator.value() + other.numerator.value() * @denominator.value(),

@@ -1,0 +1,59 @@
+// Works out how often a walker visits each state of a chain whose states all lead to each other.
+// Every number that the package gives comes from here. Elimination proposes the answer, and it's
+// checked against the chain's own equations before it's used.
+import big { Nat }
+import ./arrow { Arrow }
+import ./elimination { balancing_rates }
+
+// Returns whole numbers that are in proportion to the visits to each state, in the long run.
+pub fn relative_visits(state_count: Size, arrows: [Arrow], max_bits: Size) -> List<Nat> {
+  claim if succeeds {
+    any rates: List<Nat> { is_balanced(state_count, arrows, rates, result) }
+  }
+
+  rates = balancing_rates(state_count, arrows, max_bits)
+  visits_if_balanced(state_count, arrows, rates) else panic("elimination balances every state")
+}
+
+fn visits_if_balanced(state_count: Size, arrows: [Arrow], rates: [Nat]) -> List<Nat>? {
+  claim if result is some(visits) { is_balanced(state_count, arrows, rates, visits) }
+
+  if rates.size != state_count { return none }
+  var departures = List.filled(state_count, Nat.zero()), arrivals = copy departures
+  for at, arrow in arrows {
+    invariant departures.size == state_count and arrivals.size == state_count
+    invariant every state in 0..state_count {
+      departures[state].value() == traffic_from(state, arrows[..at], rates)
+        and arrivals[state].value() == traffic_to(state, arrows[..at], rates)
+    }
+
+    traffic = rates[arrow.from].mul(Nat.from_u64(u64(arrow.weight)))
+    departures[arrow.from] = departures[arrow.from].add(traffic)
+    arrivals[arrow.to] = arrivals[arrow.to].add(traffic)
+  }
+
+  if departures != arrivals or departures.any(count => count.is_zero()) { return none }
+  departures
+}
+
+// Every state is visited. Its visits are shared among its arrows in proportion to their weights,
+// and the arrows into it bring exactly that many back.
+pub spec fn is_balanced(state_count: Int, arrows: [Arrow], rates: [Nat], visits: [Nat]) -> Bool {
+  visits.size == state_count and every state in 0..state_count {
+    visits[state].value() > 0
+      and visits[state].value() == traffic_from(state, arrows, rates)
+      and visits[state].value() == traffic_to(state, arrows, rates)
+  }
+}
+
+spec fn traffic_from(state: Int, arrows: [Arrow], rates: [Nat]) -> Int {
+  arrows.sum(arrow => if arrow.from == state { traffic_on(arrow, rates) } else { 0 })
+}
+
+spec fn traffic_to(state: Int, arrows: [Arrow], rates: [Nat]) -> Int {
+  arrows.sum(arrow => if arrow.to == state { traffic_on(arrow, rates) } else { 0 })
+}
+
+spec fn traffic_on(arrow: Arrow, rates: [Nat]) -> Int {
+  if 0 <= arrow.from < rates.size { rates[arrow.from].value() * arrow.weight } else { 0 }
+}

@@ -1,0 +1,37 @@
+import random
+import ./fraction { Overflow }
+
+fn nats(numbers: [u64]) -> List<Nat> { numbers.map(number => Nat.from_u64(number)) }
+
+const seesaw: List<Arrow> = [Arrow(0, 0, 2), Arrow(0, 1, 1), Arrow(1, 0, 5)]
+
+test "a state that holds its walker gets more visits" {
+  expect relative_visits(2, seesaw, 64) == nats([15, 5])
+  expect relative_visits(1, [Arrow(0, 0, 4)], 64) == nats([4])
+}
+
+test "the check refuses rates that are wrong, zero or missing" {
+  expect visits_if_balanced(2, seesaw, nats([10, 2])) == nats([30, 10])
+  expect visits_if_balanced(2, seesaw, nats([5, 2])) is none
+  expect visits_if_balanced(2, seesaw, nats([0, 0])) is none
+  expect visits_if_balanced(2, seesaw, nats([5])) is none
+}
+
+test "elimination balances a ring with random shortcuts" (seed: u64) {
+  var rng = random.new(seed)
+  size = 1 + rng.below(20)
+  var arrows = List.filled_by(size, state => Arrow(state, (state + 1) % size, 1 + rng.below(9)))
+  for _ in 0..rng.below(4 * size) {
+    arrows.push(Arrow(rng.below(size), rng.below(size), 1 + rng.below(99)))
+  }
+
+  expect visits_if_balanced(size, arrows, balancing_rates(size, arrows, 1000)) is not none
+}
+
+test "elimination stops when its numbers outgrow the limit" {
+  // Each state has twice the visits of the one before.
+  arrows =
+    List.filled_by(99, at => Arrow(at, at + 1, 2)) + List.filled_by(99, at => Arrow(at + 1, at))
+  expect relative_visits(100, arrows, 90) fails Overflow { max_bits: 90 }
+  expect relative_visits(100, arrows, 110) succeeds
+}
