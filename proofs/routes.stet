@@ -1,0 +1,84 @@
+// Lemmas about routes.
+part of routes
+
+proof fn route_leads(arrows: [Arrow], route: Route, from: Int, to: Int) {
+  require is_route(arrows, route.states, from, to)
+  claim leads_to(arrows, from, to)
+}
+
+proof fn starts_are_reached(arrows: [Arrow], starts: [Int]) {
+  claim every start in starts { any_leads_to(arrows, starts, start) }
+
+  prove every start in starts { leads_to(arrows, start, start) } by {
+    route_leads(arrows, Route { states: [start] }, start, start)
+  }
+}
+
+proof fn one_more_step(arrows: [Arrow], from: Int, via: Int, to: Int) {
+  require leads_to(arrows, from, via), has_step(arrows, via, to)
+  claim leads_to(arrows, from, to)
+
+  prove every route: Route {
+    if is_route(arrows, route.states, from, via) { leads_to(arrows, from, to) }
+  } by {
+    route_leads(arrows, Route { states: route.states + [to] }, from, to)
+  }
+}
+
+proof fn steps_are_reached(arrows: [Arrow], starts: [Int], state: Int) {
+  require any_leads_to(arrows, starts, state)
+  claim every each in arrows {
+    if each.from == state { any_leads_to(arrows, starts, each.to) }
+  }
+
+  if starts.first_where(start => leads_to(arrows, start, state)) is some(start) {
+    prove every each in arrows {
+      if each.from == state { leads_to(arrows, start, each.to) }
+    } by {
+      one_more_step(arrows, start, state, each.to)
+    }
+  }
+}
+
+spec fn is_marked(marks: [Bool], state: Int) -> Bool { 0 <= state < marks.size and marks[state] }
+
+spec fn is_closed(arrows: [Arrow], marks: [Bool]) -> Bool {
+  every each in arrows {
+    if is_marked(marks, each.from) { is_marked(marks, each.to) }
+  }
+}
+
+proof fn route_stays_inside(
+  arrows: [Arrow],
+  marks: [Bool],
+  states: [Int],
+  from: Int,
+  to: Int,
+  at: Int,
+) {
+  require is_closed(arrows, marks), is_route(arrows, states, from, to), is_marked(marks, from)
+  require 0 <= at < states.size
+  claim is_marked(marks, states[at])
+  decreases at
+
+  if at > 0 { route_stays_inside(arrows, marks, states, from, to, at - 1) }
+}
+
+proof fn nothing_else_is_reached(arrows: [Arrow], starts: [Int], marks: [Bool]) {
+  require is_closed(arrows, marks), every start in starts { is_marked(marks, start) }
+  claim every state in 0..marks.size {
+    if any_leads_to(arrows, starts, state) { marks[state] }
+  }
+
+  prove every state in 0..marks.size {
+    if any_leads_to(arrows, starts, state) { marks[state] }
+  } by {
+    if starts.first_where(start => leads_to(arrows, start, state)) is some(start) {
+      prove every route: Route {
+        if is_route(arrows, route.states, start, state) { marks[state] }
+      } by {
+        route_stays_inside(arrows, marks, route.states, start, state, route.states.size - 1)
+      }
+    }
+  }
+}

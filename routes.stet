@@ -1,0 +1,64 @@
+// Where a walker can get to. That depends only on which arrows there are, so it needs no
+// arithmetic.
+part proofs/routes
+
+import ./arrow { Arrow, are_within, by_state }
+
+// Returns a flag for each state, which says whether one of the starts leads to it.
+pub fn reached_from(state_count: Size, arrows: [Arrow], starts: [Int]) -> List<Bool> {
+  proved require are_within(arrows, state_count), every start in starts { 0 <= start < state_count }
+  claim result.size == state_count
+  claim every state in 0..state_count { result[state] == any_leads_to(arrows, starts, state) }
+
+  outgoing = by_state(state_count, arrows)
+  var is_reached = List.filled(state_count, false), pending = copy starts
+  proof starts_are_reached(arrows, starts)
+  while pending.pop() is some(state) {
+    invariant is_reached.size == state_count
+    invariant every each in pending {
+      0 <= each < state_count and any_leads_to(arrows, starts, each)
+    }
+
+    invariant every each in 0..state_count {
+      if is_reached[each] { any_leads_to(arrows, starts, each) }
+    }
+
+    invariant every start in starts { is_reached[start] or pending.has(start) }
+    invariant every each in arrows {
+      if is_reached[each.from] { is_reached[each.to] or pending.has(each.to) }
+    }
+
+    decreases (is_reached.count(flag => not flag), pending.size)
+
+    if is_reached[state] { continue }
+    is_reached[state] = true
+    proof steps_are_reached(arrows, starts, state)
+    pending.append(outgoing[state].map(each => each.to))
+  }
+
+  proof nothing_else_is_reached(arrows, starts, is_reached)
+  is_reached
+}
+
+// The states that a walker is in, one after another.
+pub spec data Route { states: List<Int> }
+
+pub spec fn has_step(arrows: [Arrow], from: Int, to: Int) -> Bool {
+  any each in arrows { each.from == from and each.to == to }
+}
+
+pub spec fn is_route(arrows: [Arrow], states: [Int], from: Int, to: Int) -> Bool {
+  states.size > 0
+    and states[0] == from
+    and states[states.size - 1] == to
+    and every i in 1..states.size { has_step(arrows, states[i - 1], states[i]) }
+}
+
+// Whether some number of steps, which may be none, takes a walker from one state to the other.
+pub spec fn leads_to(arrows: [Arrow], from: Int, to: Int) -> Bool {
+  any route: Route { is_route(arrows, route.states, from, to) }
+}
+
+pub spec fn any_leads_to(arrows: [Arrow], starts: [Int], to: Int) -> Bool {
+  any start in starts { leads_to(arrows, start, to) }
+}
