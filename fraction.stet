@@ -96,6 +96,39 @@ pub fn limited(take fraction: Fraction, max_bits: Size) -> Fraction fails Overfl
   fraction
 }
 
+// Returns each part's share of the total of the parts, which mustn't be zero.
+pub fn proportions(parts: [Nat], max_bits: Size) -> List<Fraction> fails Overflow {
+  claim if succeeds { result.size == parts.size and sums_to_one(result) }
+  claim if succeeds {
+    every at, share in result {
+      share.is_ratio(parts[at].value(), parts.sum(part => part.value())) and share.fits(max_bits)
+    }
+  }
+
+  total = sum_of(parts)
+  if total.is_zero() { panic("there's something to share") }
+  var shares = List<Fraction>()
+  for at, part in parts {
+    invariant shares.size == at
+    invariant every i, share in shares {
+      share.is_ratio(parts[i].value(), total.value()) and share.fits(max_bits)
+    }
+
+    shares.push(limited(Fraction.of(part, total), max_bits))
+  }
+
+  proof shares_add_up(shares, parts, total.value())
+  shares
+}
+
+pub fn sum_of(numbers: [Nat]) -> Nat {
+  claim result.value() == numbers.sum(number => number.value())
+
+  var total = Nat.zero()
+  for number in numbers { total = total.add(number) }
+  total
+}
+
 pub fn check_size(number: Nat, max_bits: Size) fails Overflow {
   claim succeeds == (big.bit_size(number.value()) <= max_bits)
 
@@ -123,4 +156,32 @@ pub spec fn Fraction.is_ratio(self, top: Int, bottom: Int) -> Bool {
 
 pub spec fn Fraction.fits(self, max_bits: Int) -> Bool {
   big.bit_size(@numerator.value()) <= max_bits and big.bit_size(@denominator.value()) <= max_bits
+}
+
+pub spec fn sums_to_one(fractions: [Fraction]) -> Bool {
+  numerator_of_sum(fractions) == denominator_of_sum(fractions)
+}
+
+// These two add fractions as at school: a/b + c/d = (ad + cb)/bd.
+spec fn numerator_of_sum(fractions: [Fraction]) -> Int {
+  last = fractions.last() else return 0
+  rest = fractions[..fractions.size - 1]
+  numerator_of_sum(rest) * last.denominator.value()
+    + last.numerator.value() * denominator_of_sum(rest)
+}
+
+spec fn denominator_of_sum(fractions: [Fraction]) -> Int {
+  last = fractions.last() else return 1
+  denominator_of_sum(fractions[..fractions.size - 1]) * last.denominator.value()
+}
+
+proof fn shares_add_up(shares: [Fraction], parts: [Nat], total: Int) {
+  require shares.size == parts.size
+  require every at, share in shares { share.is_ratio(parts[at].value(), total) }
+  claim numerator_of_sum(shares) * total
+    == parts.sum(part => part.value()) * denominator_of_sum(shares)
+
+  if shares.size > 0 {
+    shares_add_up(shares[..shares.size - 1], parts[..parts.size - 1], total)
+  }
 }

@@ -2,14 +2,21 @@
 
 pub module
 
-import ./arrow { by_state }
-import ./fraction
+import big { Nat }
+import ./arrow { are_within, by_state }
+import ./fraction { proportions, sum_of, sums_to_one }
 import ./groups { closed_groups }
+import ./routes { reached_from }
+import ./tally { Tally, tally_walks }
 
 pub type Arrow = arrow.Arrow
 pub type ClosedGroup = groups.ClosedGroup
 pub type Fraction = fraction.Fraction
 pub type Overflow = fraction.Overflow
+
+// A question fails with Overflow if its answer, or a number that it keeps along the way, needs more
+// than `max_bits` bits. That bounds its time and memory. This default is about 4,900 digits.
+pub const default_max_bits = 16_384
 
 // The search for closed groups numbers its states and arrows in 30 bits. A state with no arrow out
 // is given one, so this limit is on both together.
@@ -79,6 +86,35 @@ pub fn Chain.new(state_count: Size, arrows: [Arrow]) -> Chain
 pub fn Chain.group_of(self, state: Int) -> Int? fails NoSuchState {
   check_state(state, @state_count)
   @group_numbers[state]
+}
+
+// Returns the chance that a walk from `start` ends in each of the `closed_groups`.
+pub fn Chain.ending_chances(self, start: Int, max_bits: Size = default_max_bits) -> List<Fraction>
+    fails NoSuchState | Overflow {
+  claim if succeeds { result.size == @closed_groups.size and sums_to_one(result) }
+  claim if succeeds { result.all(chance => chance.fits(max_bits)) }
+
+  check_state(start, @state_count)
+
+  // If there's only one group to end in, no arithmetic is needed, so none can overflow.
+  is_reached = reached_from(@state_count, @arrows, [start])
+  is_possible = @closed_groups.map(group => is_reached[group.states[0]])
+  endings = if is_possible.count(flag => flag) == 1 {
+    is_possible.map(flag => Nat.from_u64(if flag { 1 } else { 0 }))
+  } else {
+    tally = @tally_until_closed(start, max_bits)
+    @closed_groups.map(group => sum_of(group.states.map(state => tally.visits[state])))
+  }
+
+  proportions(endings, max_bits)
+}
+
+// Tallies walks that stop as soon as they're in a closed group.
+fn Chain.tally_until_closed(self, start: Int, max_bits: Size) -> Tally {
+  require 0 <= start < @state_count
+
+  open_arrows = @arrows.filter(each => @group_numbers[each.from] is none)
+  tally_walks(@state_count, open_arrows, start, max_bits)
 }
 
 fn check_state(state: Int, state_count: Size) fails NoSuchState {

@@ -30,3 +30,31 @@ test "round trips of 6 and 9 steps give a period of 3" {
   expect Chain(9, ring).closed_groups[0].period == 9
   expect Chain(9, ring + [Arrow(5, 0)]).closed_groups[0].period == 3
 }
+
+// A gambler stakes one coin at a time, and stops with none or with `goal`.
+fn gambler(goal: Size, wins: Int, losses: Int) -> Chain {
+  var arrows = List<Arrow>()
+  for coins in 1..goal {
+    arrows += [Arrow(coins, coins + 1, wins), Arrow(coins, coins - 1, losses)]
+  }
+
+  Chain(goal + 1, arrows)
+}
+
+test "a gambler's chance of ruin is the textbook's" {
+  expect gambler(10, 1, 1).ending_chances(3) == [Fraction(7, 10), Fraction(3, 10)]
+  expect gambler(10, 1, 2).ending_chances(3) == [Fraction(1016, 1023), Fraction(7, 1023)]
+  expect gambler(10, 1, 2).ending_chances(10) == [Fraction(0), Fraction(1)]
+  expect gambler(10, 1, 2).ending_chances(11) fails NoSuchState { state: 11 }
+}
+
+test "a chance that's too small for the limit overflows, and is exact under a larger one" {
+  chain = gambler(100, 1, 2)
+  expect chain.ending_chances(1, max_bits: 99) fails Overflow { max_bits: 99 }
+  expect "{chain.ending_chances(1, max_bits: 110)[1]}" == "1/1267650600228229401496703205375"
+}
+
+test "a sure ending can't overflow" {
+  chain = Chain(101, gambler(100, 1, 2).arrows + [Arrow(0, 1)])
+  expect chain.ending_chances(1, max_bits: 1) == [Fraction(1)]
+}

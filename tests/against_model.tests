@@ -8,7 +8,9 @@ fn expect_agreement(size: Size, arrows: [Arrow]) {
   model = Model(size, arrows)
   groups = model.closed_groups()
   expect chain.closed_groups == groups
+  endings = groups.map(group => model.arrival_chances(group.states))
   for start in 0..size {
+    expect "{chain.ending_chances(start)}" == "{endings.map(chances => chances[start])}"
     expect chain.group_of(start) == groups.find_where(group => group.states.has(start))
   }
 }

@@ -1,6 +1,7 @@
 // A slow, plain model of a chain, written from the definitions. It calls none of the package's
 // code.
 import walks { Arrow, ClosedGroup }
+import ./ratio { Ratio, solve }
 
 // `weights[from][to]` is the sum of the arrows between those states.
 pub data Model { size: Size, weights: List<List<i128>> }
@@ -49,4 +50,28 @@ fn Model.period(self, state: Int) -> Int {
   }
 
   period
+}
+
+fn Model.chance(self, from: Int, to: Int) -> Ratio {
+  Ratio(@weights[from][to], @weights[from].sum())
+}
+
+// Solves the usual equations that look one step ahead. A state's value is its own `reward`, plus
+// the average of the next state's value if the walk goes on from there.
+fn Model.values(self, goes_on: fn(Int) -> Bool, reward: fn(Int) -> Bool) -> List<Ratio> {
+  solve(@states().map(from => {
+    row = @states().map(to => {
+      Ratio.of_flag(from == to).sub(if goes_on(from) { @chance(from, to) } else { Ratio(0) })
+    })
+
+    row + [Ratio.of_flag(reward(from))]
+  }))
+}
+
+// The chance of ever being in one of the targets, from each state.
+pub fn Model.arrival_chances(self, targets: [Int]) -> List<Ratio> {
+  @values(
+    state => not targets.has(state) and @reachable(state).any(to => targets.has(to)),
+    state => targets.has(state),
+  )
 }
