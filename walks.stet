@@ -4,10 +4,10 @@ pub module
 
 import big { Nat }
 import ./arrow { are_within, by_state }
-import ./fraction { proportions, sum_of, sums_to_one }
+import ./fraction { limited, proportions, sum_of, sums_to_one }
 import ./groups { closed_groups }
 import ./routes { reached_from }
-import ./tally { Tally, tally_walks }
+import ./tally { Tally, tally_walks, visits_among }
 
 pub type Arrow = arrow.Arrow
 pub type ClosedGroup = groups.ClosedGroup
@@ -39,6 +39,18 @@ NegativeWeight is Shown {
 ChainTooLarge is Shown {
   fn text(self) -> Text {
     "a chain can have at most {max_chain_size} states and arrows in all"
+  }
+}
+
+// An expected number of visits or steps.
+pub type Expectation = finite(Fraction) | infinite
+
+pub Expectation is Shown {
+  fn text(self) -> Text {
+    match self {
+      :finite(count) => "{count}"
+      :infinite => "infinite"
+    }
   }
 }
 
@@ -109,6 +121,49 @@ pub fn Chain.ending_chances(self, start: Int, max_bits: Size = default_max_bits)
   proportions(endings, max_bits)
 }
 
+// Returns how often an endless walk from `start` is expected to be in each state. Being in `start`
+// at first counts as a visit. It's infinite for each state of a closed group that the walk may
+// enter.
+pub fn Chain.expected_visits(
+  self,
+  start: Int,
+  max_bits: Size = default_max_bits,
+) -> List<Expectation> fails NoSuchState | Overflow {
+  claim if succeeds {
+    result.size == @state_count and result.all(visits => visits.fits(max_bits))
+  }
+
+  check_state(start, @state_count)
+  tally = @tally_until_closed(start, max_bits)
+  is_reached = reached_from(@state_count, @arrows, [start])
+  List<Expectation>.filled_by(@state_count, state => {
+    if is_reached[state] and @group_numbers[state] is not none { return :infinite }
+    :finite(limited(Fraction.of(tally.visits[state], tally.walks), max_bits))
+  })
+}
+
+// Returns the share of its time that a walk from `start` is expected to spend in each state, in the
+// long run. That's an average over time, so it exists whatever a group's period is. For a group's
+// own steady state, start in that group.
+pub fn Chain.long_run_shares(self, start: Int, max_bits: Size = default_max_bits) -> List<Fraction>
+    fails NoSuchState | Overflow {
+  claim if succeeds {
+    result.size == @state_count and result.all(share => share.fits(max_bits))
+  }
+
+  var shares = List.filled(@state_count, limited(Fraction(0), max_bits))
+  for number, chance in @ending_chances(start, max_bits) {
+    if chance.numerator.is_zero() { continue }
+    states = @closed_groups[number].states
+    visits = visits_among(states, states.flat_map(state => @outgoing[state]), max_bits)
+    for at, share in proportions(visits, max_bits) {
+      shares[states[at]] = limited(chance.mul(share), max_bits)
+    }
+  }
+
+  shares
+}
+
 // Tallies walks that stop as soon as they're in a closed group.
 fn Chain.tally_until_closed(self, start: Int, max_bits: Size) -> Tally {
   require 0 <= start < @state_count
@@ -119,4 +174,8 @@ fn Chain.tally_until_closed(self, start: Int, max_bits: Size) -> Tally {
 
 fn check_state(state: Int, state_count: Size) fails NoSuchState {
   if not 0 <= state < state_count { fail NoSuchState { state } }
+}
+
+pub spec fn Expectation.fits(self, max_bits: Int) -> Bool {
+  if self is :finite(count) { count.fits(max_bits) }
 }

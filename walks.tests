@@ -58,3 +58,25 @@ test "a sure ending can't overflow" {
   chain = Chain(101, gambler(100, 1, 2).arrows + [Arrow(0, 1)])
   expect chain.ending_chances(1, max_bits: 1) == [Fraction(1)]
 }
+
+test "visits count the start, and are infinite only in groups that can be reached" {
+  chain = Chain(6, gambler(4, 1, 1).arrows)
+  expect "{chain.expected_visits(1)}" == "[infinite, 3/2, 1, 1/2, infinite, 0]"
+  expect "{chain.expected_visits(4)}" == "[0, 0, 0, 0, infinite, 0]"
+  expect chain.expected_visits(6) fails NoSuchState { state: 6 }
+  expect gambler(100, 1, 2).expected_visits(1, max_bits: 64) fails Overflow { max_bits: 64 }
+}
+
+test "a group's shares are weighted by the chance of ending there, even if it's periodic" {
+  chain = Chain(4, [Arrow(0, 1, 2), Arrow(0, 3, 1), Arrow(1, 2, 5), Arrow(2, 1, 7)])
+  expect "{chain.long_run_shares(0)}" == "[0, 1/3, 1/3, 1/3]"
+  expect "{chain.long_run_shares(2)}" == "[0, 1/2, 1/2, 0]"
+  expect chain.long_run_shares(-1) fails NoSuchState { state: -1 }
+}
+
+test "weights may add up to more than an Int holds" {
+  most = Int.max_value()
+  chain = Chain(2, List.filled(3, Arrow(0, 0, most)) + [Arrow(0, 1), Arrow(1, 0)])
+  expect "{chain.long_run_shares(0)[1]}" == "1/27670116110564327423"
+  expect chain.long_run_shares(0, max_bits: 64) fails Overflow { max_bits: 64 }
+}

@@ -2,6 +2,7 @@
 import random
 import walks { Arrow, Chain }
 import ./model { Model }
+import ./ratio { Ratio }
 
 fn expect_agreement(size: Size, arrows: [Arrow]) {
   chain = Chain(size, arrows)
@@ -9,10 +10,19 @@ fn expect_agreement(size: Size, arrows: [Arrow]) {
   groups = model.closed_groups()
   expect chain.closed_groups == groups
   endings = groups.map(group => model.arrival_chances(group.states))
+  visits = model.states().map(state => model.visits_to(state))
+  shares = model.states().map(state => model.shares_of(state))
   for start in 0..size {
+    expect chain.expected_visits(start).map(count => "{count}")
+      == visits.map(counts => text_of(counts[start]))
+    expect "{chain.long_run_shares(start)}" == "{shares.map(each => each[start])}"
     expect "{chain.ending_chances(start)}" == "{endings.map(chances => chances[start])}"
     expect chain.group_of(start) == groups.find_where(group => group.states.has(start))
   }
+}
+
+fn text_of(count: Ratio?) -> Text {
+  if count is some(ratio) { "{ratio}" } else { "infinite" }
 }
 
 test "every way to draw arrows among three states agrees with the model" {

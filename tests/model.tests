@@ -75,3 +75,27 @@ pub fn Model.arrival_chances(self, targets: [Int]) -> List<Ratio> {
     state => targets.has(state),
   )
 }
+
+// The expected visits to one state, from each state. It's none where that's infinite.
+pub fn Model.visits_to(self, goal: Int) -> List<Ratio?> {
+  closed = @closed_groups().flat_map(group => group.states)
+  counts = @values(state => not closed.has(state), state => state == goal)
+  @states().map(start => {
+    if closed.has(goal) and @reachable(start).has(goal) { none } else { some(counts[start]) }
+  })
+}
+
+// The long-run share of one state, from each state. By Kac's lemma, that's the chance of getting
+// there, divided by the length of a round trip.
+pub fn Model.shares_of(self, goal: Int) -> List<Ratio> {
+  group = @reachable(goal)
+  if not group.all(state => @reachable(state).has(goal)) { return List.filled(@size, Ratio(0)) }
+  away = group.filter(state => state != goal)
+  steps = @values(state => away.has(state), state => away.has(state))
+  var round_trip = Ratio(1)
+  for next in away {
+    round_trip = round_trip.add(@chance(goal, next).mul(steps[next]))
+  }
+
+  @arrival_chances([goal]).map(chance => chance.div(round_trip))
+}

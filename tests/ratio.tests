@@ -17,6 +17,8 @@ pub fn Ratio.of_flag(flag: Bool) -> Ratio {
   Ratio(if flag { 1 } else { 0 })
 }
 
+pub fn Ratio.add(self, other: Ratio) -> Ratio { @sub(Ratio(0).sub(other)) }
+
 pub fn Ratio.sub(self, other: Ratio) -> Ratio {
   reduced(@top.mul(other.bottom).sub(other.top.mul(@bottom)), @bottom.mul(other.bottom))
 }
@@ -25,7 +27,7 @@ pub fn Ratio.mul(self, other: Ratio) -> Ratio {
   reduced(@top.mul(other.top), @bottom.mul(other.bottom))
 }
 
-fn Ratio.div(self, other: Ratio) -> Ratio {
+pub fn Ratio.div(self, other: Ratio) -> Ratio {
   reduced(@top.mul(other.bottom), @bottom.mul(other.top))
 }
 
