@@ -40,6 +40,63 @@ pub fn reached_from(state_count: Size, arrows: [Arrow], starts: [Int]) -> List<B
   is_reached
 }
 
+// Returns a flag for each state, which says whether it leads to one of the goals.
+fn leading_to(state_count: Size, arrows: [Arrow], goals: [Int]) -> List<Bool> {
+  proved require are_within(arrows, state_count), every goal in goals { 0 <= goal < state_count }
+  claim result.size == state_count
+  claim every state in 0..state_count { result[state] == leads_to_any(arrows, state, goals) }
+
+  backward = arrows.map(each => Arrow(each.to, each.from, each.weight))
+  prove every state in 0..state_count {
+    any_leads_to(backward, goals, state) == leads_to_any(arrows, state, goals)
+  } by {
+    prove every goal in goals {
+      leads_to(backward, goal, state) == leads_to(arrows, state, goal)
+    } by {
+      leads_back(arrows, backward, state, goal)
+      leads_back(backward, arrows, goal, state)
+    }
+  }
+
+  reached_from(state_count, backward, goals)
+}
+
+// Returns the arrows that a walk can take if it stops at the first target that it comes to.
+pub fn arrows_until(arrows: [Arrow], targets: [Int]) -> List<Arrow> {
+  claim result == stopping_at(arrows, targets)
+
+  stops = Set.of(targets)
+  arrows.filter(each => not stops.has(each.from))
+}
+
+pub fn can_get_lost(state_count: Size, arrows: [Arrow], start: Int, targets: [Int]) -> Bool {
+  proved require are_within(arrows, state_count), 0 <= start < state_count
+  proved require every target in targets { 0 <= target < state_count }
+  claim result == might_never_arrive(state_count, arrows, start, targets)
+
+  is_reached = reached_from(state_count, arrows_until(arrows, targets), [start])
+  can_arrive = leading_to(state_count, arrows, targets)
+  state_count.any_below(state => is_reached[state] and not can_arrive[state])
+}
+
+// Before it has met a target, the walk can get to a state from which no route leads to one. In a
+// finite chain, that's exactly when its chance of arriving is less than one.
+pub spec fn might_never_arrive(
+  state_count: Int,
+  arrows: [Arrow],
+  start: Int,
+  targets: [Int],
+) -> Bool {
+  any state in 0..state_count {
+    leads_to(stopping_at(arrows, targets), start, state)
+      and not leads_to_any(arrows, state, targets)
+  }
+}
+
+pub spec fn stopping_at(arrows: [Arrow], targets: [Int]) -> [Arrow] {
+  arrows.filter(each => not targets.has(each.from))
+}
+
 // The states that a walker is in, one after another.
 pub spec data Route { states: List<Int> }
 
@@ -61,4 +118,8 @@ pub spec fn leads_to(arrows: [Arrow], from: Int, to: Int) -> Bool {
 
 pub spec fn any_leads_to(arrows: [Arrow], starts: [Int], to: Int) -> Bool {
   any start in starts { leads_to(arrows, start, to) }
+}
+
+pub spec fn leads_to_any(arrows: [Arrow], from: Int, goals: [Int]) -> Bool {
+  any goal in goals { leads_to(arrows, from, goal) }
 }

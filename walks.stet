@@ -6,7 +6,7 @@ import big { Nat }
 import ./arrow { are_within, by_state }
 import ./fraction { limited, proportions, sum_of, sums_to_one }
 import ./groups { closed_groups }
-import ./routes { reached_from }
+import ./routes { arrows_until, can_get_lost, might_never_arrive, reached_from }
 import ./tally { Tally, tally_walks, visits_among }
 
 pub type Arrow = arrow.Arrow
@@ -162,6 +162,30 @@ pub fn Chain.long_run_shares(self, start: Int, max_bits: Size = default_max_bits
   }
 
   shares
+}
+
+// Returns the expected number of steps until a walk from `start` is first in one of the targets.
+// That's 0 if it starts in one, and infinite if there's any chance that it never arrives.
+pub fn Chain.expected_steps(
+  self,
+  start: Int,
+  targets: [Int],
+  max_bits: Size = default_max_bits,
+) -> Expectation fails NoSuchState | Overflow {
+  spec are_states = 0 <= start < @state_count and targets.all(target => 0 <= target < @state_count)
+
+  claim (succeeds and result is :infinite)
+    == (are_states and might_never_arrive(@state_count, @arrows, start, targets))
+  claim if succeeds { result.fits(max_bits) }
+
+  check_state(start, @state_count)
+  for target in targets { check_state(target, @state_count) }
+  if can_get_lost(@state_count, @arrows, start, targets) { return :infinite }
+
+  // A walk takes a step after every visit but its last.
+  tally = tally_walks(@state_count, arrows_until(@arrows, targets), start, max_bits)
+  steps = sum_of(tally.visits).checked_sub(tally.walks) else panic("every walk makes a visit")
+  :finite(limited(Fraction.of(steps, tally.walks), max_bits))
 }
 
 // Tallies walks that stop as soon as they're in a closed group.

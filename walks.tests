@@ -80,3 +80,31 @@ test "weights may add up to more than an Int holds" {
   expect "{chain.long_run_shares(0)[1]}" == "1/27670116110564327423"
   expect chain.long_run_shares(0, max_bits: 64) fails Overflow { max_bits: 64 }
 }
+
+test "a fair game lasts for the product of the two distances" {
+  expect gambler(10, 1, 1).expected_steps(3, [0, 10]) == :finite(Fraction(21))
+  expect gambler(10, 1, 1).expected_steps(3, [3]) == :finite(Fraction(0))
+  expect gambler(10, 1, 1).expected_steps(3, [0, 11]) fails NoSuchState { state: 11 }
+  expect gambler(10, 1, 1).expected_steps(11, [0]) fails NoSuchState { state: 11 }
+}
+
+test "the slightest chance of never arriving makes the time infinite" {
+  chain = Chain(3, [Arrow(0, 1, Int.max_value()), Arrow(0, 2, 1)])
+  expect chain.expected_steps(0, [1], max_bits: 1) == :infinite
+  expect chain.expected_steps(0, []) == :infinite
+}
+
+test "a trap doesn't count if it's beyond the target, or behind an arrow with no weight" {
+  chain = Chain(3, [Arrow(0, 0), Arrow(0, 1), Arrow(0, 2, 0), Arrow(1, 2)])
+  expect chain.expected_steps(0, [1]) == :finite(Fraction(2))
+}
+
+test "a time that's huge but finite overflows, and is never called infinite" {
+  // It takes 100 heads in a row to arrive.
+  chain = Chain(
+    101,
+    List.filled_by(100, run => Arrow(run, run + 1)) + List.filled_by(100, run => Arrow(run, 0)),
+  )
+  expect chain.expected_steps(0, [100], max_bits: 100) fails Overflow { max_bits: 100 }
+  expect "{chain.expected_steps(0, [100])}" == "2535301200456458802993406410750"
+}

@@ -82,3 +82,15 @@ proof fn nothing_else_is_reached(arrows: [Arrow], starts: [Int], marks: [Bool]) 
     }
   }
 }
+
+proof fn leads_back(arrows: [Arrow], backward: [Arrow], from: Int, to: Int) {
+  require backward.size == arrows.size
+  require every i, each in arrows { backward[i].from == each.to and backward[i].to == each.from }
+  claim if leads_to(arrows, from, to) { leads_to(backward, to, from) }
+
+  prove every route: Route {
+    if is_route(arrows, route.states, from, to) { leads_to(backward, to, from) }
+  } by {
+    route_leads(backward, Route { states: route.states.reversed() }, to, from)
+  }
+}

@@ -4,7 +4,7 @@ import walks { Arrow, Chain }
 import ./model { Model }
 import ./ratio { Ratio }
 
-fn expect_agreement(size: Size, arrows: [Arrow]) {
+fn expect_agreement(size: Size, arrows: [Arrow], target_lists: [List<Int>]) {
   chain = Chain(size, arrows)
   model = Model(size, arrows)
   groups = model.closed_groups()
@@ -19,6 +19,12 @@ fn expect_agreement(size: Size, arrows: [Arrow]) {
     expect "{chain.ending_chances(start)}" == "{endings.map(chances => chances[start])}"
     expect chain.group_of(start) == groups.find_where(group => group.states.has(start))
   }
+
+  for targets in target_lists {
+    for start, steps in model.steps_to(targets) {
+      expect "{chain.expected_steps(start, targets)}" == text_of(steps)
+    }
+  }
 }
 
 fn text_of(count: Ratio?) -> Text {
@@ -26,10 +32,13 @@ fn text_of(count: Ratio?) -> Text {
 }
 
 test "every way to draw arrows among three states agrees with the model" {
+  target_lists =
+    List.filled_by(1 << 3, chosen => [0, 1, 2].filter(state => (chosen >> state) & 1 == 1))
   for drawn in 0..1 << 9 {
     expect_agreement(
       3,
       List.filled_by(9, at => Arrow(at / 3, at % 3, ((drawn >> at) & 1) * (at + 1))),
+      target_lists,
     )
   }
 }
@@ -53,5 +62,9 @@ test "a random chain agrees with the model" (seed: u64) {
   }
 
   rng.shuffle(edit arrows)
-  expect_agreement(size, arrows)
+  expect_agreement(
+    size,
+    arrows,
+    List.filled_by(3, more => List.filled_by(more + 1, _ => rng.below(size))),
+  )
 }

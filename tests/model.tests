@@ -99,3 +99,12 @@ pub fn Model.shares_of(self, goal: Int) -> List<Ratio> {
 
   @arrival_chances([goal]).map(chance => chance.div(round_trip))
 }
+
+// The expected steps to the targets, from each state. It's none where the chance of arriving is
+// less than one, which the package works out in quite another way.
+pub fn Model.steps_to(self, targets: [Int]) -> List<Ratio?> {
+  is_sure = @arrival_chances(targets).map(chance => chance == Ratio(1))
+  on_the_way = @states().filter(state => is_sure[state] and not targets.has(state))
+  steps = @values(state => on_the_way.has(state), state => on_the_way.has(state))
+  @states().map(start => if is_sure[start] { some(steps[start]) } else { none })
+}
