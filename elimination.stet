@@ -8,7 +8,7 @@
 // ever subtracted, and no number is negative.
 import big { Nat }
 import ./arrow { Arrow }
-import ./fraction { Fraction, Overflow, check_size, divide_exactly, limited }
+import ./fraction { Fraction, Overflow, divide_exactly, limited }
 
 // The arrows out of one state, by where they lead. An arrow's real weight is its number here times
 // `unit`. With one fraction for the whole row, an update needs no common divisor for each arrow,
@@ -113,7 +113,12 @@ fn Remainder.reroute(edit self, source: Int, share: Fraction, exits: Row) {
   is_whole = share.denominator.to_u64() == 1
   if not is_whole { @rows[source].subdivide(share.denominator) }
   for to, weight in exits.weights { @add_weight(source, to, weight.mul(share.numerator)) }
-  if not is_whole { @rows[source].reduce(@max_bits) }
+  if is_whole { return }
+
+  // For the same reason, a long row keeps its small unit while it fits. Its next share is then
+  // likely to be whole.
+  edit row = @rows[source]
+  if row.weights.size <= 2 * exits.weights.size or not row.fits(@max_bits) { row.reduce(@max_bits) }
 }
 
 fn Row.total(self) -> Nat {
@@ -137,9 +142,11 @@ fn Row.reduce(edit self, max_bits: Size) fails Overflow {
     @unit = @unit.mul(Fraction.whole(common))
   }
 
-  for _, weight in @weights { check_size(weight, max_bits) }
-  check_size(@unit.numerator, max_bits)
-  check_size(@unit.denominator, max_bits)
+  if not @fits(max_bits) { fail Overflow { max_bits } }
+}
+
+fn Row.fits(self, max_bits: Size) -> Bool {
+  @unit.bit_length() <= max_bits and @weights.all((_, weight) => weight.bit_length() <= max_bits)
 }
 
 // Multiplies the fractions by the smallest number that makes them all whole.
@@ -147,7 +154,7 @@ fn whole_multiples(fractions: [Fraction], max_bits: Size) -> List<Nat> {
   var scale = Nat.from_u64(1)
   for each in fractions {
     scale = scale.mul(divide_exactly(each.denominator, scale.gcd(each.denominator)))
-    check_size(scale, max_bits)
+    if scale.bit_length() > max_bits { fail Overflow { max_bits } }
   }
 
   fractions.map(each => each.numerator.mul(divide_exactly(scale, each.denominator)))

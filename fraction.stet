@@ -71,6 +71,9 @@ pub fn Fraction.compare(self, other: Fraction) -> Int {
   @numerator.mul(other.denominator).compare(other.numerator.mul(@denominator))
 }
 
+// Returns the number of bits in the numerator or the denominator, whichever is longer.
+pub fn Fraction.bit_length(self) -> Int { max(@numerator.bit_length(), @denominator.bit_length()) }
+
 // Returns the numerator and the denominator, or fails if either is too large for an Int.
 pub fn Fraction.to_ints(self) -> (Int, Int) fails Overflow {
   claim fails == (max(@numerator.value(), @denominator.value()) > Int.max_value())
@@ -91,8 +94,7 @@ pub fn limited(take fraction: Fraction, max_bits: Size) -> Fraction fails Overfl
   claim succeeds == (old fraction).fits(max_bits)
   claim if succeeds { result == old fraction }
 
-  check_size(fraction.numerator, max_bits)
-  check_size(fraction.denominator, max_bits)
+  if fraction.bit_length() > max_bits { fail Overflow { max_bits } }
   fraction
 }
 
@@ -127,12 +129,6 @@ pub fn sum_of(numbers: [Nat]) -> Nat {
   var total = Nat.zero()
   for number in numbers { total = total.add(number) }
   total
-}
-
-pub fn check_size(number: Nat, max_bits: Size) fails Overflow {
-  claim succeeds == (big.bit_size(number.value()) <= max_bits)
-
-  if number.bit_length() > max_bits { fail Overflow { max_bits } }
 }
 
 // This is the package's only division. It panics before it would drop a remainder.

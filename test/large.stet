@@ -1,0 +1,109 @@
+// Runs large chains of several shapes, whose answers are known from theory, and prints their times.
+import random
+import walks { Arrow, Chain, Fraction, Overflow }
+
+data WrongAnswer {}
+
+fn main() {
+  timed("a fair game with 100,000 states", fair_game)
+  timed("an unfair game that overflows", unfair_game)
+  timed("a ring of 100,000 states", ring)
+  timed("a hub with 50,000 spokes", hub)
+  timed("20,000 closed groups", many_groups)
+  timed("a 30 by 30 grid", () => grid(30))
+  timed("100 states that all have arrows to each other", () => dense(100))
+}
+
+fn timed<E>(title: Str, is_right: fn() -> Bool fails E) {
+  began = Clock.monotonic()
+  if not is_right() {
+    Log.line("wrong answer for {title}")
+    fail WrongAnswer {}
+  }
+
+  Console.print("{title}: {(Clock.monotonic() - began).ms()} ms")
+}
+
+fn line(goal: Size, wins: Int) -> Chain {
+  var arrows = List<Arrow>()
+  for coins in 1..goal {
+    arrows += [Arrow(coins, coins + 1, wins), Arrow(coins, coins - 1)]
+  }
+
+  Chain(goal + 1, arrows)
+}
+
+fn fair_game() -> Bool {
+  chain = line(100_000, 1)
+  chain.ending_chances(30_000) == [Fraction(7, 10), Fraction(3, 10)]
+    and chain.expected_steps(30_000, [0, 100_000]) == :finite(Fraction(30_000 * 70_000))
+}
+
+fn unfair_game() -> Bool {
+  _ = line(100_000, 2).ending_chances(1) catch Overflow(_) { return true }
+  false
+}
+
+fn ring() -> Bool {
+  size = 100_000
+  chain = Chain(size, List.filled_by(size, state => Arrow(state, (state + 1) % size, 6)))
+  chain.closed_groups[0].period == size
+    and chain.long_run_shares(0).all(share => share == Fraction(1, 100_000))
+}
+
+// Each spoke splits its walkers between the two ends, and the next spoke splits them the other way.
+fn hub() -> Bool {
+  var arrows = List<Arrow>()
+  for spoke in 0..50_000 {
+    state = spoke + 3
+    side = spoke % 2
+    arrows += [Arrow(2, state), Arrow(state, side, 1 + spoke / 2 % 100), Arrow(state, 1 - side)]
+  }
+
+  Chain(50_003, arrows).ending_chances(2) == [Fraction(1, 2), Fraction(1, 2)]
+}
+
+// The groups' shares have so many different denominators that a common one would overflow.
+fn many_groups() -> Bool {
+  var arrows = List<Arrow>()
+  for group in 0..20_000 {
+    (first, second) = (2 * group + 1, 2 * group + 2)
+    arrows += [
+      Arrow(0, first),
+      Arrow(first, first, group),
+      Arrow(first, second),
+      Arrow(second, first),
+    ]
+  }
+
+  shares = Chain(40_001, arrows).long_run_shares(0)
+  20_000.all_below(group => shares[2 * group + 2] == Fraction(1, u64(20_000 * (group + 2))))
+}
+
+fn grid(side: Size) -> Bool {
+  var rng = random.new(1), links = List<Arrow>()
+  for state in 0..side * side {
+    if state % side > 0 { links.push(Arrow(state, state - 1, 1 + rng.below(9))) }
+    if state >= side { links.push(Arrow(state, state - side, 1 + rng.below(9))) }
+  }
+
+  shares_follow_weights(side * side, links)
+}
+
+fn dense(size: Size) -> Bool {
+  var rng = random.new(1), links = List<Arrow>()
+  for from in 0..size {
+    for to in 0..from { links.push(Arrow(from, to, 1 + rng.below(1000))) }
+  }
+
+  shares_follow_weights(size, links)
+}
+
+// If every link has the same weight both ways, a state's share is in proportion to its weights.
+fn shares_follow_weights(size: Size, links: [Arrow]) -> Bool {
+  arrows = links + links.map(link => Arrow(link.to, link.from, link.weight))
+  var weights = List.filled(size, 0)
+  for arrow in arrows { weights[arrow.from] += arrow.weight }
+  total = u64(weights.sum())
+  Chain(size, arrows).long_run_shares(0) == weights.map(weight => Fraction(u64(weight), total))
+}
