@@ -71,6 +71,10 @@ pub type Chain {
 // forever in a state that has no weight on any arrow out.
 pub fn Chain.new(state_count: Size, arrows: [Arrow]) -> Chain
     fails ChainTooLarge | NegativeWeight | NoSuchState {
+  claim succeeds
+    == (state_count + arrows.size <= max_chain_size
+      and are_within(arrows, state_count)
+      and arrows.all(each => each.weight >= 0))
   claim if succeeds {
     result.state_count == state_count and result.arrows == arrows.filter(each => each.weight > 0)
   }

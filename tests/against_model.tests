@@ -1,6 +1,6 @@
 // Compares the package with the model, on every tiny chain and on many random ones.
 import random
-import walks { Arrow, Chain }
+import walks { Arrow, Chain, NoSuchState, Overflow, default_max_bits }
 import ./model { Model }
 import ./ratio { Ratio }
 
@@ -43,9 +43,45 @@ test "every way to draw arrows among three states agrees with the model" {
   }
 }
 
+test "every way to draw arrows among four states has the model's groups and periods" {
+  set_time_limit(120s)
+  for drawn in 0..1 << 16 {
+    arrows = List.filled_by(16, at => Arrow(at / 4, at % 4, (drawn >> at) & 1))
+    expect Chain(4, arrows).closed_groups == Model(4, arrows).closed_groups()
+  }
+}
+
 test "a random chain agrees with the model" (seed: u64) {
-  var rng = random.new(seed), arrows = List<Arrow>()
+  var rng = random.new(seed)
   size = 1 + rng.below(8)
+  target_lists = List.filled_by(3, more => List.filled_by(more + 1, _ => rng.below(size)))
+  expect_agreement(size, random_arrows(edit rng, size), target_lists)
+}
+
+test "a tight limit gives overflow or the very same answer" (seed: u64) {
+  var rng = random.new(seed)
+  size = 1 + rng.below(16)
+  chain = Chain(size, random_arrows(edit rng, size))
+  (start, target) = (rng.below(size), rng.below(size))
+  for limit in [0, 1, 4, 8, 16, 32, 64, 128] {
+    expect_never_rounded(limit, bits => "{chain.ending_chances(start, bits)}")
+    expect_never_rounded(limit, bits => "{chain.expected_visits(start, bits)}")
+    expect_never_rounded(limit, bits => "{chain.long_run_shares(start, bits)}")
+    expect_never_rounded(limit, bits => "{chain.expected_steps(start, [target], bits)}")
+  }
+}
+
+fn expect_never_rounded(limit: Size, answer: fn(Size) -> Text fails NoSuchState | Overflow) {
+  limited = answer(limit) catch Overflow(overflow) {
+    expect overflow.max_bits == limit
+    return
+  }
+
+  expect limited == answer(default_max_bits)
+}
+
+fn random_arrows(edit rng: random.Rng, size: Size) -> List<Arrow> {
+  var arrows = List<Arrow>()
 
   // Few arrows give several groups and long periods, and many give tangles.
   most_arrows = 1 + rng.below(4)
@@ -62,9 +98,5 @@ test "a random chain agrees with the model" (seed: u64) {
   }
 
   rng.shuffle(edit arrows)
-  expect_agreement(
-    size,
-    arrows,
-    List.filled_by(3, more => List.filled_by(more + 1, _ => rng.below(size))),
-  )
+  arrows
 }
