@@ -1,3 +1,64 @@
 # walks
+Where random walks end: a Stet package that analyzes a Markov chain in exact fractions. Give it numbered states and arrows with integer weights. It finds the closed groups that a walker can never leave, their periods, the chance of ending in each, the expected visits, the long-run shares and the expected steps to a target.
 
-Where random walks end: a Stet package that analyzes a Markov chain in exact fractions.
+Add it to your project with `stet add DIR local/walks`, where DIR is this folder.
+
+```stet
+import local/walks { Arrow, Chain }
+
+fn main() {
+  // A gambler has 0 to 3 coins, wins a coin twice as often as she loses one, and stops at 0 or 3.
+  // An arrow is from, to and weight.
+  game = Chain(4, [Arrow(1, 2, 2), Arrow(1, 0, 1), Arrow(2, 3, 2), Arrow(2, 1, 1)])
+
+  Console.print("{game.closed_groups.map(group => group.states)}")  // [[0], [3]]
+  Console.print("{game.ending_chances(1)}")  // [3/7, 4/7]
+  Console.print("{game.expected_visits(1)}")  // [infinite, 9/7, 6/7, infinite]
+  Console.print("{game.long_run_shares(1)}")  // [3/7, 0, 0, 4/7]
+  Console.print("{game.expected_steps(1, [0, 3])}")  // 15/7
+  Console.print("{game.expected_steps(1, [3])}")  // infinite
+}
+```
+
+demo/main.stet has a shop's funnel, Snakes and Ladders and a repair cycle. Build it with `stet build demo/main.stet -o tmp/demo`, and run `tmp/demo`.
+
+| Call | What it gives |
+|-|-|
+| `Chain(state_count, arrows)` | A chain. Arrows between the same states add up, and a state with no weight on any arrow out keeps its walker. It fails with `NoSuchState`, `NegativeWeight`, or `ChainTooLarge` beyond 2^30 states and arrows in all. |
+| `closed_groups` | Each closed group's `states` and `period`, in the order of their lowest states. |
+| `group_of(state)` | The position of the state's closed group, or none. |
+| `ending_chances(start)` | The chance of ending in each closed group. |
+| `expected_visits(start)` | The expected visits to each state, counting the start. They're infinite in a closed group that the walk may enter. |
+| `long_run_shares(start)` | The expected share of time in each state. For a group's own steady state, start in that group. |
+| `expected_steps(start, targets)` | The expected steps until the walk is first in a target. That's 0 if it starts in one. |
+
+Visits and steps are an `Expectation`, which is `:finite(fraction)` or `:infinite`. A `Fraction` is in lowest terms, and has a `numerator` and a `denominator` (each a `big.Nat`), `add`, `mul`, `compare`, `to_ints` and `nearest_float`. Only the last of those rounds.
+
+## Overflow and size
+The four calls that take a `start` also take `max_bits`, which is 16,384 unless you pass another, as in `game.ending_chances(1, max_bits: 100_000)`. They fail with `Overflow` if a numerator or a denominator needs more bits than that, either in the answer or along the way. So a larger limit may succeed even where the answer is small. `to_ints` fails the same way if a fraction doesn't fit in two Ints.
+
+The limit is on the size of the numbers, and not on time. That depends on how tangled the chain is, since exact answers grow with it. Each call solves the chain anew.
+
+| Chain | One call takes about |
+|-|-|
+| A line, a ring or a hub of 50,000 to 100,000 states | 0.5 s |
+| A ring of 1,000,000 states | 2 s |
+| A 30 by 30 grid | 1.5 s |
+| 100 states that all have arrows to each other, or 200 | 1 s, or 13 s |
+| 500 states with three random arrows each, or 1,000 | 1.5 s, or 17 s |
+
+## What's proved and what's tested
+**Proved,** for every call that returns:
+- The ending chances have one fraction for each closed group, and sum to exactly one. That they're the right chances is checked and tested, as below.
+- `expected_steps` says infinite exactly when the walk can get, before it meets a target, to a state from which no route leads to one. It never reports overflow in place of that answer.
+- No answer has a fraction that's over the limit. `to_ints` gives the exact numbers, and fails exactly when one doesn't fit.
+- A chain is refused only for the three reasons above, and keeps exactly the arrows that have weight.
+
+**Checked on every call,** with a panic if it's ever false:
+- No division drops a remainder. Given that, it's proved that reducing, adding and multiplying fractions are exact.
+- The visits that come from eliminating states satisfy the balance equations exactly. The check itself is proved. Setting up those equations for a question, and reading its answer from them, are only tested.
+
+**Only tested:**
+- The closed groups and their periods, against a plain model, on every pattern of arrows among four states and on random chains.
+- The values of all the answers, and which visits are infinite, against a model that uses Gauss-Jordan elimination. That's on every pattern among three states and on random chains. Large chains are compared with answers known from theory.
+- That a tight limit gives either overflow or the very same answer, that a generous one gives an answer, and that fractions are in lowest terms.

@@ -14,8 +14,8 @@ pub type ClosedGroup = groups.ClosedGroup
 pub type Fraction = fraction.Fraction
 pub type Overflow = fraction.Overflow
 
-// A question fails with Overflow if its answer, or a number that it keeps along the way, needs more
-// than `max_bits` bits. That bounds its time and memory. This default is about 4,900 digits.
+// A question fails with Overflow if a fraction in its answer, or one that it keeps along the way,
+// needs more than `max_bits` bits above or below the line. This default is about 4,900 digits.
 pub const default_max_bits = 16_384
 
 // The search for closed groups numbers its states and arrows in 30 bits. A state with no arrow out
