@@ -21,7 +21,6 @@ fn visits_if_balanced(state_count: Size, arrows: [Arrow], rates: [Nat]) -> List<
   if rates.size != state_count { return none }
   var departures = List.filled(state_count, Nat.zero()), arrivals = copy departures
   for at, arrow in arrows {
-    invariant departures.size == state_count and arrivals.size == state_count
     invariant every state in 0..state_count {
       departures[state].value() == traffic_from(state, arrows[..at], rates)
         and arrivals[state].value() == traffic_to(state, arrows[..at], rates)

@@ -110,14 +110,7 @@ pub fn proportions(parts: [Nat], max_bits: Size) -> List<Fraction> fails Overflo
   total = sum_of(parts)
   if total.is_zero() { panic("there's something to share") }
   var shares = List<Fraction>()
-  for at, part in parts {
-    invariant shares.size == at
-    invariant every i, share in shares {
-      share.is_ratio(parts[i].value(), total.value()) and share.fits(max_bits)
-    }
-
-    shares.push(limited(Fraction.of(part, total), max_bits))
-  }
+  for part in parts { shares.push(limited(Fraction.of(part, total), max_bits)) }
 
   proof shares_add_up(shares, parts, total.value())
   shares

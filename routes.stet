@@ -14,7 +14,6 @@ pub fn reached_from(state_count: Size, arrows: [Arrow], starts: [Int]) -> List<B
   var is_reached = List.filled(state_count, false), pending = copy starts
   proof starts_are_reached(arrows, starts)
   while pending.pop() is some(state) {
-    invariant is_reached.size == state_count
     invariant every each in pending {
       0 <= each < state_count and any_leads_to(arrows, starts, each)
     }
@@ -53,6 +52,7 @@ fn leading_to(state_count: Size, arrows: [Arrow], goals: [Int]) -> List<Bool> {
     prove every goal in goals {
       leads_to(backward, goal, state) == leads_to(arrows, state, goal)
     } by {
+      // A route in either direction, read from its end, is a route in the other.
       leads_back(arrows, backward, state, goal)
       leads_back(backward, arrows, goal, state)
     }
