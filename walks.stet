@@ -79,6 +79,14 @@ pub fn Chain.new(state_count: Size, arrows: [Arrow]) -> Chain
     result.state_count == state_count and result.arrows == arrows.filter(each => each.weight > 0)
   }
 
+  // A refusal names a fault that's really there.
+  claim (fails ChainTooLarge) == (state_count + arrows.size > max_chain_size)
+  claim if fails NegativeWeight(fault) { arrows.has(fault.arrow) and fault.arrow.weight < 0 }
+  claim if fails NoSuchState(fault) {
+    not 0 <= fault.state < state_count
+      and arrows.any(each => each.from == fault.state or each.to == fault.state)
+  }
+
   if state_count + arrows.size > max_chain_size { fail ChainTooLarge {} }
   for each in arrows {
     check_state(each.from, state_count)
@@ -100,6 +108,8 @@ pub fn Chain.new(state_count: Size, arrows: [Arrow]) -> Chain
 // Returns the position in `closed_groups` of the group that the state is in. Returns none if it's
 // in none, which means that every walk leaves it for good sooner or later.
 pub fn Chain.group_of(self, state: Int) -> Int? fails NoSuchState {
+  claim succeeds == @has_state(state)
+
   check_state(state, @state_count)
   @group_numbers[state]
 }
@@ -107,6 +117,7 @@ pub fn Chain.group_of(self, state: Int) -> Int? fails NoSuchState {
 // Returns the chance that a walk from `start` ends in each of the `closed_groups`.
 pub fn Chain.ending_chances(self, start: Int, max_bits: Size = default_max_bits) -> List<Fraction>
     fails NoSuchState | Overflow {
+  claim (fails NoSuchState) == not @has_state(start)
   claim if succeeds { result.size == @closed_groups.size and sums_to_one(result) }
   claim if succeeds { result.all(chance => chance.fits(max_bits)) }
 
@@ -133,6 +144,7 @@ pub fn Chain.expected_visits(
   start: Int,
   max_bits: Size = default_max_bits,
 ) -> List<Expectation> fails NoSuchState | Overflow {
+  claim (fails NoSuchState) == not @has_state(start)
   claim if succeeds {
     result.size == @state_count and result.all(visits => visits.fits(max_bits))
   }
@@ -151,10 +163,12 @@ pub fn Chain.expected_visits(
 // own steady state, start in that group.
 pub fn Chain.long_run_shares(self, start: Int, max_bits: Size = default_max_bits) -> List<Fraction>
     fails NoSuchState | Overflow {
+  claim (fails NoSuchState) == not @has_state(start)
   claim if succeeds {
     result.size == @state_count and result.all(share => share.fits(max_bits))
   }
 
+  check_state(start, @state_count)
   var shares = List.filled(@state_count, limited(Fraction(0), max_bits))
   for number, chance in @ending_chances(start, max_bits) {
     if chance.numerator.is_zero() { continue }
@@ -176,8 +190,9 @@ pub fn Chain.expected_steps(
   targets: [Int],
   max_bits: Size = default_max_bits,
 ) -> Expectation fails NoSuchState | Overflow {
-  spec are_states = 0 <= start < @state_count and targets.all(target => 0 <= target < @state_count)
+  spec are_states = @has_state(start) and targets.all(target => @has_state(target))
 
+  claim (fails NoSuchState) == not are_states
   claim (succeeds and result is :infinite)
     == (are_states and might_never_arrive(@state_count, @arrows, start, targets))
   claim if succeeds { result.fits(max_bits) }
@@ -203,6 +218,8 @@ fn Chain.tally_until_closed(self, start: Int, max_bits: Size) -> Tally {
 fn check_state(state: Int, state_count: Size) fails NoSuchState {
   if not 0 <= state < state_count { fail NoSuchState { state } }
 }
+
+pub spec fn Chain.has_state(self, state: Int) -> Bool { 0 <= state < @state_count }
 
 pub spec fn Expectation.fits(self, max_bits: Int) -> Bool {
   if self is :finite(count) { count.fits(max_bits) }

@@ -108,3 +108,15 @@ test "a time that's huge but finite overflows, and is never called infinite" {
   expect chain.expected_steps(0, [100], max_bits: 100) fails Overflow { max_bits: 100 }
   expect "{chain.expected_steps(0, [100])}" == "2535301200456458802993406410750"
 }
+
+test "a state that doesn't exist is reported as that, however tight the limit" {
+  chain = Chain(2, [Arrow(0, 1)])
+  state = each(-1, 2, Int.min_value(), Int.max_value())
+  max_bits = each(0, 1)
+  missing = NoSuchState { state }
+  expect chain.ending_chances(state, max_bits) fails NoSuchState(e) and e == missing
+  expect chain.expected_visits(state, max_bits) fails NoSuchState(e) and e == missing
+  expect chain.long_run_shares(state, max_bits) fails NoSuchState(e) and e == missing
+  expect chain.expected_steps(state, [1], max_bits) fails NoSuchState(e) and e == missing
+  expect chain.expected_steps(0, [0, state], max_bits) fails NoSuchState(e) and e == missing
+}
