@@ -1,5 +1,11 @@
 // Exact fractions that are never negative, and the limit on how large they may grow.
+part proofs/fraction
+
 import big { Nat }
+import ./divisor {
+  coprime_factors, coprime_products, coprime_sum, gcd_is_symmetric, gcd, gcd_scales,
+  greatest_common_divisor,
+}
 
 // A number needed more bits than the limit allows.
 pub data Overflow { max_bits: Size }
@@ -11,8 +17,18 @@ Overflow is Shown {
 // A fraction is always in lowest terms, so `==` compares values.
 pub type Fraction { pub readonly numerator: Nat, pub readonly denominator: Nat }
   where not denominator.is_zero()
+  claim gcd(@numerator.value(), @denominator.value()) == 1
 
 pub Fraction is Equal
+
+pub proof fn equal_values_are_equal(a: Fraction, b: Fraction) {
+  claim (a == b) == a.is_ratio(b.numerator.value(), b.denominator.value())
+
+  gcd_scales(a.numerator.value(), a.denominator.value(), b.denominator.value())
+  gcd_scales(b.numerator.value(), b.denominator.value(), a.denominator.value())
+  a.numerator.equals_by_value(b.numerator)
+  a.denominator.equals_by_value(b.denominator)
+}
 
 // It prints as "3/4", or as "3" if it's whole.
 pub Fraction is Shown {
@@ -31,12 +47,17 @@ pub fn Fraction.new(numerator: u64, denominator: u64 = 1) -> Fraction {
 pub fn Fraction.of(numerator: Nat, denominator: Nat) -> Fraction {
   require not denominator.is_zero()
   claim result.is_ratio(numerator.value(), denominator.value())
+  claim result.is_reduced_from(numerator.value(), denominator.value())
 
-  common = numerator.gcd(denominator)
-  Fraction {
-    numerator: divide_exactly(numerator, common),
-    denominator: divide_exactly(denominator, common),
+  common = greatest_common_divisor(numerator, denominator)
+  if common.to_u64() == 1 {
+    return Fraction { numerator: copy numerator, denominator: copy denominator }
   }
+
+  top = divide_exactly(numerator, common)
+  bottom = divide_exactly(denominator, common)
+  proof gcd_scales(top.value(), bottom.value(), common.value())
+  Fraction { numerator: top, denominator: bottom }
 }
 
 pub fn Fraction.whole(take number: Nat) -> Fraction {
@@ -51,10 +72,13 @@ pub fn Fraction.add(self, other: Fraction) -> Fraction {
     @denominator.value() * other.denominator.value(),
   )
 
-  Fraction.of(
-    @numerator.mul(other.denominator).add(other.numerator.mul(@denominator)),
-    @denominator.mul(other.denominator),
-  )
+  // Only a divisor of both denominators can cancel, which keeps the search for one short.
+  common = greatest_common_divisor(@denominator, other.denominator)
+  left = divide_exactly(@denominator, common)
+  right = divide_exactly(other.denominator, common)
+  sum = Fraction.of(@numerator.mul(right).add(other.numerator.mul(left)), common)
+  proof canceled_sum(self, other, left.value(), right.value(), sum)
+  Fraction { numerator: sum.numerator, denominator: sum.denominator.mul(left.mul(right)) }
 }
 
 pub fn Fraction.mul(self, other: Fraction) -> Fraction {
@@ -63,11 +87,23 @@ pub fn Fraction.mul(self, other: Fraction) -> Fraction {
     @denominator.value() * other.denominator.value(),
   )
 
-  Fraction.of(@numerator.mul(other.numerator), @denominator.mul(other.denominator))
+  // Canceling first finds the common divisors in numbers half as long.
+  left = Fraction.of(@numerator, other.denominator)
+  right = Fraction.of(other.numerator, @denominator)
+  proof canceled_product(self, other, left, right)
+  Fraction {
+    numerator: left.numerator.mul(right.numerator),
+    denominator: left.denominator.mul(right.denominator),
+  }
 }
 
 // Returns -1, 0 or 1 as this fraction is less than, equal to or greater than the other.
 pub fn Fraction.compare(self, other: Fraction) -> Int {
+  spec difference =
+    @numerator.value() * other.denominator.value() - other.numerator.value() * @denominator.value()
+
+  claim result == if difference < 0 { -1 } else if difference == 0 { 0 } else { 1 }
+
   @numerator.mul(other.denominator).compare(other.numerator.mul(@denominator))
 }
 
@@ -143,6 +179,10 @@ pub spec fn Fraction.is_ratio(self, top: Int, bottom: Int) -> Bool {
   @numerator.value() * bottom == top * @denominator.value()
 }
 
+pub spec fn Fraction.is_reduced_from(self, top: Int, bottom: Int) -> Bool {
+  top == gcd(top, bottom) * @numerator.value() and bottom == gcd(top, bottom) * @denominator.value()
+}
+
 pub spec fn Fraction.fits(self, max_bits: Int) -> Bool {
   big.bit_size(@numerator.value()) <= max_bits and big.bit_size(@denominator.value()) <= max_bits
 }
@@ -162,15 +202,4 @@ spec fn numerator_of_sum(fractions: [Fraction]) -> Int {
 spec fn denominator_of_sum(fractions: [Fraction]) -> Int {
   last = fractions.last() else return 1
   denominator_of_sum(fractions[..fractions.size - 1]) * last.denominator.value()
-}
-
-proof fn shares_add_up(shares: [Fraction], parts: [Nat], total: Int) {
-  require shares.size == parts.size
-  require every at, share in shares { share.is_ratio(parts[at].value(), total) }
-  claim numerator_of_sum(shares) * total
-    == parts.sum(part => part.value()) * denominator_of_sum(shares)
-
-  if shares.size > 0 {
-    shares_add_up(shares[..shares.size - 1], parts[..parts.size - 1], total)
-  }
 }

@@ -43,3 +43,14 @@ test "a float is only given if one is near" {
   expect Fraction.of(huge, huge.add(Nat.from_u64(1))).nearest_float() == 1.0
   expect Fraction.of(huge, Nat.from_u64(3)).nearest_float() is none
 }
+
+test "equal values are equal however they were reached, beyond 64 bits too" (
+  a: u64,
+  b: u64,
+  c: u64,
+) {
+  (x, y, z) = (Fraction(a, max(b, 1)), Fraction(b, max(c, 1)), Fraction(c, max(a, 1)))
+  expect x.add(y).mul(z) == z.mul(y).add(x.mul(z))
+  expect x.mul(y).mul(z).compare(x.mul(y.mul(z))) == 0
+  expect x.add(Fraction(1, 1 << 63)).compare(x) == 1
+}
