@@ -6,27 +6,22 @@ pub data Arrow { from: Int, to: Int, weight: Int }
 
 pub fn Arrow.new(from: Int, to: Int, weight: Int = 1) -> Arrow { Arrow { from, to, weight } }
 
-// Returns the arrows that leave each state. A state that has none gets one to itself, since a
-// walker stays there.
+// Returns the arrows that leave each state.
 pub fn by_state(state_count: Size, arrows: [Arrow]) -> List<List<Arrow>> {
-  claim result.size == state_count
-  claim every arrow in arrows {
-    0 <= arrow.from < state_count and result[arrow.from].has(arrow)
-  }
-
-  claim every state in 0..state_count {
-    every arrow in result[state] {
-      arrow.from == state and (arrow.to == state or arrows.has(arrow))
-    }
-  }
+  claim result.size == state_count and is_by_state(result, arrows)
 
   var outgoing = List.filled(state_count, List<Arrow>())
   for arrow in arrows { outgoing[arrow.from].push(arrow) }
-  for state in 0..state_count {
-    if outgoing[state].is_empty() { outgoing[state].push(Arrow(state, state)) }
-  }
-
   outgoing
+}
+
+pub spec fn is_by_state(outgoing: [List<Arrow>], arrows: [Arrow]) -> Bool {
+  every arrow in arrows {
+    0 <= arrow.from < outgoing.size and outgoing[arrow.from].has(arrow)
+  }
+    and every state in 0..outgoing.size {
+      every arrow in outgoing[state] { arrow.from == state and arrows.has(arrow) }
+    }
 }
 
 pub spec fn are_within(arrows: [Arrow], state_count: Int) -> Bool {

@@ -2,7 +2,7 @@
 // arithmetic.
 part proofs/routes
 
-import ./arrow { Arrow, are_within, by_state }
+import ./arrow { Arrow, are_within, by_state, is_by_state }
 
 // Returns a flag for each state, which says whether one of the starts leads to it.
 pub fn reached_from(state_count: Size, arrows: [Arrow], starts: [Int]) -> List<Bool> {
@@ -10,16 +10,40 @@ pub fn reached_from(state_count: Size, arrows: [Arrow], starts: [Int]) -> List<B
   claim result.size == state_count
   claim every state in 0..state_count { result[state] == any_leads_to(arrows, starts, state) }
 
-  outgoing = by_state(state_count, arrows)
-  var is_reached = List.filled(state_count, false), pending = copy starts
+  var is_reached = List.filled(state_count, false)
+  mark_reached(edit is_reached, by_state(state_count, arrows), proof_only(arrows), starts)
+  is_reached
+}
+
+// Marks all that the starts lead to. It doesn't search again from a state that's already marked.
+fn mark_reached(
+  edit is_reached: List<Bool>,
+  outgoing: [List<Arrow>],
+  arrows: ProofOnly<List<Arrow>>,
+  starts: [Int],
+) {
+  proved require are_within(arrows, outgoing.size), is_by_state(outgoing, arrows)
+  proved require every start in starts { 0 <= start < outgoing.size }
+  proved require is_reached.size == outgoing.size, is_closed(arrows, is_reached)
+  claim is_reached.size == outgoing.size and is_closed(arrows, is_reached)
+  claim every state in 0..outgoing.size {
+    is_reached[state] == ((old is_reached)[state] or any_leads_to(arrows, starts, state))
+  }
+
+  var pending = copy starts
   proof starts_are_reached(arrows, starts)
   while pending.pop() is some(state) {
+    invariant is_reached.size == outgoing.size
     invariant every each in pending {
-      0 <= each < state_count and any_leads_to(arrows, starts, each)
+      0 <= each < outgoing.size and any_leads_to(arrows, starts, each)
     }
 
-    invariant every each in 0..state_count {
-      if is_reached[each] { any_leads_to(arrows, starts, each) }
+    invariant every each in 0..outgoing.size {
+      if (old is_reached)[each] {
+        is_reached[each]
+      } else if is_reached[each] {
+        any_leads_to(arrows, starts, each)
+      }
     }
 
     invariant every start in starts { is_reached[start] or pending.has(start) }
@@ -36,7 +60,6 @@ pub fn reached_from(state_count: Size, arrows: [Arrow], starts: [Int]) -> List<B
   }
 
   proof nothing_else_is_reached(arrows, starts, is_reached)
-  is_reached
 }
 
 // Returns a flag for each state, which says whether it leads to one of the goals.
@@ -46,19 +69,67 @@ fn leading_to(state_count: Size, arrows: [Arrow], goals: [Int]) -> List<Bool> {
   claim every state in 0..state_count { result[state] == leads_to_any(arrows, state, goals) }
 
   backward = arrows.map(each => Arrow(each.to, each.from, each.weight))
-  prove every state in 0..state_count {
-    any_leads_to(backward, goals, state) == leads_to_any(arrows, state, goals)
-  } by {
-    prove every goal in goals {
-      leads_to(backward, goal, state) == leads_to(arrows, state, goal)
-    } by {
-      // A route in either direction, read from its end, is a route in the other.
-      leads_back(arrows, backward, state, goal)
-      leads_back(backward, arrows, goal, state)
-    }
-  }
+  proof leads_both_ways(arrows, backward)
 
   reached_from(state_count, backward, goals)
+}
+
+// Returns some states that every state leads to one of, and that don't lead to each other. That
+// makes them one state from each closed group.
+pub fn final_states(state_count: Size, arrows: [Arrow]) -> List<Int> {
+  proved require are_within(arrows, state_count)
+  claim every state in result { 0 <= state < state_count }
+  claim every state in 0..state_count { leads_to_any(arrows, state, result) }
+  claim none_leads_to_earlier(arrows, result) and none_leads_to_later(arrows, result)
+
+  // The first pass drops each state that leads to an earlier one, and the second to a later one.
+  backward = arrows.map(each => Arrow(each.to, each.from, each.weight))
+  incoming = by_state(state_count, backward)
+  states = List.filled_by(state_count, state => state)
+  first = not_reached_earlier(incoming, proof_only(backward), states)
+  second = not_reached_earlier(incoming, proof_only(backward), first.reversed())
+  proof leads_both_ways(arrows, backward)
+  prove every state in 0..state_count { any_leads_to(backward, second, state) } by {
+    prove states[state] == state
+    prove every each in first { first.reversed().has(each) }
+    reached_in_two_stages(backward, second, first, state)
+  }
+
+  second
+}
+
+// Keeps each candidate that none of those before it leads to.
+fn not_reached_earlier(
+  outgoing: [List<Arrow>],
+  arrows: ProofOnly<List<Arrow>>,
+  candidates: [Int],
+) -> List<Int> {
+  proved require are_within(arrows, outgoing.size), is_by_state(outgoing, arrows)
+  proved require every state in candidates { 0 <= state < outgoing.size }
+  claim every state in result { candidates.has(state) }
+  claim every state in candidates { any_leads_to(arrows, result, state) }
+  claim none_leads_to_later(arrows, result)
+  claim if none_leads_to_earlier(arrows, candidates) { none_leads_to_earlier(arrows, result) }
+
+  var is_reached = List.filled(outgoing.size, false), kept = List<Int>()
+  for at, state in candidates {
+    invariant is_reached.size == outgoing.size and is_closed(arrows, is_reached)
+    invariant every each in 0..outgoing.size {
+      is_reached[each] == any_leads_to(arrows, kept, each)
+    }
+
+    invariant every each in kept { candidates[..at].has(each) }
+    invariant every each in candidates[..at] { is_reached[each] }
+    invariant none_leads_to_later(arrows, kept)
+    invariant if none_leads_to_earlier(arrows, candidates) { none_leads_to_earlier(arrows, kept) }
+
+    if is_reached[state] { continue }
+    proof starts_are_reached(arrows, [state])
+    mark_reached(edit is_reached, outgoing, arrows, [state])
+    kept.push(state)
+  }
+
+  kept
 }
 
 // Returns the arrows that a walk can take if it stops at the first target that it comes to.
@@ -122,4 +193,16 @@ pub spec fn any_leads_to(arrows: [Arrow], starts: [Int], to: Int) -> Bool {
 
 pub spec fn leads_to_any(arrows: [Arrow], from: Int, goals: [Int]) -> Bool {
   any goal in goals { leads_to(arrows, from, goal) }
+}
+
+pub spec fn none_leads_to_later(arrows: [Arrow], states: [Int]) -> Bool {
+  every later in 0..states.size {
+    every earlier in 0..later { not leads_to(arrows, states[earlier], states[later]) }
+  }
+}
+
+pub spec fn none_leads_to_earlier(arrows: [Arrow], states: [Int]) -> Bool {
+  every later in 0..states.size {
+    every earlier in 0..later { not leads_to(arrows, states[later], states[earlier]) }
+  }
 }

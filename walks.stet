@@ -18,8 +18,8 @@ pub type Overflow = fraction.Overflow
 // needs more than `max_bits` bits above or below the line. This default is about 4,900 digits.
 pub const default_max_bits = 16_384
 
-// The search for closed groups numbers its states and arrows in 30 bits. A state with no arrow out
-// is given one, so this limit is on both together.
+// This limit is on states and arrows together. It keeps them within what a Map holds, and keeps
+// elimination's products of two counts within an Int.
 pub const max_chain_size = 1 << 30
 
 pub data NoSuchState { state: Int }
@@ -96,7 +96,7 @@ pub fn Chain.new(state_count: Size, arrows: [Arrow]) -> Chain
 
   possible = arrows.filter(each => each.weight > 0)
   outgoing = by_state(state_count, possible)
-  found = closed_groups(outgoing)
+  found = closed_groups(possible, outgoing)
   var group_numbers = List<Int?>.filled(state_count, none)
   for number, group in found {
     for state in group.states { group_numbers[state] = number }
@@ -173,7 +173,9 @@ pub fn Chain.long_run_shares(self, start: Int, max_bits: Size = default_max_bits
   for number, chance in @ending_chances(start, max_bits) {
     if chance.numerator.is_zero() { continue }
     states = @closed_groups[number].states
-    visits = visits_among(states, states.flat_map(state => @outgoing[state]), max_bits)
+    inside = states.flat_map(state => @outgoing[state])
+    stay = [Arrow(states[0], states[0])]
+    visits = visits_among(states, if inside.is_empty() { stay[..] } else { inside[..] }, max_bits)
     for at, share in proportions(visits, max_bits) {
       shares[states[at]] = limited(chance.mul(share), max_bits)
     }

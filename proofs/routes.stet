@@ -94,3 +94,60 @@ proof fn leads_back(arrows: [Arrow], backward: [Arrow], from: Int, to: Int) {
     route_leads(backward, Route { states: route.states.reversed() }, to, from)
   }
 }
+
+// A route in either direction, read from its end, is a route in the other.
+proof fn leads_both_ways(arrows: [Arrow], backward: [Arrow]) {
+  require backward.size == arrows.size
+  require every i, each in arrows { backward[i].from == each.to and backward[i].to == each.from }
+  claim every from: Int {
+    every to: Int { leads_to(arrows, from, to) == leads_to(backward, to, from) }
+  }
+
+  prove every from: Int {
+    every to: Int { leads_to(arrows, from, to) == leads_to(backward, to, from) }
+  } by {
+    leads_back(arrows, backward, from, to)
+    leads_back(backward, arrows, to, from)
+  }
+}
+
+pub proof fn routes_join(
+  arrows: [Arrow],
+  first: Route,
+  second: Route,
+  from: Int,
+  via: Int,
+  to: Int,
+) {
+  require is_route(arrows, first.states, from, via), is_route(arrows, second.states, via, to)
+  claim is_route(arrows, first.states + second.states[1..], from, to)
+}
+
+pub proof fn leads_on(arrows: [Arrow], from: Int, via: Int, to: Int) {
+  claim if leads_to(arrows, from, via) and leads_to(arrows, via, to) { leads_to(arrows, from, to) }
+
+  prove every first: Route {
+    if is_route(arrows, first.states, from, via) and leads_to(arrows, via, to) {
+      leads_to(arrows, from, to)
+    }
+  } by {
+    prove every second: Route {
+      if is_route(arrows, second.states, via, to) { leads_to(arrows, from, to) }
+    } by {
+      routes_join(arrows, first, second, from, via, to)
+      route_leads(arrows, Route { states: first.states + second.states[1..] }, from, to)
+    }
+  }
+}
+
+proof fn reached_in_two_stages(arrows: [Arrow], starts: [Int], stages: [Int], to: Int) {
+  require every stage in stages { any_leads_to(arrows, starts, stage) }
+  require any_leads_to(arrows, stages, to)
+  claim any_leads_to(arrows, starts, to)
+
+  if stages.first_where(stage => leads_to(arrows, stage, to)) is some(stage) {
+    if starts.first_where(start => leads_to(arrows, start, stage)) is some(start) {
+      leads_on(arrows, start, stage, to)
+    }
+  }
+}
