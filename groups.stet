@@ -1,7 +1,12 @@
 // Finds a chain's closed groups and their periods. These depend only on which arrows there are,
 // and not on their weights.
-import ./arrow { Arrow, is_by_state, are_within }
-import ./routes { final_states }
+part proofs/groups
+
+import ./arrow { Arrow, are_within, is_by_state }
+import ./routes {
+  Route, final_states, is_route, leads_on, leads_to, leads_to_any, none_leads_to_earlier,
+  none_leads_to_later, one_more_step, route_leads, stays_among,
+}
 
 // States that all lead to each other, and to no other. They're in ascending order. Every round trip
 // in the group takes a multiple of `period` steps, and that's true of no larger number.
@@ -10,30 +15,182 @@ pub data ClosedGroup { states: List<Int>, period: Int }
 // Returns the closed groups in the order of their lowest states.
 pub fn closed_groups(arrows: [Arrow], outgoing: [List<Arrow>]) -> List<ClosedGroup> {
   proved require are_within(arrows, outgoing.size), is_by_state(outgoing, arrows)
+  claim are_closed_groups(outgoing.size, arrows, result)
 
-  final_states(outgoing.size, arrows)
-    .map(root => group_around(outgoing, root))
-    .sorted_by(group => group.states[0])
+  roots = final_states(outgoing.size, arrows)
+  var groups = List<ClosedGroup>()
+  for at, root in roots {
+    invariant groups.size == at
+    invariant every i in 0..at {
+      is_reach_of(outgoing.size, arrows, roots[i], groups[i].states)
+    }
+
+    groups.push(group_around(outgoing, proof_only(arrows), root))
+  }
+
+  proof reaches_are_groups(outgoing.size, arrows, roots, groups)
+  spec unsorted = groups
+  groups.sort_by(group => group.states[0])
+  proof sorted_groups(outgoing.size, arrows, unsorted, groups)
+  groups
+}
+
+// Returns the position of each state's group, if it's in one.
+pub fn group_numbers(
+  state_count: Size,
+  arrows: ProofOnly<List<Arrow>>,
+  groups: [ClosedGroup],
+) -> List<Int?> {
+  proved require are_closed_groups(state_count, arrows, groups)
+  claim result.size == state_count and are_group_numbers(groups, result)
+
+  var numbers = List<Int?>.filled(state_count, none)
+  for number, group in groups {
+    invariant numbers.size == state_count
+    invariant every state, each in numbers {
+      if each is some(at) { 0 <= at < groups.size and groups[at].states.has(state) }
+    }
+
+    invariant every at in 0..number {
+      every state in groups[at].states { numbers[state] is not none }
+    }
+
+    for done, state in group.states {
+      invariant numbers.size == state_count
+      invariant every other, each in numbers {
+        if each is some(at) { 0 <= at < groups.size and groups[at].states.has(other) }
+      }
+
+      invariant every at in 0..number {
+        every other in groups[at].states { numbers[other] is not none }
+      }
+
+      invariant every other in group.states[..done] { numbers[other] is not none }
+
+      numbers[state] = number
+    }
+  }
+
+  prove every at in 0..groups.size {
+    every state in groups[at].states { numbers[state] == at }
+  } by {
+    if numbers[state] is some(found) {
+      groups_are_apart(state_count, arrows, groups, state, at, found)
+    }
+  }
+
+  numbers
 }
 
 // A search gives each state its distance from the root. An arrow's slack is how much longer the way
 // to its end is if it goes through that arrow. A round trip's length is the sum of its arrows'
 // slacks, and each slack is the difference of two round trips, so both have the same divisors.
-fn group_around(outgoing: [List<Arrow>], root: Int) -> ClosedGroup {
-  var distances = Map.of_pairs([(root, 0)]), queue = Deque<Int>(), period = 0
-  queue.push_back(root)
-  while queue.pop_front() is some(state) {
-    through_here = distances[state] + 1
+fn group_around(outgoing: [List<Arrow>], arrows: ProofOnly<List<Arrow>>, root: Int) -> ClosedGroup {
+  proved require are_within(arrows, outgoing.size), is_by_state(outgoing, arrows)
+  proved require 0 <= root < outgoing.size
+  claim is_reach_of(outgoing.size, arrows, root, result.states)
+
+  distances = distances_from(outgoing, arrows, root)
+  states = distances.keys().sorted()
+  var period = 0
+  for state in states {
     for arrow in outgoing[state] {
-      if distances.get(arrow.to) is some(distance) {
-        period = period.gcd(through_here - distance)
-      } else {
-        distances[arrow.to] = through_here
-        queue.push_back(arrow.to)
-      }
+      period = period.gcd(distances[state] + 1 - distances[arrow.to])
     }
   }
 
   // A state with no arrow out keeps its walker, which is a round trip of one step.
-  ClosedGroup { states: distances.keys().sorted(), period: max(period, 1) }
+  ClosedGroup { states, period: max(period, 1) }
+}
+
+// Returns the length of some route to each state that the root leads to.
+fn distances_from(
+  outgoing: [List<Arrow>],
+  arrows: ProofOnly<List<Arrow>>,
+  root: Int,
+) -> Map<Int, Int> {
+  proved require are_within(arrows, outgoing.size), is_by_state(outgoing, arrows)
+  proved require 0 <= root < outgoing.size
+  claim result.has(root)
+  claim every state, _ in result { 0 <= state < outgoing.size and leads_to(arrows, root, state) }
+  claim every each in arrows {
+    if result.has(each.from) { result.has(each.to) }
+  }
+
+  var distances = Map<Int, Int>(), pending: List<Int> = [root]
+  distances[root] = 0
+  proof route_leads(arrows, Route { states: [root] }, root, root)
+  while pending.pop() is some(state) {
+    invariant distances.has(root) and every each in pending { distances.has(each) }
+    invariant every each, _ in distances {
+      0 <= each < outgoing.size and leads_to(arrows, root, each)
+    }
+
+    invariant every each in arrows {
+      if distances.has(each.from) { distances.has(each.to) or pending.has(each.from) }
+    }
+
+    through_here = distances[state] + 1
+    for at, arrow in outgoing[state] {
+      invariant distances.has(root)
+        and distances.has(state)
+        and every each in pending { distances.has(each) }
+      invariant every each, _ in distances {
+        0 <= each < outgoing.size and leads_to(arrows, root, each)
+      }
+
+      invariant every each in outgoing[state][..at] { distances.has(each.to) }
+      invariant every each in arrows {
+        if distances.has(each.from) and each.from != state {
+          distances.has(each.to) or pending.has(each.from)
+        }
+      }
+
+      if distances.has(arrow.to) { continue }
+      proof one_more_step(arrows, root, state, arrow.to)
+      distances[arrow.to] = through_here
+      pending.push(arrow.to)
+    }
+  }
+
+  distances
+}
+
+// A walker can never leave these states, and can get from each of them to every other.
+pub spec fn is_closed_group(arrows: [Arrow], states: [Int]) -> Bool {
+  states.size > 0
+    and every each in arrows {
+      if states.has(each.from) { states.has(each.to) }
+    }
+    and every from in states {
+      every to in states { leads_to(arrows, from, to) }
+    }
+}
+
+// Each group is closed, they're in order with none twice, and every state leads to one of them.
+pub spec fn are_closed_groups(state_count: Int, arrows: [Arrow], groups: [ClosedGroup]) -> Bool {
+  every group in groups {
+    is_closed_group(arrows, group.states) and are_ascending_states(state_count, group.states)
+  }
+    and every later in 0..groups.size {
+      every earlier in 0..later { groups[earlier].states[0] < groups[later].states[0] }
+    }
+    and every state in 0..state_count {
+      any group in groups { leads_to(arrows, state, group.states[0]) }
+    }
+}
+
+pub spec fn are_ascending_states(state_count: Int, states: [Int]) -> Bool {
+  every state in states { 0 <= state < state_count } and every later in 0..states.size {
+    every earlier in 0..later { states[earlier] < states[later] }
+  }
+}
+
+pub spec fn are_group_numbers(groups: [ClosedGroup], numbers: [Int?]) -> Bool {
+  every state, number in numbers {
+    if number is some(at) { 0 <= at < groups.size and groups[at].states.has(state) }
+  }
+    and every at in 0..groups.size {
+      every state in groups[at].states { 0 <= state < numbers.size and numbers[state] == at }
+    }
 }

@@ -5,8 +5,13 @@ pub module
 import big { Nat }
 import ./arrow { are_within, by_state }
 import ./fraction { limited, proportions, sum_of, sums_to_one }
-import ./groups { closed_groups }
-import ./routes { arrows_until, can_get_lost, might_never_arrive, reached_from }
+import ./groups {
+  are_closed_groups, are_group_numbers, closed_groups, group_numbers, is_closed_group,
+  shared_state_joins,
+}
+import ./routes {
+  arrows_until, can_get_lost, leads_to, might_never_arrive, reached_from, stays_among,
+}
 import ./tally { Tally, tally_walks, visits_among }
 
 pub type Arrow = arrow.Arrow
@@ -66,6 +71,25 @@ pub type Chain {
   claim every each in @arrows {
     0 <= each.from < @state_count and 0 <= each.to < @state_count
   }
+  // A walker can never leave a group, and can get from each of its states to every other. Every
+  // state leads to a group.
+  claim are_closed_groups(@state_count, @arrows, @closed_groups)
+  claim @group_numbers.size == @state_count and are_group_numbers(@closed_groups, @group_numbers)
+
+// Any states that make a closed group are listed as one.
+pub proof fn no_group_is_missed(chain: Chain, states: [Int]) {
+  require is_closed_group(chain.arrows, states), chain.has_state(states[0])
+  claim any group in chain.closed_groups {
+    every state in states { group.states.has(state) }
+      and every state in group.states { states.has(state) }
+  }
+
+  if chain.closed_groups.first_where(group => leads_to(chain.arrows, states[0], group.states[0]))
+      is some(group) {
+    stays_among(chain.arrows, states, states[0])
+    shared_state_joins(chain.arrows, states, group.states, group.states[0])
+  }
+}
 
 // The states are numbered from 0. Arrows between the same two states add up, and a walker stays
 // forever in a state that has no weight on any arrow out.
@@ -97,18 +121,19 @@ pub fn Chain.new(state_count: Size, arrows: [Arrow]) -> Chain
   possible = arrows.filter(each => each.weight > 0)
   outgoing = by_state(state_count, possible)
   found = closed_groups(possible, outgoing)
-  var group_numbers = List<Int?>.filled(state_count, none)
-  for number, group in found {
-    for state in group.states { group_numbers[state] = number }
-  }
-
-  Chain { state_count, arrows: possible, closed_groups: found, outgoing, group_numbers }
+  numbers = group_numbers(state_count, proof_only(possible), found)
+  Chain { state_count, arrows: possible, closed_groups: found, outgoing, group_numbers: numbers }
 }
 
 // Returns the position in `closed_groups` of the group that the state is in. Returns none if it's
 // in none, which means that every walk leaves it for good sooner or later.
 pub fn Chain.group_of(self, state: Int) -> Int? fails NoSuchState {
   claim succeeds == @has_state(state)
+  claim if succeeds {
+    every number, group in @closed_groups { group.states.has(state) == (result == number) }
+  }
+
+  claim if succeeds and result is some(number) { 0 <= number < @closed_groups.size }
 
   check_state(state, @state_count)
   @group_numbers[state]

@@ -1,7 +1,7 @@
 // Lemmas about routes.
 part of routes
 
-proof fn route_leads(arrows: [Arrow], route: Route, from: Int, to: Int) {
+pub proof fn route_leads(arrows: [Arrow], route: Route, from: Int, to: Int) {
   require is_route(arrows, route.states, from, to)
   claim leads_to(arrows, from, to)
 }
@@ -14,7 +14,7 @@ proof fn starts_are_reached(arrows: [Arrow], starts: [Int]) {
   }
 }
 
-proof fn one_more_step(arrows: [Arrow], from: Int, via: Int, to: Int) {
+pub proof fn one_more_step(arrows: [Arrow], from: Int, via: Int, to: Int) {
   require leads_to(arrows, from, via), has_step(arrows, via, to)
   claim leads_to(arrows, from, to)
 
@@ -150,4 +150,45 @@ proof fn reached_in_two_stages(arrows: [Arrow], starts: [Int], stages: [Int], to
       leads_on(arrows, start, stage, to)
     }
   }
+}
+
+pub proof fn stays_among(arrows: [Arrow], states: [Int], from: Int) {
+  require states.has(from),
+    every each in arrows {
+      if states.has(each.from) { states.has(each.to) }
+    }
+
+  claim every to: Int {
+    if leads_to(arrows, from, to) { states.has(to) }
+  }
+
+  prove every to: Int {
+    if leads_to(arrows, from, to) { states.has(to) }
+  } by {
+    prove every route: Route {
+      if is_route(arrows, route.states, from, to) { states.has(to) }
+    } by {
+      route_stays_among(arrows, states, route.states, from, to, route.states.size - 1)
+    }
+  }
+}
+
+pub proof fn route_stays_among(
+  arrows: [Arrow],
+  states: [Int],
+  route: [Int],
+  from: Int,
+  to: Int,
+  at: Int,
+) {
+  require states.has(from),
+    every each in arrows {
+      if states.has(each.from) { states.has(each.to) }
+    }
+
+  require is_route(arrows, route, from, to), 0 <= at < route.size
+  claim states.has(route[at])
+  decreases at
+
+  if at > 0 { route_stays_among(arrows, states, route, from, to, at - 1) }
 }

@@ -1,6 +1,6 @@
 // Runs large chains of several shapes, whose answers are known from theory, and prints their times.
 import random
-import walks { Arrow, Chain, Fraction, Overflow }
+import walks { Arrow, Chain, ClosedGroup, Fraction, Overflow }
 
 data WrongAnswer {}
 
@@ -8,6 +8,7 @@ fn main() {
   timed("a fair game with 100,000 states", fair_game)
   timed("an unfair game that overflows", unfair_game)
   timed("a ring of 100,000 states", ring)
+  timed("one-way paths of 100,000 states, up and down", paths)
   timed("a hub with 50,000 spokes", hub)
   timed("20,000 closed groups", many_groups)
   timed("a 30 by 30 grid", () => grid(30))
@@ -49,6 +50,14 @@ fn ring() -> Bool {
   chain = Chain(size, List.filled_by(size, state => Arrow(state, (state + 1) % size, 6)))
   chain.closed_groups[0].period == size
     and chain.long_run_shares(0).all(share => share == Fraction(1, 100_000))
+}
+
+// A search that began anew from each state would take quadratic time on one of these.
+fn paths() -> Bool {
+  up = Chain(100_000, List.filled_by(99_999, state => Arrow(state, state + 1)))
+  down = Chain(100_000, List.filled_by(99_999, state => Arrow(state + 1, state)))
+  up.closed_groups == [ClosedGroup { states: [99_999], period: 1 }]
+    and down.closed_groups == [ClosedGroup { states: [0], period: 1 }]
 }
 
 // Each spoke splits its walkers between the two ends, and the next spoke splits them the other way.
