@@ -29,3 +29,7 @@ pub spec fn are_within(arrows: [Arrow], state_count: Int) -> Bool {
     0 <= arrow.from < state_count and 0 <= arrow.to < state_count
   }
 }
+
+pub spec fn has_exit(arrows: [Arrow], state: Int) -> Bool {
+  any arrow in arrows { arrow.from == state }
+}

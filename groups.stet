@@ -1,11 +1,12 @@
 // Finds a chain's closed groups and their periods. These depend only on which arrows there are,
 // and not on their weights.
-part proofs/groups
+part proofs/groups, proofs/periods
 
-import ./arrow { Arrow, are_within, is_by_state }
+import ./arrow { Arrow, are_within, has_exit, is_by_state }
+import ./divisor { divides, divides_combination, divides_is_transitive }
 import ./routes {
-  Route, final_states, is_route, leads_on, leads_to, leads_to_any, none_leads_to_earlier,
-  none_leads_to_later, one_more_step, route_leads, stays_among,
+  has_step, routes_join, route_stays_among, Route, final_states, is_route, leads_on, leads_to,
+  leads_to_any, none_leads_to_earlier, none_leads_to_later, one_more_step, route_leads, stays_among,
 }
 
 // States that all lead to each other, and to no other. They're in ascending order. Every round trip
@@ -16,11 +17,16 @@ pub data ClosedGroup { states: List<Int>, period: Int }
 pub fn closed_groups(arrows: [Arrow], outgoing: [List<Arrow>]) -> List<ClosedGroup> {
   proved require are_within(arrows, outgoing.size), is_by_state(outgoing, arrows)
   claim are_closed_groups(outgoing.size, arrows, result)
+  claim every group in result { has_right_period(arrows, group) }
 
   roots = final_states(outgoing.size, arrows)
   var groups = List<ClosedGroup>()
   for at, root in roots {
     invariant groups.size == at
+    invariant every group in groups {
+      if is_closed_group(arrows, group.states) { has_right_period(arrows, group) }
+    }
+
     invariant every i in 0..at {
       is_reach_of(outgoing.size, arrows, roots[i], groups[i].states)
     }
@@ -82,25 +88,60 @@ pub fn group_numbers(
   numbers
 }
 
-// A search gives each state its distance from the root. An arrow's slack is how much longer the way
-// to its end is if it goes through that arrow. A round trip's length is the sum of its arrows'
-// slacks, and each slack is the difference of two round trips, so both have the same divisors.
 fn group_around(outgoing: [List<Arrow>], arrows: ProofOnly<List<Arrow>>, root: Int) -> ClosedGroup {
   proved require are_within(arrows, outgoing.size), is_by_state(outgoing, arrows)
   proved require 0 <= root < outgoing.size
   claim is_reach_of(outgoing.size, arrows, root, result.states)
+  claim if is_closed_group(arrows, result.states) { has_right_period(arrows, result) }
 
   distances = distances_from(outgoing, arrows, root)
   states = distances.keys().sorted()
-  var period = 0
-  for state in states {
-    for arrow in outgoing[state] {
-      period = period.gcd(distances[state] + 1 - distances[arrow.to])
+  divisor = divisor_of_slacks(outgoing, arrows, states, distances)
+  proof slacks_give_period(arrows, states, root, distances, divisor)
+
+  // A state with no arrow out keeps its walker, which is a round trip of one step.
+  ClosedGroup { states, period: max(divisor, 1) }
+}
+
+// An arrow's slack is how much longer the way from the root to its end is if it goes through that
+// arrow. A round trip's length is the sum of its arrows' slacks, and each slack is the difference
+// of two round trips, so both have the same divisors.
+fn divisor_of_slacks(
+  outgoing: [List<Arrow>],
+  arrows: ProofOnly<List<Arrow>>,
+  states: [Int],
+  distances: Map<Int, Int>,
+) -> Int {
+  proved require is_by_state(outgoing, arrows)
+  claim is_divisor_of_slacks(result, arrows, states, distances)
+
+  var common = 0
+  inside = states.flat_map(state => outgoing[state])
+  for at, arrow in inside {
+    invariant common >= 0
+      and (common == 0) == (every each in inside[..at] { slack(each, distances) == 0 })
+    invariant every divisor: Int {
+      divides(divisor, common)
+        == (divisor > 0 and every each in inside[..at] { divides(divisor, slack(each, distances)) })
+    }
+
+    spec before = common
+    gap = distances[arrow.from] + 1 - distances[arrow.to]
+    common = common.gcd(gap)
+    prove every divisor: Int {
+      divides(divisor, common) == (divides(divisor, before) and divides(divisor, gap))
+    } by {
+      divides_is_transitive(divisor, common, before)
+      divides_is_transitive(divisor, common, gap)
     }
   }
 
-  // A state with no arrow out keeps its walker, which is a round trip of one step.
-  ClosedGroup { states, period: max(period, 1) }
+  prove every each in inside { arrows.has(each) and states.has(each.from) }
+  prove every each in arrows {
+    if states.has(each.from) { inside.has(each) }
+  }
+
+  common
 }
 
 // Returns the length of some route to each state that the root leads to.
@@ -113,14 +154,16 @@ fn distances_from(
   proved require 0 <= root < outgoing.size
   claim result.has(root)
   claim every state, _ in result { 0 <= state < outgoing.size and leads_to(arrows, root, state) }
+  claim are_distances(arrows, root, result)
   claim every each in arrows {
     if result.has(each.from) { result.has(each.to) }
   }
 
   var distances = Map<Int, Int>(), pending: List<Int> = [root]
   distances[root] = 0
-  proof route_leads(arrows, Route { states: [root] }, root, root)
+  proof route_takes_steps(arrows, Route { states: [root] }, root, root)
   while pending.pop() is some(state) {
+    invariant are_distances(arrows, root, distances)
     invariant distances.has(root) and every each in pending { distances.has(each) }
     invariant every each, _ in distances {
       0 <= each < outgoing.size and leads_to(arrows, root, each)
@@ -139,6 +182,7 @@ fn distances_from(
         0 <= each < outgoing.size and leads_to(arrows, root, each)
       }
 
+      invariant are_distances(arrows, root, distances) and distances[state] + 1 == through_here
       invariant every each in outgoing[state][..at] { distances.has(each.to) }
       invariant every each in arrows {
         if distances.has(each.from) and each.from != state {
@@ -148,6 +192,7 @@ fn distances_from(
 
       if distances.has(arrow.to) { continue }
       proof one_more_step(arrows, root, state, arrow.to)
+      proof one_step_further(arrows, root, state, arrow.to, distances[state])
       distances[arrow.to] = through_here
       pending.push(arrow.to)
     }
@@ -193,4 +238,24 @@ pub spec fn are_group_numbers(groups: [ClosedGroup], numbers: [Int?]) -> Bool {
     and every at in 0..groups.size {
       every state in groups[at].states { 0 <= state < numbers.size and numbers[state] == at }
     }
+}
+
+// The numbers that divide the period are just those that divide every round trip, so it's their
+// greatest common divisor. A state with no arrow out has a period of 1.
+pub spec fn has_right_period(arrows: [Arrow], group: ClosedGroup) -> Bool {
+  if group.states.any(state => has_exit(arrows, state)) {
+    group.period > 0 and every divisor: Int {
+      divides(divisor, group.period) == divides_round_trips(divisor, arrows, group.states)
+    }
+  } else {
+    group.period == 1
+  }
+}
+
+pub spec fn divides_round_trips(divisor: Int, arrows: [Arrow], states: [Int]) -> Bool {
+  every state in states {
+    every trip: Route {
+      if is_route(arrows, trip.states, state, state) { divides(divisor, trip.states.size - 1) }
+    }
+  }
 }

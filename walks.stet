@@ -6,8 +6,8 @@ import big { Nat }
 import ./arrow { are_within, by_state }
 import ./fraction { limited, proportions, sum_of, sums_to_one }
 import ./groups {
-  are_closed_groups, are_group_numbers, closed_groups, group_numbers, is_closed_group,
-  shared_state_joins,
+  are_closed_groups, are_group_numbers, closed_groups, group_numbers, has_right_period,
+  is_closed_group, shared_state_joins,
 }
 import ./routes {
   arrows_until, can_get_lost, leads_to, might_never_arrive, reached_from, stays_among,
@@ -74,6 +74,8 @@ pub type Chain {
   // A walker can never leave a group, and can get from each of its states to every other. Every
   // state leads to a group.
   claim are_closed_groups(@state_count, @arrows, @closed_groups)
+  // A group's period is the greatest common divisor of the lengths of its round trips.
+  claim every group in @closed_groups { has_right_period(@arrows, group) }
   claim @group_numbers.size == @state_count and are_group_numbers(@closed_groups, @group_numbers)
 
 // Any states that make a closed group are listed as one.

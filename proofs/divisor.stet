@@ -25,6 +25,14 @@ pub proof fn divides_combination(divisor: Int, x: Int, times_x: Int, y: Int, tim
   }
 }
 
+pub proof fn divides_is_transitive(divisor: Int, middle: Int, number: Int) {
+  claim if divides(divisor, middle) and divides(middle, number) { divides(divisor, number) }
+
+  if divides(middle, number) {
+    divides_combination(divisor, middle, number / middle, middle, 0)
+  }
+}
+
 proof fn divides_multiple(divisor: Int, times: Int) {
   require divisor > 0
   claim divides(divisor, times * divisor)
