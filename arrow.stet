@@ -15,6 +15,16 @@ pub fn by_state(state_count: Size, arrows: [Arrow]) -> List<List<Arrow>> {
   outgoing
 }
 
+// Returns a flag for each state, which says whether an arrow leaves it.
+pub fn exits(state_count: Size, arrows: [Arrow]) -> List<Bool> {
+  claim result.size == state_count
+  claim every state in 0..state_count { result[state] == has_exit(arrows, state) }
+
+  var flags = List.filled(state_count, false)
+  for arrow in arrows { flags[arrow.from] = true }
+  flags
+}
+
 pub spec fn is_by_state(outgoing: [List<Arrow>], arrows: [Arrow]) -> Bool {
   every arrow in arrows {
     0 <= arrow.from < outgoing.size and outgoing[arrow.from].has(arrow)

@@ -4,6 +4,7 @@
 import big { Nat }
 import ./arrow { Arrow }
 import ./elimination { balancing_rates }
+import ./fraction { Overflow }
 
 // Returns whole numbers that are in proportion to the visits to each state, in the long run.
 pub fn relative_visits(state_count: Size, arrows: [Arrow], max_bits: Size) -> List<Nat> {
@@ -19,20 +20,46 @@ fn visits_if_balanced(state_count: Size, arrows: [Arrow], rates: [Nat]) -> List<
   claim if result is some(visits) { is_balanced(state_count, arrows, rates, visits) }
 
   if rates.size != state_count { return none }
-  var departures = List.filled(state_count, Nat.zero()), arrivals = copy departures
+  Traffic { departures, arrivals } = traffic(arrows, rates)
+  if departures != arrivals or departures.any(count => count.is_zero()) { return none }
+  departures
+}
+
+pub data Traffic { departures: List<Nat>, arrivals: List<Nat> }
+
+// Adds up what leaves and enters each state, if an arrow carries its weight times the rate of the
+// state that it leaves.
+pub fn traffic(arrows: [Arrow], rates: [Nat]) -> Traffic {
+  claim result.departures.size == rates.size and result.arrivals.size == rates.size
+  claim every state in 0..rates.size {
+    result.departures[state].value() == traffic_from(state, arrows, rates)
+      and result.arrivals[state].value() == traffic_to(state, arrows, rates)
+  }
+
+  var departures = List.filled(rates.size, Nat.zero()), arrivals = copy departures
   for at, arrow in arrows {
-    invariant every state in 0..state_count {
+    invariant every state in 0..rates.size {
       departures[state].value() == traffic_from(state, arrows[..at], rates)
         and arrivals[state].value() == traffic_to(state, arrows[..at], rates)
     }
 
-    traffic = rates[arrow.from].mul(Nat.from_u64(u64(arrow.weight)))
-    departures[arrow.from] = departures[arrow.from].add(traffic)
-    arrivals[arrow.to] = arrivals[arrow.to].add(traffic)
+    carried = rates[arrow.from].mul(Nat.from_u64(u64(arrow.weight)))
+    departures[arrow.from] = departures[arrow.from].add(carried)
+    arrivals[arrow.to] = arrivals[arrow.to].add(carried)
   }
 
-  if departures != arrivals or departures.any(count => count.is_zero()) { return none }
-  departures
+  Traffic { departures, arrivals }
+}
+
+// Proposes rates for some states that all lead to each other, and leaves the other rates alone.
+// Nothing is proved about them, so they have to be checked.
+pub fn propose_rates(edit rates: List<Nat>, states: [Int], arrows: [Arrow], max_bits: Size)
+    fails Overflow {
+  positions = Map.of_pairs(List.filled_by(states.size, at => (states[at], at)))
+  renumbered = arrows.map(arrow => Arrow(positions[arrow.from], positions[arrow.to], arrow.weight))
+  for at, rate in take balancing_rates(states.size, renumbered, max_bits) {
+    rates[states[at]] = rate
+  }
 }
 
 // Every state is visited. Its visits are shared among its arrows in proportion to their weights,
@@ -45,14 +72,14 @@ pub spec fn is_balanced(state_count: Int, arrows: [Arrow], rates: [Nat], visits:
   }
 }
 
-spec fn traffic_from(state: Int, arrows: [Arrow], rates: [Nat]) -> Int {
+pub spec fn traffic_from(state: Int, arrows: [Arrow], rates: [Nat]) -> Int {
   arrows.sum(arrow => if arrow.from == state { traffic_on(arrow, rates) } else { 0 })
 }
 
-spec fn traffic_to(state: Int, arrows: [Arrow], rates: [Nat]) -> Int {
+pub spec fn traffic_to(state: Int, arrows: [Arrow], rates: [Nat]) -> Int {
   arrows.sum(arrow => if arrow.to == state { traffic_on(arrow, rates) } else { 0 })
 }
 
-spec fn traffic_on(arrow: Arrow, rates: [Nat]) -> Int {
+pub spec fn traffic_on(arrow: Arrow, rates: [Nat]) -> Int {
   if 0 <= arrow.from < rates.size { rates[arrow.from].value() * arrow.weight } else { 0 }
 }

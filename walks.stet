@@ -10,7 +10,7 @@ import ./groups {
   is_closed_group, shared_state_joins,
 }
 import ./routes {
-  arrows_until, can_get_lost, leads_to, might_never_arrive, reached_from, stays_among,
+  arrows_until, can_get_lost, leads_to, might_never_arrive, reached_from, stays_among, stopping_at,
 }
 import ./tally { Tally, tally_walks, visits_among }
 
@@ -176,6 +176,23 @@ pub fn Chain.expected_visits(
     result.size == @state_count and result.all(visits => visits.fits(max_bits))
   }
 
+  claim if succeeds {
+    every state, visits in result {
+      (visits is :infinite) == (@is_in_group(state) and leads_to(@arrows, start, state))
+    }
+  }
+
+  // Every other number is from a solution of the equations for this chain and this start.
+  claim if succeeds {
+    any tally: Tally {
+      tally.is_right(@state_count, @open_arrows(), start) and every state, visits in result {
+        if visits is :finite(count) {
+          count.is_ratio(tally.visits[state].value(), tally.walks.value())
+        }
+      }
+    }
+  }
+
   check_state(start, @state_count)
   tally = @tally_until_closed(start, max_bits)
   is_reached = reached_from(@state_count, @arrows, [start])
@@ -226,11 +243,21 @@ pub fn Chain.expected_steps(
     == (are_states and might_never_arrive(@state_count, @arrows, start, targets))
   claim if succeeds { result.fits(max_bits) }
 
+  // A walk takes a step after every visit but its last.
+  claim if succeeds and result is :finite(steps) {
+    any tally: Tally {
+      tally.is_right(@state_count, stopping_at(@arrows, targets), start)
+        and steps.is_ratio(
+          tally.visits.sum(visits => visits.value()) - tally.walks.value(),
+          tally.walks.value(),
+        )
+    }
+  }
+
   check_state(start, @state_count)
   for target in targets { check_state(target, @state_count) }
   if can_get_lost(@state_count, @arrows, start, targets) { return :infinite }
 
-  // A walk takes a step after every visit but its last.
   tally = tally_walks(@state_count, arrows_until(@arrows, targets), start, max_bits)
   steps = sum_of(tally.visits).checked_sub(tally.walks) else panic("every walk makes a visit")
   :finite(limited(Fraction.of(steps, tally.walks), max_bits))
@@ -239,8 +266,14 @@ pub fn Chain.expected_steps(
 // Tallies walks that stop as soon as they're in a closed group.
 fn Chain.tally_until_closed(self, start: Int, max_bits: Size) -> Tally {
   require 0 <= start < @state_count
+  claim if succeeds { result.is_right(@state_count, @open_arrows(), start) }
 
   open_arrows = @arrows.filter(each => @group_numbers[each.from] is none)
+  proof filter_same(
+    @arrows,
+    each => @group_numbers[each.from] is none,
+    each => not @is_in_group(each.from),
+  )
   tally_walks(@state_count, open_arrows, start, max_bits)
 }
 
@@ -249,6 +282,15 @@ fn check_state(state: Int, state_count: Size) fails NoSuchState {
 }
 
 pub spec fn Chain.has_state(self, state: Int) -> Bool { 0 <= state < @state_count }
+
+pub spec fn Chain.is_in_group(self, state: Int) -> Bool {
+  @closed_groups.any(group => group.states.has(state))
+}
+
+// The arrows that a walk can take before it's in a closed group.
+pub spec fn Chain.open_arrows(self) -> [Arrow] {
+  @arrows.filter(each => not @is_in_group(each.from))
+}
 
 pub spec fn Expectation.fits(self, max_bits: Int) -> Bool {
   if self is :finite(count) { count.fits(max_bits) }
