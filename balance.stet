@@ -1,8 +1,10 @@
 // Works out how often a walker visits each state of a chain whose states all lead to each other.
 // Every number that the package gives comes from here. Elimination proposes the answer, and it's
 // checked against the chain's own equations before it's used.
+part proofs/balance
+
 import big { Nat }
-import ./arrow { Arrow }
+import ./arrow { Arrow, are_within }
 import ./elimination { balancing_rates }
 import ./fraction { Overflow }
 
@@ -51,6 +53,14 @@ pub fn traffic(arrows: [Arrow], rates: [Nat]) -> Traffic {
   Traffic { departures, arrivals }
 }
 
+pub fn sum_in(states: [Int], visits: [Nat]) -> Nat {
+  claim result.value() == total_in(states, visits)
+
+  var total = Nat.zero()
+  for state in states { total = total.add(visits[state]) }
+  total
+}
+
 // Proposes rates for some states that all lead to each other, and leaves the other rates alone.
 // Nothing is proved about them, so they have to be checked.
 pub fn propose_rates(edit rates: List<Nat>, states: [Int], arrows: [Arrow], max_bits: Size)
@@ -82,4 +92,14 @@ pub spec fn traffic_to(state: Int, arrows: [Arrow], rates: [Nat]) -> Int {
 
 pub spec fn traffic_on(arrow: Arrow, rates: [Nat]) -> Int {
   if 0 <= arrow.from < rates.size { rates[arrow.from].value() * arrow.weight } else { 0 }
+}
+
+pub spec fn value_at(numbers: [Nat], state: Int) -> Int {
+  claim result >= 0
+
+  if 0 <= state < numbers.size { numbers[state].value() } else { 0 }
+}
+
+pub spec fn total_in(states: [Int], visits: [Nat]) -> Int {
+  states.sum(state => value_at(visits, state))
 }

@@ -143,10 +143,23 @@ pub fn proportions(parts: [Nat], max_bits: Size) -> List<Fraction> fails Overflo
     }
   }
 
+  claim if succeeds {
+    every at, share in result { (share.numerator.value() > 0) == (parts[at].value() > 0) }
+  }
+
+  // No share needs more bits than the total.
+  claim if big.bit_size(parts.sum(part => part.value())) <= max_bits { succeeds }
+
   total = sum_of(parts)
   if total.is_zero() { panic("there's something to share") }
   var shares = List<Fraction>()
-  for part in parts { shares.push(limited(Fraction.of(part, total), max_bits)) }
+  for part in parts {
+    share = Fraction.of(part, total)
+    prove share.numerator.value() <= total.value() and share.denominator.value() <= total.value()
+    proof big.bit_size_is_monotonic(share.numerator.value(), total.value())
+    proof big.bit_size_is_monotonic(share.denominator.value(), total.value())
+    shares.push(limited(share, max_bits))
+  }
 
   proof shares_add_up(shares, parts, total.value())
   shares

@@ -259,3 +259,7 @@ pub spec fn divides_round_trips(divisor: Int, arrows: [Arrow], states: [Int]) ->
     }
   }
 }
+
+pub spec fn is_in_any(groups: [ClosedGroup], state: Int) -> Bool {
+  groups.any(group => group.states.has(state))
+}

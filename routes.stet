@@ -2,7 +2,7 @@
 // arithmetic.
 part proofs/routes
 
-import ./arrow { Arrow, are_within, by_state, is_by_state }
+import ./arrow { Arrow, are_within, by_state, has_exit, is_by_state }
 
 // Returns a flag for each state, which says whether one of the starts leads to it.
 pub fn reached_from(state_count: Size, arrows: [Arrow], starts: [Int]) -> List<Bool> {

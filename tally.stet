@@ -1,7 +1,12 @@
 // Counts what happens on walks that stop, by turning them into one walk that never does.
+part proofs/tally
+
 import big { Nat }
 import ./arrow { Arrow, are_within, exits, has_exit }
-import ./balance { Traffic, propose_rates, relative_visits, traffic, traffic_from, traffic_to }
+import ./balance {
+  Traffic, propose_rates, relative_visits, traffic, traffic_by_arrows, traffic_from, traffic_on,
+  traffic_to, value_at,
+}
 import ./fraction { Overflow, sum_of }
 import ./routes { leads_to, reached_from }
 

@@ -2,17 +2,21 @@
 
 pub module
 
+part proofs/walks
+
 import big { Nat }
-import ./arrow { are_within, by_state }
+import ./arrow { are_within, by_state, has_exit }
+import ./balance { sum_in, total_in, value_at }
 import ./fraction { limited, proportions, sum_of, sums_to_one }
 import ./groups {
-  are_closed_groups, are_group_numbers, closed_groups, group_numbers, has_right_period,
-  is_closed_group, shared_state_joins,
+  are_closed_groups, are_group_numbers, closed_groups, group_numbers, groups_are_apart,
+  has_right_period, is_closed_group, is_in_any, shared_state_joins, sum_over_groups,
 }
 import ./routes {
-  arrows_until, can_get_lost, leads_to, might_never_arrive, reached_from, stays_among, stopping_at,
+  Route, arrows_until, can_get_lost, first_step, leads_on, leads_to, leads_with_more,
+  might_never_arrive, one_more_step, reached_from, route_leads, stays_among, stopping_at,
 }
-import ./tally { Tally, tally_walks, visits_among }
+import ./tally { Tally, every_walk_stops, tally_walks, visits_among }
 
 pub type Arrow = arrow.Arrow
 pub type ClosedGroup = groups.ClosedGroup
@@ -147,20 +151,55 @@ pub fn Chain.ending_chances(self, start: Int, max_bits: Size = default_max_bits)
   claim (fails NoSuchState) == not @has_state(start)
   claim if succeeds { result.size == @closed_groups.size and sums_to_one(result) }
   claim if succeeds { result.all(chance => chance.fits(max_bits)) }
+  claim if succeeds { @are_ending_chances(start, result) }
+  claim if @has_state(start) and @has_one_ending(start) and max_bits >= 1 { succeeds }
 
   check_state(start, @state_count)
 
   // If there's only one group to end in, no arithmetic is needed, so none can overflow.
   is_reached = reached_from(@state_count, @arrows, [start])
   is_possible = @closed_groups.map(group => is_reached[group.states[0]])
-  endings = if is_possible.count(flag => flag) == 1 {
-    is_possible.map(flag => Nat.from_u64(if flag { 1 } else { 0 }))
-  } else {
-    tally = @tally_until_closed(start, max_bits)
-    @closed_groups.map(group => sum_of(group.states.map(state => tally.visits[state])))
+  if is_possible.count(flag => flag) == 1 {
+    return proportions(is_possible.map(flag => Nat.from_u64(if flag { 1 } else { 0 })), max_bits)
   }
 
-  proportions(endings, max_bits)
+  tally = @tally_until_closed(start, max_bits)
+  proof endings_add_up(self, start, tally)
+  prove every number, group in @closed_groups {
+    (total_in(group.states, tally.visits) > 0) == leads_to(@arrows, start, group.states[0])
+  } by {
+    ending_is_possible(self, start, tally, number)
+  }
+
+  endings = @closed_groups.map(group => sum_in(group.states, tally.visits))
+  prove endings.sum(each => each.value()) == tally.walks.value()
+  chances = proportions(endings, max_bits)
+  prove every number, group in @closed_groups {
+    chances[number].is_ratio(total_in(group.states, tally.visits), tally.walks.value())
+  }
+
+  chances
+}
+
+// The chances sum to one, and just the groups that can be reached have any. That settles them if
+// there's only one of those. Otherwise, each is the share of a tally's walks that stop in its
+// group.
+pub spec fn Chain.are_ending_chances(self, start: Int, chances: [Fraction]) -> Bool {
+  chances.size == @closed_groups.size
+    and sums_to_one(chances)
+    and every number, group in @closed_groups {
+      (chances[number].numerator.value() > 0) == leads_to(@arrows, start, group.states[0])
+    }
+    and (@has_one_ending(start) or any tally: Tally {
+      tally.is_right(@state_count, @open_arrows(), start)
+        and every number, group in @closed_groups {
+          chances[number].is_ratio(total_in(group.states, tally.visits), tally.walks.value())
+        }
+    })
+}
+
+pub spec fn Chain.has_one_ending(self, start: Int) -> Bool {
+  @closed_groups.count(group => leads_to(@arrows, start, group.states[0])) == 1
 }
 
 // Returns how often an endless walk from `start` is expected to be in each state. Being in `start`
@@ -283,9 +322,7 @@ fn check_state(state: Int, state_count: Size) fails NoSuchState {
 
 pub spec fn Chain.has_state(self, state: Int) -> Bool { 0 <= state < @state_count }
 
-pub spec fn Chain.is_in_group(self, state: Int) -> Bool {
-  @closed_groups.any(group => group.states.has(state))
-}
+pub spec fn Chain.is_in_group(self, state: Int) -> Bool { is_in_any(@closed_groups, state) }
 
 // The arrows that a walk can take before it's in a closed group.
 pub spec fn Chain.open_arrows(self) -> [Arrow] {

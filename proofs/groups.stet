@@ -132,3 +132,58 @@ pub proof fn shared_state_joins(arrows: [Arrow], a: [Int], b: [Int], state: Int)
   stays_among(arrows, a, state)
   stays_among(arrows, b, state)
 }
+
+proof fn sum_over_members(state_count: Int, states: [Int], f: fn(Int) -> Int) {
+  require are_ascending_states(state_count, states)
+  claim states.sum(f)
+    == range_list(0, state_count).sum(state => if states.has(state) { f(state) } else { 0 })
+
+  if states.last() is some(last) {
+    rest = states[..states.size - 1]
+    sum_over_members(state_count, rest, f)
+    sum_differs_at(
+      range_list(0, state_count),
+      last,
+      state => if states.has(state) { f(state) } else { 0 },
+      state => if rest.has(state) { f(state) } else { 0 },
+    )
+  }
+}
+
+// No state is in two groups, so a sum over the groups counts each of their states once.
+pub proof fn sum_over_groups(
+  state_count: Int,
+  arrows: [Arrow],
+  groups: [ClosedGroup],
+  f: fn(Int) -> Int,
+  count: Int,
+) {
+  require are_closed_groups(state_count, arrows, groups), 0 <= count <= groups.size
+  claim groups[..count].sum(group => group.states.sum(f))
+    == range_list(0, state_count)
+      .sum(state => if is_in_any(groups[..count], state) { f(state) } else { 0 })
+  decreases count
+
+  if count > 0 {
+    (earlier, last, all) = (groups[..count - 1], groups[count - 1].states, groups[..count])
+    sum_over_groups(state_count, arrows, groups, f, count - 1)
+    sum_over_members(state_count, last, f)
+    prove every state in last { not is_in_any(earlier, state) } by {
+      if earlier.find_where(group => group.states.has(state)) is some(other) {
+        groups_are_apart(state_count, arrows, groups, state, other, count - 1)
+      }
+    }
+
+    sums_add(
+      range_list(0, state_count),
+      state => if is_in_any(earlier, state) { f(state) } else { 0 },
+      state => if last.has(state) { f(state) } else { 0 },
+      state => if is_in_any(all, state) { f(state) } else { 0 },
+    )
+  }
+}
+
+proof fn sums_add(states: [Int], f: fn(Int) -> Int, g: fn(Int) -> Int, both: fn(Int) -> Int) {
+  require every state in states { both(state) == f(state) + g(state) }
+  claim states.sum(both) == states.sum(f) + states.sum(g)
+}

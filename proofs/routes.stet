@@ -192,3 +192,25 @@ pub proof fn route_stays_among(
 
   if at > 0 { route_stays_among(arrows, states, route, from, to, at - 1) }
 }
+
+pub proof fn first_step(arrows: [Arrow], from: Int, to: Int) {
+  require leads_to(arrows, from, to), from != to
+  claim has_exit(arrows, from)
+
+  prove every route: Route {
+    if is_route(arrows, route.states, from, to) { has_exit(arrows, from) }
+  } by {
+    prove has_step(arrows, route.states[0], route.states[1])
+  }
+}
+
+pub proof fn leads_with_more(fewer: [Arrow], arrows: [Arrow], from: Int, to: Int) {
+  require every each in fewer { arrows.has(each) }
+  claim if leads_to(fewer, from, to) { leads_to(arrows, from, to) }
+
+  prove every route: Route {
+    if is_route(fewer, route.states, from, to) { leads_to(arrows, from, to) }
+  } by {
+    route_leads(arrows, route, from, to)
+  }
+}

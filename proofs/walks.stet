@@ -1,0 +1,104 @@
+// Lemmas about walks that stop as soon as they're in a closed group.
+part of walks
+
+proof fn stops_are_groups(chain: Chain) {
+  claim every state in 0..chain.state_count {
+    has_exit(chain.open_arrows(), state) != chain.is_in_group(state)
+  }
+
+  prove every state in 0..chain.state_count {
+    if not chain.is_in_group(state) { has_exit(chain.open_arrows(), state) }
+  } by {
+    if chain.closed_groups.first_where(group => leads_to(chain.arrows, state, group.states[0]))
+        is some(group) {
+      first_step(chain.arrows, state, group.states[0])
+    }
+  }
+}
+
+proof fn endings_add_up(chain: Chain, start: Int, tally: Tally) {
+  require chain.has_state(start), tally.is_right(chain.state_count, chain.open_arrows(), start)
+  claim chain.closed_groups.sum(group => total_in(group.states, tally.visits))
+    == tally.walks.value()
+
+  stops_are_groups(chain)
+  every_walk_stops(tally, chain.state_count, chain.open_arrows(), start)
+  sum_over_groups(
+    chain.state_count,
+    chain.arrows,
+    chain.closed_groups,
+    state => value_at(tally.visits, state),
+    chain.closed_groups.size,
+  )
+  prove chain.closed_groups[..chain.closed_groups.size] == chain.closed_groups
+  sum_same(
+    range_list(0, chain.state_count),
+    state => if has_exit(chain.open_arrows(), state) { 0 } else { value_at(tally.visits, state) },
+    state => if is_in_any(chain.closed_groups, state) { value_at(tally.visits, state) } else { 0 },
+  )
+}
+
+// A walk that stops gets to the state itself, or else into the state's group.
+spec fn Chain.gets_near(self, start: Int, state: Int) -> Bool {
+  leads_to(@open_arrows(), start, state) or any group in @closed_groups {
+    group.states.has(state) and any entry in group.states { leads_to(@open_arrows(), start, entry) }
+  }
+}
+
+proof fn step_gets_near(chain: Chain, start: Int, arrow: Arrow) {
+  require chain.arrows.has(arrow), chain.gets_near(start, arrow.from)
+  claim chain.gets_near(start, arrow.to)
+
+  if not chain.is_in_group(arrow.from) {
+    prove chain.open_arrows().has(arrow)
+    one_more_step(chain.open_arrows(), start, arrow.from, arrow.to)
+  }
+}
+
+proof fn reached_gets_near(chain: Chain, start: Int, state: Int) {
+  require chain.has_state(start), leads_to(chain.arrows, start, state)
+  claim chain.gets_near(start, state)
+
+  near = range_list(0, chain.state_count).filter(each => chain.gets_near(start, each))
+  route_leads(chain.open_arrows(), Route { states: [start] }, start, start)
+  prove every each in chain.arrows {
+    if near.has(each.from) { near.has(each.to) }
+  } by {
+    step_gets_near(chain, start, each)
+    prove range_list(0, chain.state_count)[each.to] == each.to
+  }
+
+  prove range_list(0, chain.state_count)[start] == start
+  stays_among(chain.arrows, near, start)
+}
+
+proof fn ending_is_possible(chain: Chain, start: Int, tally: Tally, number: Int) {
+  require chain.has_state(start), tally.is_right(chain.state_count, chain.open_arrows(), start)
+  require 0 <= number < chain.closed_groups.size
+  claim (total_in(chain.closed_groups[number].states, tally.visits) > 0)
+    == leads_to(chain.arrows, start, chain.closed_groups[number].states[0])
+
+  states = chain.closed_groups[number].states
+  if states.first_where(state => leads_to(chain.open_arrows(), start, state)) is some(entry) {
+    leads_with_more(chain.open_arrows(), chain.arrows, start, entry)
+    leads_on(chain.arrows, start, entry, states[0])
+    prove value_at(tally.visits, entry) > 0
+  } else {
+    prove every state in states { value_at(tally.visits, state) == 0 }
+    if leads_to(chain.arrows, start, states[0]) {
+      reached_gets_near(chain, start, states[0])
+      prove every other in 0..chain.closed_groups.size {
+        if chain.closed_groups[other].states.has(states[0]) { other == number }
+      } by {
+        groups_are_apart(
+          chain.state_count,
+          chain.arrows,
+          chain.closed_groups,
+          states[0],
+          other,
+          number,
+        )
+      }
+    }
+  }
+}
