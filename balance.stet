@@ -4,27 +4,72 @@
 part proofs/balance
 
 import big { Nat }
-import ./arrow { Arrow, are_within }
+import ./arrow { Arrow, are_within, exits, has_exit }
 import ./elimination { balancing_rates }
 import ./fraction { Overflow }
 
-// Returns whole numbers that are in proportion to the visits to each state, in the long run.
-pub fn relative_visits(state_count: Size, arrows: [Arrow], max_bits: Size) -> List<Nat> {
-  claim if succeeds {
-    any rates: List<Nat> { is_balanced(state_count, arrows, rates, result) }
-  }
+// Within each closed group, these visits are in proportion to those of an endless walk.
+pub data SteadyState { visits: List<Nat>, rates: List<Nat> }
 
-  rates = balancing_rates(state_count, arrows, max_bits)
-  visits_if_balanced(state_count, arrows, rates) else panic("elimination balances every state")
+// A state's visits are shared among its arrows in proportion to their weights, and the arrows into
+// it bring exactly that many back. A state with no arrow out keeps its visits.
+pub spec fn SteadyState.is_right(self, state_count: Int, arrows: [Arrow]) -> Bool {
+  @visits.size == state_count and @rates.size == state_count and every state in 0..state_count {
+    traffic_from(state, arrows, @rates) == traffic_to(state, arrows, @rates)
+      and (not has_exit(arrows, state)
+        or @visits[state].value() == traffic_from(state, arrows, @rates))
+  }
 }
 
-fn visits_if_balanced(state_count: Size, arrows: [Arrow], rates: [Nat]) -> List<Nat>? {
-  claim if result is some(visits) { is_balanced(state_count, arrows, rates, visits) }
+// Returns a steady state that visits every state of these closed groups. Each group has a scale of
+// its own, since a common one could be far larger.
+pub fn steady_state(
+  arrows: [Arrow],
+  outgoing: [List<Arrow>],
+  groups: [List<Int>],
+  max_bits: Size,
+) -> SteadyState fails Overflow {
+  claim if succeeds {
+    result.is_right(outgoing.size, arrows) and result.visits_all(groups)
+  }
+
+  var rates = List.filled(outgoing.size, Nat.zero())
+  for states in groups {
+    propose_rates(edit rates, states, states.flat_map(state => outgoing[state]), max_bits)
+  }
+
+  steady_if_right(outgoing.size, arrows, groups, rates)
+    else panic("elimination balances every state")
+}
+
+fn steady_if_right(
+  state_count: Size,
+  arrows: [Arrow],
+  groups: [List<Int>],
+  take rates: List<Nat>,
+) -> SteadyState? {
+  claim if result is some(steady) {
+    steady.is_right(state_count, arrows) and steady.visits_all(groups)
+  }
 
   if rates.size != state_count { return none }
   Traffic { departures, arrivals } = traffic(arrows, rates)
-  if departures != arrivals or departures.any(count => count.is_zero()) { return none }
-  departures
+  if departures != arrivals { return none }
+  can_leave = exits(state_count, arrows)
+  visits = List.filled_by(state_count, state => if can_leave[state] {
+    departures[state]
+  } else {
+    rates[state]
+  })
+
+  if groups.any(states => states.any(state => visits[state].is_zero())) { return none }
+  SteadyState { visits, rates }
+}
+
+pub spec fn SteadyState.visits_all(self, groups: [List<Int>]) -> Bool {
+  every states in groups {
+    every state in states { value_at(@visits, state) > 0 }
+  }
 }
 
 pub data Traffic { departures: List<Nat>, arrivals: List<Nat> }
@@ -69,16 +114,6 @@ pub fn propose_rates(edit rates: List<Nat>, states: [Int], arrows: [Arrow], max_
   renumbered = arrows.map(arrow => Arrow(positions[arrow.from], positions[arrow.to], arrow.weight))
   for at, rate in take balancing_rates(states.size, renumbered, max_bits) {
     rates[states[at]] = rate
-  }
-}
-
-// Every state is visited. Its visits are shared among its arrows in proportion to their weights,
-// and the arrows into it bring exactly that many back.
-pub spec fn is_balanced(state_count: Int, arrows: [Arrow], rates: [Nat], visits: [Nat]) -> Bool {
-  visits.size == state_count and every state in 0..state_count {
-    visits[state].value() > 0
-      and visits[state].value() == traffic_from(state, arrows, rates)
-      and visits[state].value() == traffic_to(state, arrows, rates)
   }
 }
 

@@ -1,9 +1,22 @@
 import random
-import ./fraction { Overflow }
+import ./arrow { by_state }
 
 fn nats(numbers: [u64]) -> List<Nat> { numbers.map(number => Nat.from_u64(number)) }
 
 const seesaw: List<Arrow> = [Arrow(0, 0, 2), Arrow(0, 1, 1), Arrow(1, 0, 5)]
+
+fn checked_visits(size: Size, arrows: [Arrow], rates: [Nat]) -> List<Nat>? {
+  steady_if_right(size, arrows, [List.filled_by(size, state => state)], rates)?.visits
+}
+
+fn relative_visits(size: Size, arrows: [Arrow], max_bits: Size) -> List<Nat> {
+  steady_state(
+    arrows,
+    by_state(size, arrows),
+    [List.filled_by(size, state => state)],
+    max_bits,
+  ).visits
+}
 
 test "a state that holds its walker gets more visits" {
   expect relative_visits(2, seesaw, 64) == nats([15, 5])
@@ -11,10 +24,10 @@ test "a state that holds its walker gets more visits" {
 }
 
 test "the check refuses rates that are wrong, zero or missing" {
-  expect visits_if_balanced(2, seesaw, nats([10, 2])) == nats([30, 10])
-  expect visits_if_balanced(2, seesaw, nats([5, 2])) is none
-  expect visits_if_balanced(2, seesaw, nats([0, 0])) is none
-  expect visits_if_balanced(2, seesaw, nats([5])) is none
+  expect checked_visits(2, seesaw, nats([10, 2])) == nats([30, 10])
+  expect checked_visits(2, seesaw, nats([5, 2])) is none
+  expect checked_visits(2, seesaw, nats([0, 0])) is none
+  expect checked_visits(2, seesaw, nats([5])) is none
 }
 
 test "elimination balances a ring with random shortcuts" (seed: u64) {
@@ -25,7 +38,7 @@ test "elimination balances a ring with random shortcuts" (seed: u64) {
     arrows.push(Arrow(rng.below(size), rng.below(size), 1 + rng.below(99)))
   }
 
-  expect visits_if_balanced(size, arrows, balancing_rates(size, arrows, 1000)) is not none
+  expect checked_visits(size, arrows, balancing_rates(size, arrows, 1000)) is not none
 }
 
 test "elimination stops when its numbers outgrow the limit" {
@@ -34,4 +47,14 @@ test "elimination stops when its numbers outgrow the limit" {
     List.filled_by(99, at => Arrow(at, at + 1, 2)) + List.filled_by(99, at => Arrow(at + 1, at))
   expect relative_visits(100, arrows, 90) fails Overflow { max_bits: 90 }
   expect relative_visits(100, arrows, 110) succeeds
+}
+
+test "each group has its own scale, and a state with no arrow out is visited too" {
+  arrows = [Arrow(4, 0, 1), Arrow(0, 4, 3), Arrow(1, 0), Arrow(1, 2), Arrow(3, 3, 7)]
+  expect steady_state(arrows, by_state(5, arrows), [[0, 4], [2]], 64).visits
+    == nats([3, 0, 1, 0, 3])
+}
+
+test "the check refuses a balance of only some of the chain's arrows" {
+  expect checked_visits(3, seesaw + [Arrow(1, 2)], nats([10, 2, 1])) is none
 }

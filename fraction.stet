@@ -3,8 +3,8 @@ part proofs/fraction
 
 import big { Nat }
 import ./divisor {
-  coprime_factors, coprime_products, coprime_sum, gcd_is_symmetric, gcd, gcd_scales,
-  greatest_common_divisor,
+  coprime_factors, coprime_products, coprime_sum, divides, divides_combination, gcd_is_symmetric,
+  gcd, gcd_scales, greatest_common_divisor,
 }
 
 // A number needed more bits than the limit allows.
@@ -161,8 +161,21 @@ pub fn proportions(parts: [Nat], max_bits: Size) -> List<Fraction> fails Overflo
     shares.push(limited(share, max_bits))
   }
 
-  proof shares_add_up(shares, parts, total.value())
+  proof shares_add_up(shares, parts.map(part => part.value()), total.value())
   shares
+}
+
+// Returns `part / total` of the whole.
+pub fn part_of(whole: Fraction, part: Nat, total: Nat, max_bits: Size) -> Fraction fails Overflow {
+  require not total.is_zero()
+  claim if succeeds {
+    result.is_part_of(whole, part.value(), total.value()) and result.fits(max_bits)
+  }
+
+  share = limited(Fraction.of(part, total), max_bits)
+  product = whole.mul(share)
+  proof ratios_multiply(product, whole, share, part.value(), total.value())
+  limited(product, max_bits)
 }
 
 pub fn sum_of(numbers: [Nat]) -> Nat {
@@ -196,6 +209,10 @@ pub spec fn Fraction.is_reduced_from(self, top: Int, bottom: Int) -> Bool {
   top == gcd(top, bottom) * @numerator.value() and bottom == gcd(top, bottom) * @denominator.value()
 }
 
+pub spec fn Fraction.is_part_of(self, whole: Fraction, part: Int, total: Int) -> Bool {
+  total > 0 and @is_ratio(whole.numerator.value() * part, whole.denominator.value() * total)
+}
+
 pub spec fn Fraction.fits(self, max_bits: Int) -> Bool {
   big.bit_size(@numerator.value()) <= max_bits and big.bit_size(@denominator.value()) <= max_bits
 }
@@ -212,7 +229,9 @@ spec fn numerator_of_sum(fractions: [Fraction]) -> Int {
     + last.numerator.value() * denominator_of_sum(rest)
 }
 
-spec fn denominator_of_sum(fractions: [Fraction]) -> Int {
+pub spec fn denominator_of_sum(fractions: [Fraction]) -> Int {
+  claim result > 0
+
   last = fractions.last() else return 1
   denominator_of_sum(fractions[..fractions.size - 1]) * last.denominator.value()
 }

@@ -4,8 +4,8 @@ part proofs/tally
 import big { Nat }
 import ./arrow { Arrow, are_within, exits, has_exit }
 import ./balance {
-  Traffic, propose_rates, relative_visits, traffic, traffic_by_arrows, traffic_from, traffic_on,
-  traffic_to, value_at,
+  Traffic, propose_rates, traffic, traffic_by_arrows, traffic_from, traffic_on, traffic_to,
+  value_at,
 }
 import ./fraction { Overflow, sum_of }
 import ./routes { leads_to, reached_from }
@@ -76,11 +76,4 @@ fn tally_if_right(
   })
 
   if is_right { Tally { walks, visits, rates } } else { none }
-}
-
-// Like `relative_visits`, for some of a chain's states. The result is in the order of `states`.
-pub fn visits_among(states: [Int], arrows: [Arrow], max_bits: Size) -> List<Nat> {
-  positions = Map.of_pairs(List.filled_by(states.size, at => (states[at], at)))
-  renumbered = arrows.map(arrow => Arrow(positions[arrow.from], positions[arrow.to], arrow.weight))
-  relative_visits(states.size, renumbered, max_bits)
 }

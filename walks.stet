@@ -5,9 +5,12 @@ pub module
 part proofs/walks
 
 import big { Nat }
-import ./arrow { are_within, by_state, has_exit }
-import ./balance { sum_in, total_in, value_at }
-import ./fraction { limited, proportions, sum_of, sums_to_one }
+import ./arrow { are_within, by_state, has_exit, is_by_state }
+import ./balance { SteadyState, steady_state, sum_in, total_in, value_at }
+import ./fraction {
+  common_numerator, denominator_of_sum, limited, over_common_denominator, part_of, parts_make_whole,
+  proportions, shares_add_up, sum_of, sums_to_one,
+}
 import ./groups {
   are_closed_groups, are_group_numbers, closed_groups, group_numbers, groups_are_apart,
   has_right_period, is_closed_group, is_in_any, shared_state_joins, sum_over_groups,
@@ -16,7 +19,7 @@ import ./routes {
   Route, arrows_until, can_get_lost, first_step, leads_on, leads_to, leads_with_more,
   might_never_arrive, one_more_step, reached_from, route_leads, stays_among, stopping_at,
 }
-import ./tally { Tally, every_walk_stops, tally_walks, visits_among }
+import ./tally { Tally, every_walk_stops, tally_walks }
 
 pub type Arrow = arrow.Arrow
 pub type ClosedGroup = groups.ClosedGroup
@@ -73,13 +76,14 @@ pub type Chain {
   group_numbers: List<Int?>,
 }
   claim every each in @arrows {
-    0 <= each.from < @state_count and 0 <= each.to < @state_count
+    0 <= each.from < @state_count and 0 <= each.to < @state_count and each.weight > 0
   }
   // A walker can never leave a group, and can get from each of its states to every other. Every
   // state leads to a group.
   claim are_closed_groups(@state_count, @arrows, @closed_groups)
   // A group's period is the greatest common divisor of the lengths of its round trips.
   claim every group in @closed_groups { has_right_period(@arrows, group) }
+  claim @outgoing.size == @state_count and is_by_state(@outgoing, @arrows)
   claim @group_numbers.size == @state_count and are_group_numbers(@closed_groups, @group_numbers)
 
 // Any states that make a closed group are listed as one.
@@ -251,20 +255,105 @@ pub fn Chain.long_run_shares(self, start: Int, max_bits: Size = default_max_bits
     result.size == @state_count and result.all(share => share.fits(max_bits))
   }
 
-  check_state(start, @state_count)
-  var shares = List.filled(@state_count, limited(Fraction(0), max_bits))
-  for number, chance in @ending_chances(start, max_bits) {
-    if chance.numerator.is_zero() { continue }
-    states = @closed_groups[number].states
-    inside = states.flat_map(state => @outgoing[state])
-    stay = [Arrow(states[0], states[0])]
-    visits = visits_among(states, if inside.is_empty() { stay[..] } else { inside[..] }, max_bits)
-    for at, share in proportions(visits, max_bits) {
-      shares[states[at]] = limited(chance.mul(share), max_bits)
+  claim if succeeds { sums_to_one(result) }
+  claim if succeeds {
+    every state, share in result {
+      (share.numerator.value() > 0) == (@is_in_group(state) and leads_to(@arrows, start, state))
     }
   }
 
+  // The chance of ending in a group is divided among its states as a steady state's visits are.
+  claim if succeeds {
+    any chances: List<Fraction> {
+      @are_ending_chances(start, chances) and any steady: SteadyState {
+        steady.is_right(@state_count, @arrows) and @are_divided_as(steady.visits, chances, result)
+      }
+    }
+  }
+
+  chances = @ending_chances(start, max_bits)
+  var entered = List<List<Int>>()
+  for number, chance in chances {
+    invariant every at in 0..number {
+      chances[at].numerator.value() == 0 or entered.has(@closed_groups[at].states)
+    }
+
+    if not chance.numerator.is_zero() { entered.push(@closed_groups[number].states) }
+  }
+
+  steady = steady_state(@arrows, @outgoing, entered, max_bits)
+  shares = @divide_chances(steady.visits, chances, max_bits)
+  proof shares_are_possible(self, start, steady.visits, chances, shares)
+  proof divided_chances_add_up(self, steady.visits, chances, shares)
   shares
+}
+
+fn Chain.divide_chances(self, visits: [Nat], chances: [Fraction], max_bits: Size) -> List<Fraction>
+    fails Overflow {
+  proved require chances.size == @closed_groups.size, visits.size == @state_count
+  proved require every number, group in @closed_groups {
+    if chances[number].numerator.value() > 0 {
+      every state in group.states { value_at(visits, state) > 0 }
+    }
+  }
+
+  claim if succeeds {
+    @are_divided_as(visits, chances, result) and result.all(share => share.fits(max_bits))
+  }
+
+  totals = @closed_groups.map(group => sum_in(group.states, visits))
+  var shares = List<Fraction>()
+  for state, number in @group_numbers {
+    invariant shares.size == state and shares.all(share => share.fits(max_bits))
+    invariant every done in 0..state { @is_share_of(done, visits, chances, shares[done]) }
+
+    share = if number is some(at) and not chances[at].numerator.is_zero() {
+      part_of(chances[at], visits[state], totals[at], max_bits)
+    } else {
+      limited(Fraction(0), max_bits)
+    }
+
+    prove @is_share_of(state, visits, chances, share) by {
+      if number is some(at) { group_is_found(self, at, state) }
+    }
+
+    shares.push(share)
+  }
+
+  shares
+}
+
+pub spec fn Chain.are_divided_as(
+  self,
+  visits: [Nat],
+  chances: [Fraction],
+  shares: [Fraction],
+) -> Bool {
+  chances.size == @closed_groups.size
+    and shares.size == @state_count
+    and every state, share in shares { @is_share_of(state, visits, chances, share) }
+}
+
+// The share is the chance of the state's group, times the state's part of that group's visits.
+pub spec fn Chain.is_share_of(
+  self,
+  state: Int,
+  visits: [Nat],
+  chances: [Fraction],
+  share: Fraction,
+) -> Bool {
+  if @closed_groups.find_where(group => group.states.has(state)) is some(number)
+      and number < chances.size
+      and chances[number].numerator.value() > 0 {
+    value_at(visits, state) > 0
+      and share.is_part_of(
+        chances[number],
+        value_at(visits, state),
+        total_in(@closed_groups[number].states, visits),
+      )
+  } else {
+    share.numerator.value() == 0
+  }
 }
 
 // Returns the expected number of steps until a walk from `start` is first in one of the targets.

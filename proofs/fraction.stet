@@ -46,13 +46,107 @@ proof fn canceled_product(x: Fraction, y: Fraction, left: Fraction, right: Fract
   coprime_products(a, c, b, d)
 }
 
-proof fn shares_add_up(shares: [Fraction], parts: [Nat], total: Int) {
+proof fn ratios_multiply(
+  product: Fraction,
+  whole: Fraction,
+  share: Fraction,
+  part: Int,
+  total: Int,
+) {
+  require share.is_ratio(part, total)
+  require product.is_ratio(
+    whole.numerator.value() * share.numerator.value(),
+    whole.denominator.value() * share.denominator.value(),
+  )
+  claim product.is_ratio(whole.numerator.value() * part, whole.denominator.value() * total)
+}
+
+pub proof fn shares_add_up(shares: [Fraction], parts: [Int], total: Int) {
+  require shares.size == parts.size, total > 0
+  require every at, share in shares { share.is_ratio(parts[at], total) }
+  claim sums_to_one(shares) == (parts.sum() == total)
+
+  sum_over_one_total(shares, parts, total)
+}
+
+proof fn sum_over_one_total(shares: [Fraction], parts: [Int], total: Int) {
   require shares.size == parts.size
-  require every at, share in shares { share.is_ratio(parts[at].value(), total) }
-  claim numerator_of_sum(shares) * total
-    == parts.sum(part => part.value()) * denominator_of_sum(shares)
+  require every at, share in shares { share.is_ratio(parts[at], total) }
+  claim numerator_of_sum(shares) * total == parts.sum() * denominator_of_sum(shares)
 
   if shares.size > 0 {
-    shares_add_up(shares[..shares.size - 1], parts[..parts.size - 1], total)
+    sum_over_one_total(shares[..shares.size - 1], parts[..parts.size - 1], total)
   }
+}
+
+// The numerator of a fraction, when it's written over the product of all their denominators.
+pub spec fn common_numerator(fractions: [Fraction], at: Int) -> Int {
+  each = fractions.get(at) else return 0
+  each.numerator.value() * (denominator_of_sum(fractions) / each.denominator.value())
+}
+
+pub proof fn over_common_denominator(fractions: [Fraction], at: Int) {
+  require 0 <= at < fractions.size
+  claim fractions[at].is_ratio(common_numerator(fractions, at), denominator_of_sum(fractions))
+
+  denominator_divides(fractions, at)
+  bottom = fractions[at].denominator.value()
+  prove denominator_of_sum(fractions) / bottom * bottom == denominator_of_sum(fractions)
+}
+
+proof fn denominator_divides(fractions: [Fraction], at: Int) {
+  require 0 <= at < fractions.size
+  claim divides(fractions[at].denominator.value(), denominator_of_sum(fractions))
+
+  (rest, last) =
+    (fractions[..fractions.size - 1], fractions[fractions.size - 1].denominator.value())
+  if at < rest.size {
+    denominator_divides(rest, at)
+    divides_combination(fractions[at].denominator.value(), denominator_of_sum(rest), last, 0, 0)
+  } else {
+    divides_combination(last, last, denominator_of_sum(rest), 0, 0)
+  }
+}
+
+// If some states divide a whole among them, their shares add up to it.
+pub proof fn parts_make_whole(
+  whole: Fraction,
+  shares: [Fraction],
+  states: [Int],
+  part: fn(Int) -> Int,
+) {
+  require states.size > 0,
+    every state in states {
+      0 <= state < shares.size and shares[state].is_part_of(whole, part(state), states.sum(part))
+    }
+
+  claim whole.is_ratio(
+    states.sum(state => common_numerator(shares, state)),
+    denominator_of_sum(shares),
+  )
+
+  total = states.sum(part)
+  prove shares[states[0]].is_part_of(whole, part(states[0]), total)
+  above = whole.numerator.value() * denominator_of_sum(shares)
+  below = whole.denominator.value() * total
+  prove every state in states {
+    below * common_numerator(shares, state) == above * part(state)
+  } by {
+    over_common_denominator(shares, state)
+    ratios_agree(
+      shares[state],
+      common_numerator(shares, state),
+      denominator_of_sum(shares),
+      whole.numerator.value() * part(state),
+      below,
+    )
+  }
+
+  sum_scaled(states, above, part, state => above * part(state))
+  sum_scaled(states, below, state => common_numerator(shares, state), state => above * part(state))
+}
+
+pub proof fn ratios_agree(fraction: Fraction, a: Int, b: Int, c: Int, d: Int) {
+  require fraction.is_ratio(a, b), fraction.is_ratio(c, d)
+  claim a * d == c * b
 }

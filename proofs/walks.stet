@@ -102,3 +102,111 @@ proof fn ending_is_possible(chain: Chain, start: Int, tally: Tally, number: Int)
     }
   }
 }
+
+proof fn group_is_found(chain: Chain, number: Int, state: Int) {
+  require 0 <= number < chain.closed_groups.size, chain.closed_groups[number].states.has(state)
+  claim chain.has_state(state)
+    and chain.closed_groups.find_where(group => group.states.has(state)) == number
+
+  if chain.closed_groups.find_where(group => group.states.has(state)) is some(found) {
+    groups_are_apart(chain.state_count, chain.arrows, chain.closed_groups, state, found, number)
+  }
+}
+
+proof fn shares_are_possible(
+  chain: Chain,
+  start: Int,
+  visits: [Nat],
+  chances: [Fraction],
+  shares: [Fraction],
+) {
+  require chain.are_ending_chances(start, chances), chain.are_divided_as(visits, chances, shares)
+  claim every state, share in shares {
+    (share.numerator.value() > 0)
+      == (chain.is_in_group(state) and leads_to(chain.arrows, start, state))
+  }
+
+  prove every state, share in shares {
+    (share.numerator.value() > 0)
+      == (chain.is_in_group(state) and leads_to(chain.arrows, start, state))
+  } by {
+    if chain.closed_groups.find_where(group => group.states.has(state)) is some(number) {
+      first = chain.closed_groups[number].states[0]
+      leads_on(chain.arrows, start, first, state)
+      leads_on(chain.arrows, start, state, first)
+      prove (share.numerator.value() > 0) == (chances[number].numerator.value() > 0)
+    }
+  }
+}
+
+proof fn group_has_its_chance(
+  chain: Chain,
+  visits: [Nat],
+  chances: [Fraction],
+  shares: [Fraction],
+  number: Int,
+) {
+  require chain.are_divided_as(visits, chances, shares), 0 <= number < chances.size
+  claim chances[number].is_ratio(
+    chain.closed_groups[number].states.sum(state => common_numerator(shares, state)),
+    denominator_of_sum(shares),
+  )
+
+  states = chain.closed_groups[number].states
+  if chances[number].numerator.value() > 0 {
+    prove every state in states {
+      0 <= state < shares.size
+        and shares[state].is_part_of(
+          chances[number],
+          value_at(visits, state),
+          total_in(states, visits),
+        )
+    } by {
+      group_is_found(chain, number, state)
+    }
+
+    parts_make_whole(chances[number], shares, states, state => value_at(visits, state))
+  } else {
+    prove every state in states { common_numerator(shares, state) == 0 } by {
+      group_is_found(chain, number, state)
+    }
+  }
+}
+
+proof fn divided_chances_add_up(
+  chain: Chain,
+  visits: [Nat],
+  chances: [Fraction],
+  shares: [Fraction],
+) {
+  require chain.are_divided_as(visits, chances, shares), sums_to_one(chances)
+  claim sums_to_one(shares)
+
+  (groups, states, bottom) =
+    (chain.closed_groups, range_list(0, chain.state_count), denominator_of_sum(shares))
+  group_tops = groups.map(group => group.states.sum(state => common_numerator(shares, state)))
+  prove every number, chance in chances { chance.is_ratio(group_tops[number], bottom) } by {
+    group_has_its_chance(chain, visits, chances, shares, number)
+  }
+
+  shares_add_up(chances, group_tops, bottom)
+  sum_over_groups(
+    chain.state_count,
+    chain.arrows,
+    groups,
+    state => common_numerator(shares, state),
+    groups.size,
+  )
+  prove groups[..groups.size] == groups
+  sum_same(
+    states,
+    state => if is_in_any(groups, state) { common_numerator(shares, state) } else { 0 },
+    state => common_numerator(shares, state),
+  )
+  tops = states.map(state => common_numerator(shares, state))
+  prove every state, share in shares { share.is_ratio(tops[state], bottom) } by {
+    over_common_denominator(shares, state)
+  }
+
+  shares_add_up(shares, tops, bottom)
+}
