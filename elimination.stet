@@ -8,7 +8,7 @@
 // ever subtracted, and no number is negative.
 import big { Nat }
 import ./arrow { Arrow }
-import ./fraction { Fraction, Overflow, divide_exactly, limited }
+import ./fraction { Fraction, Overflow, check_size, divide_exactly, limited }
 
 // The arrows out of one state, by where they lead. An arrow's real weight is its number here times
 // `unit`. With one fraction for the whole row, an update needs no common divisor for each arrow,
@@ -142,7 +142,9 @@ fn Row.reduce(edit self, max_bits: Size) fails Overflow {
     @unit = @unit.mul(Fraction.whole(common))
   }
 
-  if not @fits(max_bits) { fail Overflow { max_bits } }
+  check_size(@unit.numerator, max_bits)
+  check_size(@unit.denominator, max_bits)
+  for _, weight in @weights { check_size(weight, max_bits) }
 }
 
 fn Row.fits(self, max_bits: Size) -> Bool {
@@ -154,7 +156,7 @@ fn whole_multiples(fractions: [Fraction], max_bits: Size) -> List<Nat> {
   var scale = Nat.from_u64(1)
   for each in fractions {
     scale = scale.mul(divide_exactly(each.denominator, scale.gcd(each.denominator)))
-    if scale.bit_length() > max_bits { fail Overflow { max_bits } }
+    check_size(scale, max_bits)
   }
 
   fractions.map(each => each.numerator.mul(divide_exactly(scale, each.denominator)))

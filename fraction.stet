@@ -130,8 +130,21 @@ pub fn limited(take fraction: Fraction, max_bits: Size) -> Fraction fails Overfl
   claim succeeds == (old fraction).fits(max_bits)
   claim if succeeds { result == old fraction }
 
-  if fraction.bit_length() > max_bits { fail Overflow { max_bits } }
+  check_size(fraction.numerator, max_bits)
+  check_size(fraction.denominator, max_bits)
   fraction
+}
+
+// A question only ever overflows here.
+pub fn check_size(number: Nat, max_bits: Size) fails Overflow {
+  claim fails == (big.bit_size(number.value()) > max_bits)
+
+  if number.bit_length() > max_bits { fail Overflow { max_bits } }
+}
+
+// The call has worked out a number that really is over this limit.
+pub spec fn has_outgrown(max_bits: Int) -> Bool {
+  any check_size(number, _) failed _ { big.bit_size(number.value()) > max_bits }
 }
 
 // Returns each part's share of the total of the parts, which mustn't be zero.

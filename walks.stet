@@ -8,8 +8,8 @@ import big { Nat }
 import ./arrow { are_within, by_state, has_exit, is_by_state }
 import ./balance { SteadyState, steady_state, sum_in, total_in, value_at }
 import ./fraction {
-  common_numerator, denominator_of_sum, limited, over_common_denominator, part_of, parts_make_whole,
-  proportions, shares_add_up, sum_of, sums_to_one,
+  common_numerator, denominator_of_sum, has_outgrown, limited, over_common_denominator, part_of,
+  parts_make_whole, proportions, shares_add_up, sum_of, sums_to_one,
 }
 import ./groups {
   are_closed_groups, are_group_numbers, closed_groups, group_numbers, groups_are_apart,
@@ -153,6 +153,7 @@ pub fn Chain.group_of(self, state: Int) -> Int? fails NoSuchState {
 pub fn Chain.ending_chances(self, start: Int, max_bits: Size = default_max_bits) -> List<Fraction>
     fails NoSuchState | Overflow {
   claim (fails NoSuchState) == not @has_state(start)
+  claim if fails Overflow(overflow) { overflow.max_bits == max_bits and has_outgrown(max_bits) }
   claim if succeeds { result.size == @closed_groups.size and sums_to_one(result) }
   claim if succeeds { result.all(chance => chance.fits(max_bits)) }
   claim if succeeds { @are_ending_chances(start, result) }
@@ -215,6 +216,7 @@ pub fn Chain.expected_visits(
   max_bits: Size = default_max_bits,
 ) -> List<Expectation> fails NoSuchState | Overflow {
   claim (fails NoSuchState) == not @has_state(start)
+  claim if fails Overflow(overflow) { overflow.max_bits == max_bits and has_outgrown(max_bits) }
   claim if succeeds {
     result.size == @state_count and result.all(visits => visits.fits(max_bits))
   }
@@ -228,21 +230,31 @@ pub fn Chain.expected_visits(
   // Every other number is from a solution of the equations for this chain and this start.
   claim if succeeds {
     any tally: Tally {
-      tally.is_right(@state_count, @open_arrows(), start) and every state, visits in result {
-        if visits is :finite(count) {
-          count.is_ratio(tally.visits[state].value(), tally.walks.value())
-        }
-      }
+      tally.is_right(@state_count, @open_arrows(), start)
+        and are_averages(result, tally.visits, tally.walks)
     }
   }
 
   check_state(start, @state_count)
   tally = @tally_until_closed(start, max_bits)
   is_reached = reached_from(@state_count, @arrows, [start])
-  List<Expectation>.filled_by(@state_count, state => {
-    if is_reached[state] and @group_numbers[state] is not none { return :infinite }
-    :finite(limited(Fraction.of(tally.visits[state], tally.walks), max_bits))
-  })
+  var counts = List<Expectation>()
+  for state, number in @group_numbers {
+    invariant counts.size == state and counts.all(count => count.fits(max_bits))
+    invariant every done, count in counts {
+      (count is :infinite) == (@is_in_group(done) and leads_to(@arrows, start, done))
+    }
+
+    invariant are_averages(counts, tally.visits, tally.walks)
+
+    if is_reached[state] and number is not none {
+      counts.push(:infinite)
+    } else {
+      counts.push(:finite(limited(Fraction.of(tally.visits[state], tally.walks), max_bits)))
+    }
+  }
+
+  counts
 }
 
 // Returns the share of its time that a walk from `start` is expected to spend in each state, in the
@@ -251,6 +263,7 @@ pub fn Chain.expected_visits(
 pub fn Chain.long_run_shares(self, start: Int, max_bits: Size = default_max_bits) -> List<Fraction>
     fails NoSuchState | Overflow {
   claim (fails NoSuchState) == not @has_state(start)
+  claim if fails Overflow(overflow) { overflow.max_bits == max_bits and has_outgrown(max_bits) }
   claim if succeeds {
     result.size == @state_count and result.all(share => share.fits(max_bits))
   }
@@ -367,6 +380,7 @@ pub fn Chain.expected_steps(
   spec are_states = @has_state(start) and targets.all(target => @has_state(target))
 
   claim (fails NoSuchState) == not are_states
+  claim if fails Overflow(overflow) { overflow.max_bits == max_bits and has_outgrown(max_bits) }
   claim (succeeds and result is :infinite)
     == (are_states and might_never_arrive(@state_count, @arrows, start, targets))
   claim if succeeds { result.fits(max_bits) }
@@ -416,6 +430,12 @@ pub spec fn Chain.is_in_group(self, state: Int) -> Bool { is_in_any(@closed_grou
 // The arrows that a walk can take before it's in a closed group.
 pub spec fn Chain.open_arrows(self) -> [Arrow] {
   @arrows.filter(each => not @is_in_group(each.from))
+}
+
+pub spec fn are_averages(counts: [Expectation], visits: [Nat], walks: Nat) -> Bool {
+  every state, each in counts {
+    if each is :finite(count) { count.is_ratio(value_at(visits, state), walks.value()) }
+  }
 }
 
 pub spec fn Expectation.fits(self, max_bits: Int) -> Bool {

@@ -1,4 +1,5 @@
 // Compares the package with the model, on every tiny chain and on many random ones.
+import big { Integer }
 import random
 import walks { Arrow, Chain, NoSuchState, Overflow, default_max_bits }
 import ./model { Model }
@@ -68,6 +69,42 @@ test "a tight limit gives overflow or the very same answer" (seed: u64) {
     expect_never_rounded(limit, bits => "{chain.expected_visits(start, bits)}")
     expect_never_rounded(limit, bits => "{chain.long_run_shares(start, bits)}")
     expect_never_rounded(limit, bits => "{chain.expected_steps(start, [target], bits)}")
+  }
+}
+
+// By the matrix-tree theorem, a number that elimination keeps is a sum over forests, or at worst a
+// product of two. No such sum is larger than the product of the states' total weights.
+fn ample_bits(model: Model) -> Size {
+  2 * model.weights.sum(row => Integer.from_i128(row.sum()).magnitude.bit_length())
+}
+
+fn expect_no_overflow(size: Size, arrows: [Arrow], start: Int, targets: [Int]) {
+  chain = Chain(size, arrows)
+  max_bits = ample_bits(Model(size, arrows))
+  expect chain.ending_chances(start, max_bits) succeeds
+  expect chain.expected_visits(start, max_bits) succeeds
+  expect chain.long_run_shares(start, max_bits) succeeds
+  expect chain.expected_steps(start, targets, max_bits) succeeds
+}
+
+test "twice the bits of the states' total weights is always enough" (seed: u64) {
+  var rng = random.new(seed)
+  size = 1 + rng.below(24)
+  expect_no_overflow(size, random_arrows(edit rng, size), rng.below(size), [rng.below(size)])
+}
+
+test "that's enough too if every state has a huge weight to every other" (seed: u64) {
+  var rng = random.new(seed)
+  size = 3 + rng.below(6)
+  ends = rng.below(3)
+  arrows = List.filled_by(size * size, at => Arrow(at / size, at % size, rng.below(1 << 62)))
+  expect_no_overflow(size, arrows.filter(arrow => arrow.from >= ends), size - 1, [0, 1])
+}
+
+test "and for every way to draw arrows among three states" {
+  for drawn in 0..1 << 9 {
+    arrows = List.filled_by(9, at => Arrow(at / 3, at % 3, (drawn >> at) & 1))
+    for start in 0..3 { expect_no_overflow(3, arrows, start, [2]) }
   }
 }
 
