@@ -2,7 +2,7 @@
 
 pub module
 
-part proofs/walks
+part meaning, proofs/walks
 
 import big { Nat }
 import ./arrow { are_within, by_state, has_exit, is_by_state }
@@ -85,21 +85,6 @@ pub type Chain {
   claim every group in @closed_groups { has_right_period(@arrows, group) }
   claim @outgoing.size == @state_count and is_by_state(@outgoing, @arrows)
   claim @group_numbers.size == @state_count and are_group_numbers(@closed_groups, @group_numbers)
-
-// Any states that make a closed group are listed as one.
-pub proof fn no_group_is_missed(chain: Chain, states: [Int]) {
-  require is_closed_group(chain.arrows, states), chain.has_state(states[0])
-  claim any group in chain.closed_groups {
-    every state in states { group.states.has(state) }
-      and every state in group.states { states.has(state) }
-  }
-
-  if chain.closed_groups.first_where(group => leads_to(chain.arrows, states[0], group.states[0]))
-      is some(group) {
-    stays_among(chain.arrows, states, states[0])
-    shared_state_joins(chain.arrows, states, group.states, group.states[0])
-  }
-}
 
 // The states are numbered from 0. Arrows between the same two states add up, and a walker stays
 // forever in a state that has no weight on any arrow out.
@@ -184,27 +169,6 @@ pub fn Chain.ending_chances(self, start: Int, max_bits: Size = default_max_bits)
   }
 
   chances
-}
-
-// The chances sum to one, and just the groups that can be reached have any. That settles them if
-// there's only one of those. Otherwise, each is the share of a tally's walks that stop in its
-// group.
-pub spec fn Chain.are_ending_chances(self, start: Int, chances: [Fraction]) -> Bool {
-  chances.size == @closed_groups.size
-    and sums_to_one(chances)
-    and every number, group in @closed_groups {
-      (chances[number].numerator.value() > 0) == leads_to(@arrows, start, group.states[0])
-    }
-    and (@has_one_ending(start) or any tally: Tally {
-      tally.is_right(@state_count, @open_arrows(), start)
-        and every number, group in @closed_groups {
-          chances[number].is_ratio(total_in(group.states, tally.visits), tally.walks.value())
-        }
-    })
-}
-
-pub spec fn Chain.has_one_ending(self, start: Int) -> Bool {
-  @closed_groups.count(group => leads_to(@arrows, start, group.states[0])) == 1
 }
 
 // Returns how often an endless walk from `start` is expected to be in each state. Being in `start`
@@ -336,39 +300,6 @@ fn Chain.divide_chances(self, visits: [Nat], chances: [Fraction], max_bits: Size
   shares
 }
 
-pub spec fn Chain.are_divided_as(
-  self,
-  visits: [Nat],
-  chances: [Fraction],
-  shares: [Fraction],
-) -> Bool {
-  chances.size == @closed_groups.size
-    and shares.size == @state_count
-    and every state, share in shares { @is_share_of(state, visits, chances, share) }
-}
-
-// The share is the chance of the state's group, times the state's part of that group's visits.
-pub spec fn Chain.is_share_of(
-  self,
-  state: Int,
-  visits: [Nat],
-  chances: [Fraction],
-  share: Fraction,
-) -> Bool {
-  if @closed_groups.find_where(group => group.states.has(state)) is some(number)
-      and number < chances.size
-      and chances[number].numerator.value() > 0 {
-    value_at(visits, state) > 0
-      and share.is_part_of(
-        chances[number],
-        value_at(visits, state),
-        total_in(@closed_groups[number].states, visits),
-      )
-  } else {
-    share.numerator.value() == 0
-  }
-}
-
 // Returns the expected number of steps until a walk from `start` is first in one of the targets.
 // That's 0 if it starts in one, and infinite if there's any chance that it never arrives.
 pub fn Chain.expected_steps(
@@ -421,23 +352,4 @@ fn Chain.tally_until_closed(self, start: Int, max_bits: Size) -> Tally {
 
 fn check_state(state: Int, state_count: Size) fails NoSuchState {
   if not 0 <= state < state_count { fail NoSuchState { state } }
-}
-
-pub spec fn Chain.has_state(self, state: Int) -> Bool { 0 <= state < @state_count }
-
-pub spec fn Chain.is_in_group(self, state: Int) -> Bool { is_in_any(@closed_groups, state) }
-
-// The arrows that a walk can take before it's in a closed group.
-pub spec fn Chain.open_arrows(self) -> [Arrow] {
-  @arrows.filter(each => not @is_in_group(each.from))
-}
-
-pub spec fn are_averages(counts: [Expectation], visits: [Nat], walks: Nat) -> Bool {
-  every state, each in counts {
-    if each is :finite(count) { count.is_ratio(value_at(visits, state), walks.value()) }
-  }
-}
-
-pub spec fn Expectation.fits(self, max_bits: Int) -> Bool {
-  if self is :finite(count) { count.fits(max_bits) }
 }

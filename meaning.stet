@@ -1,0 +1,90 @@
+// The terms that walks.stet's claims use, and the laws that follow from those claims.
+part of walks
+
+pub spec fn Chain.has_state(self, state: Int) -> Bool { 0 <= state < @state_count }
+
+pub spec fn Chain.is_in_group(self, state: Int) -> Bool { is_in_any(@closed_groups, state) }
+
+// The arrows that a walk can take before it's in a closed group.
+pub spec fn Chain.open_arrows(self) -> [Arrow] {
+  @arrows.filter(each => not @is_in_group(each.from))
+}
+
+pub spec fn are_averages(counts: [Expectation], visits: [Nat], walks: Nat) -> Bool {
+  every state, each in counts {
+    if each is :finite(count) { count.is_ratio(value_at(visits, state), walks.value()) }
+  }
+}
+
+pub spec fn Expectation.fits(self, max_bits: Int) -> Bool {
+  if self is :finite(count) { count.fits(max_bits) }
+}
+
+// The chances sum to one, and just the groups that can be reached have any. That settles them if
+// there's only one of those. Otherwise, each is the share of a tally's walks that stop in its
+// group.
+pub spec fn Chain.are_ending_chances(self, start: Int, chances: [Fraction]) -> Bool {
+  chances.size == @closed_groups.size
+    and sums_to_one(chances)
+    and every number, group in @closed_groups {
+      (chances[number].numerator.value() > 0) == leads_to(@arrows, start, group.states[0])
+    }
+    and (@has_one_ending(start) or any tally: Tally {
+      tally.is_right(@state_count, @open_arrows(), start)
+        and every number, group in @closed_groups {
+          chances[number].is_ratio(total_in(group.states, tally.visits), tally.walks.value())
+        }
+    })
+}
+
+pub spec fn Chain.has_one_ending(self, start: Int) -> Bool {
+  @closed_groups.count(group => leads_to(@arrows, start, group.states[0])) == 1
+}
+
+pub spec fn Chain.are_divided_as(
+  self,
+  visits: [Nat],
+  chances: [Fraction],
+  shares: [Fraction],
+) -> Bool {
+  chances.size == @closed_groups.size
+    and shares.size == @state_count
+    and every state, share in shares { @is_share_of(state, visits, chances, share) }
+}
+
+// The share is the chance of the state's group, times the state's part of that group's visits.
+pub spec fn Chain.is_share_of(
+  self,
+  state: Int,
+  visits: [Nat],
+  chances: [Fraction],
+  share: Fraction,
+) -> Bool {
+  if @closed_groups.find_where(group => group.states.has(state)) is some(number)
+      and number < chances.size
+      and chances[number].numerator.value() > 0 {
+    value_at(visits, state) > 0
+      and share.is_part_of(
+        chances[number],
+        value_at(visits, state),
+        total_in(@closed_groups[number].states, visits),
+      )
+  } else {
+    share.numerator.value() == 0
+  }
+}
+
+// Any states that make a closed group are listed as one.
+pub proof fn no_group_is_missed(chain: Chain, states: [Int]) {
+  require is_closed_group(chain.arrows, states), chain.has_state(states[0])
+  claim any group in chain.closed_groups {
+    every state in states { group.states.has(state) }
+      and every state in group.states { states.has(state) }
+  }
+
+  if chain.closed_groups.first_where(group => leads_to(chain.arrows, states[0], group.states[0]))
+      is some(group) {
+    stays_among(chain.arrows, states, states[0])
+    shared_state_joins(chain.arrows, states, group.states, group.states[0])
+  }
+}
