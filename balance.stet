@@ -7,6 +7,8 @@ import big { Nat }
 import ./arrow { Arrow, are_within, exits, has_exit }
 import ./elimination { balancing_rates }
 import ./fraction { Overflow }
+import ./groups { is_closed_group }
+import ./routes { stays_among }
 
 // Within each closed group, these visits are in proportion to those of an endless walk.
 pub data SteadyState { visits: List<Nat>, rates: List<Nat> }

@@ -4,11 +4,12 @@ part proofs/tally
 import big { Nat }
 import ./arrow { Arrow, are_within, exits, has_exit }
 import ./balance {
-  Traffic, propose_rates, traffic, traffic_by_arrows, traffic_from, traffic_on, traffic_to,
-  value_at,
+  Traffic, departures_follow_rate, excess, excess_is_trapped, have_weight, no_excess_arrives,
+  nothing_enters, outflow, outflow_is_what_is_added, propose_rates, traffic, traffic_by_arrows,
+  traffic_from, traffic_on, traffic_to, value_at,
 }
 import ./fraction { Overflow, sum_of }
-import ./routes { leads_to, reached_from }
+import ./routes { leads_to, reached_from, stays_outside }
 
 // On average, this many walks make this many visits to each state, and take each arrow its weight
 // times the rate of the state that it leaves. A walk visits the state that it starts in, and the

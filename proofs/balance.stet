@@ -33,3 +33,255 @@ pub proof fn traffic_by_arrows(
     )
   }
 }
+
+// This is 1 for an arrow out of the states that are inside, and -1 for an arrow into them.
+pub spec fn crossing(arrow: Arrow, inside: [Int]) -> Int {
+  (if inside.has(arrow.from) { 1 } else { 0 }) - (if inside.has(arrow.to) { 1 } else { 0 })
+}
+
+pub spec fn outflow(arrows: [Arrow], rates: [Nat], inside: [Int]) -> Int {
+  arrows.sum(arrow => crossing(arrow, inside) * traffic_on(arrow, rates))
+}
+
+// If each state inside is balanced, but for what's added at one, then just that much flows out.
+pub proof fn outflow_is_what_is_added(
+  state_count: Int,
+  arrows: [Arrow],
+  rates: [Nat],
+  inside: [Int],
+  start: Int,
+  added: Int,
+) {
+  require are_within(arrows, state_count), 0 <= start < state_count
+  require every state in 0..state_count {
+    if inside.has(state) {
+      traffic_from(state, arrows, rates)
+        == traffic_to(state, arrows, rates) + (if state == start { added } else { 0 })
+    }
+  }
+
+  claim outflow(arrows, rates, inside) == if inside.has(start) { added } else { 0 }
+
+  traffic_by_arrows(state_count, arrows, rates, state => inside.has(state))
+  outflow_splits(arrows, rates, inside)
+  sum_differs_at(
+    range_list(0, state_count),
+    start,
+    state => if inside.has(state) { traffic_from(state, arrows, rates) } else { 0 },
+    state => if inside.has(state) { traffic_to(state, arrows, rates) } else { 0 },
+  )
+}
+
+proof fn outflow_splits(arrows: [Arrow], rates: [Nat], inside: [Int]) {
+  claim outflow(arrows, rates, inside)
+    == arrows.sum(arrow => if inside.has(arrow.from) { traffic_on(arrow, rates) } else { 0 })
+      - arrows.sum(arrow => if inside.has(arrow.to) { traffic_on(arrow, rates) } else { 0 })
+
+  if arrows.size > 0 { outflow_splits(arrows[..arrows.size - 1], rates, inside) }
+}
+
+pub spec fn have_weight(arrows: [Arrow]) -> Bool {
+  every arrow in arrows { arrow.weight > 0 }
+}
+
+// How far one list of numbers is above another at a state, once each has been scaled.
+pub spec fn excess(a: [Nat], times_a: Int, b: [Nat], times_b: Int, state: Int) -> Int {
+  times_a * value_at(a, state) - times_b * value_at(b, state)
+}
+
+proof fn excess_outflow(
+  arrows: [Arrow],
+  a: [Nat],
+  times_a: Int,
+  b: [Nat],
+  times_b: Int,
+  inside: [Int],
+) {
+  claim times_a * outflow(arrows, a, inside) - times_b * outflow(arrows, b, inside) == arrows.sum(
+    arrow => crossing(arrow, inside) * arrow.weight * excess(a, times_a, b, times_b, arrow.from)
+  )
+
+  if arrows.size > 0 {
+    excess_outflow(arrows[..arrows.size - 1], a, times_a, b, times_b, inside)
+  }
+}
+
+// The excess can only flow out of the states that have it. So if none does, no arrow leaves them.
+pub proof fn excess_is_trapped(
+  arrows: [Arrow],
+  a: [Nat],
+  times_a: Int,
+  b: [Nat],
+  times_b: Int,
+  inside: [Int],
+) {
+  require have_weight(arrows),
+    times_a * outflow(arrows, a, inside) == times_b * outflow(arrows, b, inside)
+  require every arrow in arrows {
+    if inside.has(arrow.from) or inside.has(arrow.to) {
+      inside.has(arrow.from) == (excess(a, times_a, b, times_b, arrow.from) > 0)
+    }
+  }
+
+  claim every arrow in arrows {
+    if inside.has(arrow.from) { inside.has(arrow.to) }
+  }
+
+  excess_outflow(arrows, a, times_a, b, times_b, inside)
+  terms_are_zero(
+    arrows,
+    arrow => crossing(arrow, inside) * arrow.weight * excess(a, times_a, b, times_b, arrow.from),
+  )
+}
+
+// If no arrow leaves some states and nothing piles up there, then no traffic enters them.
+pub proof fn nothing_enters(arrows: [Arrow], rates: [Nat], inside: [Int]) {
+  require have_weight(arrows), outflow(arrows, rates, inside) >= 0
+  require every arrow in arrows {
+    if inside.has(arrow.from) { inside.has(arrow.to) }
+  }
+
+  claim outflow(arrows, rates, inside) == 0
+  claim every arrow in arrows {
+    if inside.has(arrow.to) and not inside.has(arrow.from) { value_at(rates, arrow.from) == 0 }
+  }
+
+  sum_scaled(
+    arrows,
+    -1,
+    arrow => crossing(arrow, inside) * traffic_on(arrow, rates),
+    arrow => -crossing(arrow, inside) * traffic_on(arrow, rates),
+  )
+  terms_are_zero(arrows, arrow => -crossing(arrow, inside) * traffic_on(arrow, rates))
+}
+
+proof fn terms_are_zero(arrows: [Arrow], term: fn(Arrow) -> Int) {
+  require every arrow in arrows { term(arrow) >= 0 }, arrows.sum(term) <= 0
+  claim arrows.sum(term) == 0 and every arrow in arrows { term(arrow) == 0 }
+}
+
+pub spec fn weight_out(state: Int, arrows: [Arrow]) -> Int {
+  arrows.sum(arrow => if arrow.from == state { arrow.weight } else { 0 })
+}
+
+pub proof fn departures_follow_rate(state: Int, arrows: [Arrow], rates: [Nat]) {
+  require have_weight(arrows)
+  claim traffic_from(state, arrows, rates) == value_at(rates, state) * weight_out(state, arrows)
+  claim weight_out(state, arrows) >= 0
+    and (weight_out(state, arrows) > 0) == has_exit(arrows, state)
+
+  if arrows.size > 0 {
+    departures_follow_rate(state, arrows[..arrows.size - 1], rates)
+  }
+}
+
+pub proof fn excess_follows_rate(
+  state: Int,
+  arrows: [Arrow],
+  a: [Nat],
+  times_a: Int,
+  b: [Nat],
+  times_b: Int,
+) {
+  require have_weight(arrows), has_exit(arrows, state)
+  claim (excess(a, times_a, b, times_b, state) > 0)
+    == (times_a * traffic_from(state, arrows, a) > times_b * traffic_from(state, arrows, b))
+
+  departures_follow_rate(state, arrows, a)
+  departures_follow_rate(state, arrows, b)
+  prove times_a * traffic_from(state, arrows, a) - times_b * traffic_from(state, arrows, b)
+    == excess(a, times_a, b, times_b, state) * weight_out(state, arrows)
+}
+
+pub proof fn no_excess_arrives(
+  state: Int,
+  arrows: [Arrow],
+  a: [Nat],
+  times_a: Int,
+  b: [Nat],
+  times_b: Int,
+) {
+  require have_weight(arrows),
+    every arrow in arrows { excess(a, times_a, b, times_b, arrow.from) <= 0 }
+  claim times_a * traffic_to(state, arrows, a) <= times_b * traffic_to(state, arrows, b)
+
+  if arrows.last() is some(last) {
+    no_excess_arrives(state, arrows[..arrows.size - 1], a, times_a, b, times_b)
+    prove excess(a, times_a, b, times_b, last.from) * last.weight <= 0
+  }
+}
+
+// The states where one steady state is above the other can't be left, so they'd be the whole group.
+proof fn no_share_is_above(
+  a: SteadyState,
+  b: SteadyState,
+  state_count: Int,
+  arrows: [Arrow],
+  group: [Int],
+  state: Int,
+) {
+  require are_within(arrows, state_count), have_weight(arrows), is_closed_group(arrows, group)
+  require group.has(state), 0 <= state < state_count
+  require a.is_right(state_count, arrows), b.is_right(state_count, arrows)
+  claim excess(a.visits, total_in(group, b.visits), b.visits, total_in(group, a.visits), state) <= 0
+
+  (times_a, times_b) = (total_in(group, b.visits), total_in(group, a.visits))
+  above = group.filter(each => excess(a.visits, times_a, b.visits, times_b, each) > 0)
+  outflow_is_what_is_added(state_count, arrows, a.rates, group, state, 0)
+  outflow_is_what_is_added(state_count, arrows, a.rates, above, state, 0)
+  outflow_is_what_is_added(state_count, arrows, b.rates, above, state, 0)
+  nothing_enters(arrows, a.rates, group)
+  prove times_b >= 0
+  prove every arrow in arrows {
+    if above.has(arrow.from) or above.has(arrow.to) {
+      above.has(arrow.from) == (excess(a.rates, times_a, b.rates, times_b, arrow.from) > 0)
+    }
+  } by {
+    prove has_exit(arrows, arrow.from)
+    excess_follows_rate(arrow.from, arrows, a.rates, times_a, b.rates, times_b)
+    prove value_at(a.visits, arrow.from) == traffic_from(arrow.from, arrows, a.rates)
+    prove value_at(b.visits, arrow.from) == traffic_from(arrow.from, arrows, b.rates)
+    cases group.has(arrow.from)
+  }
+
+  excess_is_trapped(arrows, a.rates, times_a, b.rates, times_b, above)
+  if above.has(state) {
+    stays_among(arrows, above, state)
+    prove every each in group { above.has(each) }
+    total_excess(a.visits, times_a, b.visits, times_b, group)
+    sum_bounds(group, each => min(excess(a.visits, times_a, b.visits, times_b, each), 1), 1, 1)
+    sum_le(
+      group,
+      each => min(excess(a.visits, times_a, b.visits, times_b, each), 1),
+      each => excess(a.visits, times_a, b.visits, times_b, each),
+    )
+  }
+}
+
+pub proof fn total_excess(a: [Nat], times_a: Int, b: [Nat], times_b: Int, states: [Int]) {
+  claim states.sum(state => excess(a, times_a, b, times_b, state))
+    == times_a * total_in(states, a) - times_b * total_in(states, b)
+
+  if states.size > 0 {
+    total_excess(a, times_a, b, times_b, states[..states.size - 1])
+  }
+}
+
+// A closed group has only one steady state, apart from its scale.
+pub proof fn steady_states_agree(
+  a: SteadyState,
+  b: SteadyState,
+  state_count: Int,
+  arrows: [Arrow],
+  group: [Int],
+  state: Int,
+) {
+  require are_within(arrows, state_count), have_weight(arrows), is_closed_group(arrows, group)
+  require group.has(state), 0 <= state < state_count
+  require a.is_right(state_count, arrows), b.is_right(state_count, arrows)
+  claim total_in(group, b.visits) * value_at(a.visits, state)
+    == total_in(group, a.visits) * value_at(b.visits, state)
+
+  no_share_is_above(a, b, state_count, arrows, group, state)
+  no_share_is_above(b, a, state_count, arrows, group, state)
+}

@@ -214,3 +214,30 @@ pub proof fn leads_with_more(fewer: [Arrow], arrows: [Arrow], from: Int, to: Int
     route_leads(arrows, route, from, to)
   }
 }
+
+pub proof fn stays_outside(state_count: Int, arrows: [Arrow], inside: [Int], from: Int, to: Int) {
+  require are_within(arrows, state_count), 0 <= from < state_count, not inside.has(from)
+  require every each in arrows {
+    if leads_to(arrows, from, each.from) and inside.has(each.to) { inside.has(each.from) }
+  }
+
+  claim if leads_to(arrows, from, to) { not inside.has(to) }
+
+  outside = range_list(0, state_count)
+    .filter(state => leads_to(arrows, from, state) and not inside.has(state))
+  route_leads(arrows, Route { states: [from] }, from, from)
+  prove range_list(0, state_count)[from] == from
+  prove every each in arrows {
+    if outside.has(each.from) { outside.has(each.to) }
+  } by {
+    one_more_step(arrows, from, each.from, each.to)
+    prove range_list(0, state_count)[each.to] == each.to
+  }
+
+  stays_among(arrows, outside, from)
+  prove every route: Route {
+    if is_route(arrows, route.states, from, to) { outside.has(to) }
+  } by {
+    route_stays_among(arrows, outside, route.states, from, to, route.states.size - 1)
+  }
+}

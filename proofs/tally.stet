@@ -32,3 +32,127 @@ pub proof fn every_walk_stops(tally: Tally, state_count: Int, arrows: [Arrow], s
     state => if has_exit(arrows, state) { traffic_from(state, arrows, tally.rates) } else { 0 },
   )
 }
+
+proof fn tally_outflow(tally: Tally, state_count: Int, arrows: [Arrow], start: Int, inside: [Int]) {
+  require are_within(arrows, state_count),
+    0 <= start < state_count,
+    tally.is_right(state_count, arrows, start)
+  require every state in inside { has_exit(arrows, state) }
+  claim outflow(arrows, tally.rates, inside)
+    == if inside.has(start) { tally.walks.value() } else { 0 }
+
+  outflow_is_what_is_added(state_count, arrows, tally.rates, inside, start, tally.walks.value())
+}
+
+// No walk visits states that it could neither leave nor stop in.
+proof fn trap_is_not_visited(
+  tally: Tally,
+  state_count: Int,
+  arrows: [Arrow],
+  start: Int,
+  inside: [Int],
+  state: Int,
+) {
+  require are_within(arrows, state_count),
+    have_weight(arrows),
+    0 <= start < state_count,
+    tally.is_right(state_count, arrows, start)
+  require every each in inside { has_exit(arrows, each) }, inside.has(state)
+  require every arrow in arrows {
+    if inside.has(arrow.from) { inside.has(arrow.to) }
+  }
+
+  claim value_at(tally.visits, state) == 0
+
+  tally_outflow(tally, state_count, arrows, start, inside)
+  nothing_enters(arrows, tally.rates, inside)
+  prove every arrow in arrows {
+    if leads_to(arrows, start, arrow.from) { value_at(tally.rates, arrow.from) > 0 }
+  } by {
+    departures_follow_rate(arrow.from, arrows, tally.rates)
+    prove has_exit(arrows, arrow.from)
+  }
+
+  stays_outside(state_count, arrows, inside, start, state)
+}
+
+// The states where one tally is above the other would be a trap, and one that's visited.
+proof fn no_rate_is_above(
+  a: Tally,
+  b: Tally,
+  state_count: Int,
+  arrows: [Arrow],
+  start: Int,
+  state: Int,
+) {
+  require are_within(arrows, state_count),
+    have_weight(arrows),
+    0 <= start < state_count,
+    has_exit(arrows, state)
+  require a.is_right(state_count, arrows, start), b.is_right(state_count, arrows, start)
+  claim excess(a.rates, b.walks.value(), b.rates, a.walks.value(), state) <= 0
+
+  (times_a, times_b) = (b.walks.value(), a.walks.value())
+  above = arrows
+    .map(arrow => arrow.from)
+    .filter(each => excess(a.rates, times_a, b.rates, times_b, each) > 0)
+  prove every each in above { has_exit(arrows, each) }
+  prove every at, arrow in arrows {
+    above.has(arrow.from) == (excess(a.rates, times_a, b.rates, times_b, arrow.from) > 0)
+  } by {
+    prove arrows.map(each => each.from)[at] == arrow.from
+  }
+
+  tally_outflow(a, state_count, arrows, start, above)
+  tally_outflow(b, state_count, arrows, start, above)
+  excess_is_trapped(arrows, a.rates, times_a, b.rates, times_b, above)
+  if above.has(state) {
+    trap_is_not_visited(a, state_count, arrows, start, above, state)
+    departures_follow_rate(state, arrows, a.rates)
+    prove value_at(a.rates, state) == 0
+  }
+}
+
+proof fn no_visits_are_above(
+  a: Tally,
+  b: Tally,
+  state_count: Int,
+  arrows: [Arrow],
+  start: Int,
+  state: Int,
+) {
+  require are_within(arrows, state_count),
+    have_weight(arrows),
+    0 <= start < state_count,
+    0 <= state < state_count
+  require a.is_right(state_count, arrows, start), b.is_right(state_count, arrows, start)
+  claim excess(a.visits, b.walks.value(), b.visits, a.walks.value(), state) <= 0
+
+  prove every arrow in arrows {
+    excess(a.rates, b.walks.value(), b.rates, a.walks.value(), arrow.from) <= 0
+  } by {
+    no_rate_is_above(a, b, state_count, arrows, start, arrow.from)
+  }
+
+  no_excess_arrives(state, arrows, a.rates, b.walks.value(), b.rates, a.walks.value())
+  prove value_at(a.visits, state)
+    == (if state == start { a.walks.value() } else { 0 }) + traffic_to(state, arrows, a.rates)
+  prove value_at(b.visits, state)
+    == (if state == start { b.walks.value() } else { 0 }) + traffic_to(state, arrows, b.rates)
+}
+
+// The equations have only one solution, apart from its scale.
+pub proof fn tallies_agree(a: Tally, b: Tally, state_count: Int, arrows: [Arrow], start: Int) {
+  require are_within(arrows, state_count), have_weight(arrows), 0 <= start < state_count
+  require a.is_right(state_count, arrows, start), b.is_right(state_count, arrows, start)
+  claim every state in 0..state_count {
+    b.walks.value() * value_at(a.visits, state) == a.walks.value() * value_at(b.visits, state)
+  }
+
+  prove every state in 0..state_count {
+    b.walks.value() * value_at(a.visits, state) == a.walks.value() * value_at(b.visits, state)
+  } by {
+    no_visits_are_above(a, b, state_count, arrows, start, state)
+    no_visits_are_above(b, a, state_count, arrows, start, state)
+  }
+}
