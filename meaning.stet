@@ -10,6 +10,19 @@ pub spec fn Chain.open_arrows(self) -> [Arrow] {
   @arrows.filter(each => not @is_in_group(each.from))
 }
 
+// Visits are infinite just in the closed groups that can be reached. The others are those of walks
+// that stop as soon as they're in a closed group.
+pub spec fn Chain.are_expected_visits(self, start: Int, counts: [Expectation]) -> Bool {
+  counts.size == @state_count
+    and every state, count in counts {
+      (count is :infinite) == (@is_in_group(state) and leads_to(@arrows, start, state))
+    }
+    and any tally: Tally {
+      tally.is_right(@state_count, @open_arrows(), start)
+        and are_averages(counts, tally.visits, tally.walks)
+    }
+}
+
 pub spec fn are_averages(counts: [Expectation], visits: [Nat], walks: Nat) -> Bool {
   every state, each in counts {
     if each is :finite(count) { count.is_ratio(value_at(visits, state), walks.value()) }
@@ -39,6 +52,15 @@ pub spec fn Chain.are_ending_chances(self, start: Int, chances: [Fraction]) -> B
 
 pub spec fn Chain.has_one_ending(self, start: Int) -> Bool {
   @closed_groups.count(group => leads_to(@arrows, start, group.states[0])) == 1
+}
+
+// The chance of ending in a group is divided among its states as a steady state's visits are.
+pub spec fn Chain.are_long_run_shares(self, start: Int, shares: [Fraction]) -> Bool {
+  any chances: List<Fraction> {
+    @are_ending_chances(start, chances) and any steady: SteadyState {
+      steady.is_right(@state_count, @arrows) and @are_divided_as(steady.visits, chances, shares)
+    }
+  }
 }
 
 pub spec fn Chain.are_divided_as(
@@ -74,6 +96,17 @@ pub spec fn Chain.is_share_of(
   }
 }
 
+// A walk that stops at a target takes a step after every visit but its last.
+pub spec fn Chain.are_expected_steps(self, start: Int, targets: [Int], steps: Fraction) -> Bool {
+  any tally: Tally {
+    tally.is_right(@state_count, stopping_at(@arrows, targets), start)
+      and steps.is_ratio(
+        tally.visits.sum(visits => visits.value()) - tally.walks.value(),
+        tally.walks.value(),
+      )
+  }
+}
+
 // Any states that make a closed group are listed as one.
 pub proof fn no_group_is_missed(chain: Chain, states: [Int]) {
   require is_closed_group(chain.arrows, states), chain.has_state(states[0])
@@ -86,5 +119,51 @@ pub proof fn no_group_is_missed(chain: Chain, states: [Int]) {
       is some(group) {
     stays_among(chain.arrows, states, states[0])
     shared_state_joins(chain.arrows, states, group.states, group.states[0])
+  }
+}
+
+// Each question's claim allows only one answer. So no limit can change an answer, or round it.
+pub proof fn limit_changes_no_answer(
+  chain: Chain,
+  start: Int,
+  targets: [Int],
+  one: Size,
+  other: Size,
+) {
+  claim if chain.ending_chances(start, one) returns a
+      and chain.ending_chances(start, other) returns b {
+    a == b
+  }
+
+  claim if chain.expected_visits(start, one) returns a
+      and chain.expected_visits(start, other) returns b {
+    a == b
+  }
+
+  claim if chain.long_run_shares(start, one) returns a
+      and chain.long_run_shares(start, other) returns b {
+    a == b
+  }
+
+  claim if chain.expected_steps(start, targets, one) returns a
+      and chain.expected_steps(start, targets, other) returns b {
+    a == b
+  }
+
+  if chain.ending_chances(start, one) returns a and chain.ending_chances(start, other) returns b {
+    only_ending_chances(chain, start, a, b)
+  }
+
+  if chain.expected_visits(start, one) returns a and chain.expected_visits(start, other) returns b {
+    only_expected_visits(chain, start, a, b)
+  }
+
+  if chain.long_run_shares(start, one) returns a and chain.long_run_shares(start, other) returns b {
+    only_long_run_shares(chain, start, a, b)
+  }
+
+  if chain.expected_steps(start, targets, one) returns :finite(a)
+      and chain.expected_steps(start, targets, other) returns :finite(b) {
+    only_expected_steps(chain, start, targets, a, b)
   }
 }

@@ -2,14 +2,17 @@
 
 pub module
 
-part meaning, proofs/walks
+part meaning, proofs/only_answers, proofs/walks
 
 import big { Nat }
 import ./arrow { are_within, by_state, has_exit, is_by_state }
-import ./balance { SteadyState, steady_state, sum_in, total_in, value_at }
+import ./balance {
+  SteadyState, excess, steady_state, steady_states_agree, sum_in, total_excess, total_in, value_at,
+}
 import ./fraction {
-  common_numerator, denominator_of_sum, has_outgrown, limited, over_common_denominator, part_of,
-  parts_make_whole, proportions, shares_add_up, sum_of, sums_to_one,
+  alone_is_one, common_numerator, denominator_of_sum, equal_ratios, has_outgrown, limited,
+  over_common_denominator, part_of, parts_make_whole, proportions, shares_add_up, sum_of,
+  sums_to_one, zeros_are_equal,
 }
 import ./groups {
   are_closed_groups, are_group_numbers, closed_groups, group_numbers, groups_are_apart,
@@ -19,7 +22,7 @@ import ./routes {
   Route, arrows_until, can_get_lost, first_step, leads_on, leads_to, leads_with_more,
   might_never_arrive, one_more_step, reached_from, route_leads, stays_among, stopping_at,
 }
-import ./tally { Tally, every_walk_stops, tally_walks }
+import ./tally { Tally, every_walk_stops, tallies_agree, tally_walks }
 
 pub type Arrow = arrow.Arrow
 pub type ClosedGroup = groups.ClosedGroup
@@ -185,19 +188,7 @@ pub fn Chain.expected_visits(
     result.size == @state_count and result.all(visits => visits.fits(max_bits))
   }
 
-  claim if succeeds {
-    every state, visits in result {
-      (visits is :infinite) == (@is_in_group(state) and leads_to(@arrows, start, state))
-    }
-  }
-
-  // Every other number is from a solution of the equations for this chain and this start.
-  claim if succeeds {
-    any tally: Tally {
-      tally.is_right(@state_count, @open_arrows(), start)
-        and are_averages(result, tally.visits, tally.walks)
-    }
-  }
+  claim if succeeds { @are_expected_visits(start, result) }
 
   check_state(start, @state_count)
   tally = @tally_until_closed(start, max_bits)
@@ -239,14 +230,7 @@ pub fn Chain.long_run_shares(self, start: Int, max_bits: Size = default_max_bits
     }
   }
 
-  // The chance of ending in a group is divided among its states as a steady state's visits are.
-  claim if succeeds {
-    any chances: List<Fraction> {
-      @are_ending_chances(start, chances) and any steady: SteadyState {
-        steady.is_right(@state_count, @arrows) and @are_divided_as(steady.visits, chances, result)
-      }
-    }
-  }
+  claim if succeeds { @are_long_run_shares(start, result) }
 
   chances = @ending_chances(start, max_bits)
   var entered = List<List<Int>>()
@@ -315,17 +299,7 @@ pub fn Chain.expected_steps(
   claim (succeeds and result is :infinite)
     == (are_states and might_never_arrive(@state_count, @arrows, start, targets))
   claim if succeeds { result.fits(max_bits) }
-
-  // A walk takes a step after every visit but its last.
-  claim if succeeds and result is :finite(steps) {
-    any tally: Tally {
-      tally.is_right(@state_count, stopping_at(@arrows, targets), start)
-        and steps.is_ratio(
-          tally.visits.sum(visits => visits.value()) - tally.walks.value(),
-          tally.walks.value(),
-        )
-    }
-  }
+  claim if succeeds and result is :finite(steps) { @are_expected_steps(start, targets, steps) }
 
   check_state(start, @state_count)
   for target in targets { check_state(target, @state_count) }

@@ -150,3 +150,35 @@ pub proof fn ratios_agree(fraction: Fraction, a: Int, b: Int, c: Int, d: Int) {
   require fraction.is_ratio(a, b), fraction.is_ratio(c, d)
   claim a * d == c * b
 }
+
+pub proof fn equal_ratios(x: Fraction, y: Fraction, a: Int, b: Int, c: Int, d: Int) {
+  require x.is_ratio(a, b), y.is_ratio(c, d), b > 0, d > 0, d * a == b * c
+  claim x == y
+
+  prove x.is_ratio(c, d)
+  prove x.is_ratio(y.numerator.value(), y.denominator.value())
+
+  equal_values_are_equal(x, y)
+}
+
+pub proof fn zeros_are_equal(x: Fraction, y: Fraction) {
+  claim if x.numerator.value() == 0 and y.numerator.value() == 0 { x == y }
+
+  equal_values_are_equal(x, y)
+}
+
+// If the others are all zero, this one is the whole.
+pub proof fn alone_is_one(fractions: [Fraction], at: Int) {
+  require sums_to_one(fractions), 0 <= at < fractions.size
+  require every other, each in fractions { other == at or each.numerator.value() == 0 }
+  claim fractions[at].is_ratio(1, 1)
+
+  top = fractions[at].numerator.value()
+  places = range_list(0, fractions.size)
+  sum_differs_at(places, at, place => if place == at { top } else { 0 }, _ => 0)
+  shares_add_up(
+    fractions,
+    places.map(place => if place == at { top } else { 0 }),
+    fractions[at].denominator.value(),
+  )
+}
