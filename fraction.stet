@@ -108,7 +108,11 @@ pub fn Fraction.compare(self, other: Fraction) -> Int {
 }
 
 // Returns the number of bits in the numerator or the denominator, whichever is longer.
-pub fn Fraction.bit_length(self) -> Int { max(@numerator.bit_length(), @denominator.bit_length()) }
+pub fn Fraction.bit_length(self) -> Int {
+  claim @fits(result) and not @fits(result - 1)
+
+  max(@numerator.bit_length(), @denominator.bit_length())
+}
 
 // Returns the numerator and the denominator, or fails if either is too large for an Int.
 pub fn Fraction.to_ints(self) -> (Int, Int) fails Overflow {
