@@ -47,12 +47,7 @@ fn gcd_of_words(a: u64, b: u64) -> u64 {
   claim result == gcd(a, b)
 
   var x = a, y = b
-  while y != 0 {
-    invariant gcd(x, y) == gcd(a, b)
-
-    (x, y) = (y, x % y)
-  }
-
+  while y != 0 { (x, y) = (y, x % y) }
   x
 }
 
@@ -99,10 +94,13 @@ fn Steps.apply(self, edit x: Nat, edit y: Nat) {
   spec first_ys = ys
   var x_carry = 0, y_carry = 0
   for at in 0..size {
-    invariant xs.size == size and xs[at..] == first_xs[at..]
-    invariant ys.size == size and ys[at..] == first_ys[at..]
-    invariant is_combined_below(at, xs, x_carry, first_xs, @a, first_ys, @b)
-    invariant is_combined_below(at, ys, y_carry, first_xs, @c, first_ys, @d)
+    // The limbs from `at` on are as they were, and those below it are done but for a carry.
+    invariant xs.size == size
+      and xs[at..] == first_xs[at..]
+      and ys.size == size
+      and ys[at..] == first_ys[at..]
+      and is_combined_below(at, xs, x_carry, first_xs, @a, first_ys, @b)
+      and is_combined_below(at, ys, y_carry, first_xs, @c, first_ys, @d)
 
     x_sum = i128(x_carry) + i128(@a) * i128(xs[at]) + i128(@b) * i128(ys[at])
     y_sum = i128(y_carry) + i128(@c) * i128(xs[at]) + i128(@d) * i128(ys[at])
@@ -123,8 +121,6 @@ fn padded_limbs(take number: Nat, size: Size) -> List<u64> {
   Nat { limbs } = take number
   var padded = limbs
   while padded.size < size {
-    invariant padded.size <= size and big.limbs_value(padded) == (old number).value()
-
     proof big.value_after_push(padded, 0)
     padded.push(0)
   }

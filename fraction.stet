@@ -3,8 +3,7 @@ part proofs/fraction
 
 import big { Nat }
 import ./divisor {
-  coprime_factors, coprime_products, coprime_sum, divides, divides_combination, gcd_is_symmetric,
-  gcd, gcd_scales, greatest_common_divisor,
+  coprime_factors, coprime_products, coprime_sum, divides, gcd, gcd_scales, greatest_common_divisor,
 }
 
 // A number needed more bits than the limit allows.

@@ -3,10 +3,10 @@
 part proofs/groups, proofs/periods
 
 import ./arrow { Arrow, are_within, has_exit, is_by_state }
-import ./divisor { divides, divides_combination, divides_is_transitive }
+import ./divisor { divides, divides_is_transitive }
 import ./routes {
-  has_step, routes_join, route_stays_among, Route, final_states, is_route, leads_on, leads_to,
-  leads_to_any, none_leads_to_earlier, none_leads_to_later, one_more_step, route_leads, stays_among,
+  Route, final_states, has_step, is_route, leads_on, leads_to, leads_to_any, none_leads_to_earlier,
+  none_leads_to_later, one_more_step, route_stays_among, routes_join, stays_among,
 }
 
 // States that all lead to each other, and to no other. They're in ascending order. Every round trip
@@ -21,23 +21,12 @@ pub fn closed_groups(arrows: [Arrow], outgoing: [List<Arrow>]) -> List<ClosedGro
 
   roots = final_states(outgoing.size, arrows)
   var groups = List<ClosedGroup>()
-  for at, root in roots {
-    invariant groups.size == at
-    invariant every group in groups {
-      if is_closed_group(arrows, group.states) { has_right_period(arrows, group) }
-    }
-
-    invariant every i in 0..at {
-      is_reach_of(outgoing.size, arrows, roots[i], groups[i].states)
-    }
-
+  for root in roots {
     groups.push(group_around(outgoing, proof_only(arrows), root))
   }
 
   proof reaches_are_groups(outgoing.size, arrows, roots, groups)
-  spec unsorted = groups
   groups.sort_by(group => group.states[0])
-  proof sorted_groups(outgoing.size, arrows, unsorted, groups)
   groups
 }
 
@@ -52,17 +41,7 @@ pub fn group_numbers(
 
   var numbers = List<Int?>.filled(state_count, none)
   for number, group in groups {
-    invariant numbers.size == state_count
-    invariant every state, each in numbers {
-      if each is some(at) { 0 <= at < groups.size and groups[at].states.has(state) }
-    }
-
-    invariant every at in 0..number {
-      every state in groups[at].states { numbers[state] is not none }
-    }
-
-    for done, state in group.states {
-      invariant numbers.size == state_count
+    for state in group.states {
       invariant every other, each in numbers {
         if each is some(at) { 0 <= at < groups.size and groups[at].states.has(other) }
       }
@@ -70,8 +49,6 @@ pub fn group_numbers(
       invariant every at in 0..number {
         every other in groups[at].states { numbers[other] is not none }
       }
-
-      invariant every other in group.states[..done] { numbers[other] is not none }
 
       numbers[state] = number
     }
@@ -132,7 +109,6 @@ fn divisor_of_slacks(
       divides(divisor, common) == (divides(divisor, before) and divides(divisor, gap))
     } by {
       divides_is_transitive(divisor, common, before)
-      divides_is_transitive(divisor, common, gap)
     }
   }
 

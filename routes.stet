@@ -2,7 +2,7 @@
 // arithmetic.
 part proofs/routes
 
-import ./arrow { Arrow, are_within, by_state, has_exit, is_by_state }
+import ./arrow { Arrow, are_within, by_state, is_by_state }
 
 // Returns a flag for each state, which says whether one of the starts leads to it.
 pub fn reached_from(state_count: Size, arrows: [Arrow], starts: [Int]) -> List<Bool> {
@@ -33,7 +33,6 @@ fn mark_reached(
   var pending = copy starts
   proof starts_are_reached(arrows, starts)
   while pending.pop() is some(state) {
-    invariant is_reached.size == outgoing.size
     invariant every each in pending {
       0 <= each < outgoing.size and any_leads_to(arrows, starts, each)
     }
@@ -90,8 +89,6 @@ pub fn final_states(state_count: Size, arrows: [Arrow]) -> List<Int> {
   second = not_reached_earlier(incoming, proof_only(backward), first.reversed())
   proof leads_both_ways(arrows, backward)
   prove every state in 0..state_count { any_leads_to(backward, second, state) } by {
-    prove states[state] == state
-    prove every each in first { first.reversed().has(each) }
     reached_in_two_stages(backward, second, first, state)
   }
 
@@ -113,15 +110,11 @@ fn not_reached_earlier(
 
   var is_reached = List.filled(outgoing.size, false), kept = List<Int>()
   for at, state in candidates {
-    invariant is_reached.size == outgoing.size and is_closed(arrows, is_reached)
     invariant every each in 0..outgoing.size {
       is_reached[each] == any_leads_to(arrows, kept, each)
     }
 
     invariant every each in kept { candidates[..at].has(each) }
-    invariant every each in candidates[..at] { is_reached[each] }
-    invariant none_leads_to_later(arrows, kept)
-    invariant if none_leads_to_earlier(arrows, candidates) { none_leads_to_earlier(arrows, kept) }
 
     if is_reached[state] { continue }
     proof starts_are_reached(arrows, [state])

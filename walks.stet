@@ -15,12 +15,12 @@ import ./fraction {
   sums_to_one, zeros_are_equal,
 }
 import ./groups {
-  are_closed_groups, are_group_numbers, closed_groups, group_numbers, groups_are_apart,
-  has_right_period, is_closed_group, is_in_any, shared_state_joins, sum_over_groups,
+  are_closed_groups, are_group_numbers, closed_groups, group_numbers, has_right_period,
+  is_closed_group, is_in_any, shared_state_joins, sum_over_groups,
 }
 import ./routes {
-  Route, arrows_until, can_get_lost, first_step, leads_on, leads_to, leads_with_more,
-  might_never_arrive, one_more_step, reached_from, route_leads, stays_among, stopping_at,
+  Route, arrows_until, can_get_lost, leads_on, leads_to, leads_with_more, might_never_arrive,
+  one_more_step, reached_from, route_leads, stays_among, stopping_at,
 }
 import ./tally { Tally, every_walk_stops, tallies_agree, tally_walks }
 

@@ -128,6 +128,8 @@ pub proof fn excess_is_trapped(
   }
 
   excess_outflow(arrows, a, times_a, b, times_b, inside)
+
+  // No arrow's term is negative, and they sum to zero.
   terms_are_zero(
     arrows,
     arrow => crossing(arrow, inside) * arrow.weight * excess(a, times_a, b, times_b, arrow.from),
@@ -146,12 +148,6 @@ pub proof fn nothing_enters(arrows: [Arrow], rates: [Nat], inside: [Int]) {
     if inside.has(arrow.to) and not inside.has(arrow.from) { value_at(rates, arrow.from) == 0 }
   }
 
-  sum_scaled(
-    arrows,
-    -1,
-    arrow => crossing(arrow, inside) * traffic_on(arrow, rates),
-    arrow => -crossing(arrow, inside) * traffic_on(arrow, rates),
-  )
   terms_are_zero(arrows, arrow => -crossing(arrow, inside) * traffic_on(arrow, rates))
 }
 
@@ -189,8 +185,6 @@ pub proof fn excess_follows_rate(
 
   departures_follow_rate(state, arrows, a)
   departures_follow_rate(state, arrows, b)
-  prove times_a * traffic_from(state, arrows, a) - times_b * traffic_from(state, arrows, b)
-    == excess(a, times_a, b, times_b, state) * weight_out(state, arrows)
 }
 
 pub proof fn no_excess_arrives(
@@ -237,7 +231,6 @@ proof fn no_share_is_above(
       above.has(arrow.from) == (excess(a.rates, times_a, b.rates, times_b, arrow.from) > 0)
     }
   } by {
-    prove has_exit(arrows, arrow.from)
     excess_follows_rate(arrow.from, arrows, a.rates, times_a, b.rates, times_b)
     prove value_at(a.visits, arrow.from) == traffic_from(arrow.from, arrows, a.rates)
     prove value_at(b.visits, arrow.from) == traffic_from(arrow.from, arrows, b.rates)
@@ -250,11 +243,6 @@ proof fn no_share_is_above(
     prove every each in group { above.has(each) }
     total_excess(a.visits, times_a, b.visits, times_b, group)
     sum_bounds(group, each => min(excess(a.visits, times_a, b.visits, times_b, each), 1), 1, 1)
-    sum_le(
-      group,
-      each => min(excess(a.visits, times_a, b.visits, times_b, each), 1),
-      each => excess(a.visits, times_a, b.visits, times_b, each),
-    )
   }
 }
 

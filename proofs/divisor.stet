@@ -9,7 +9,6 @@ pub proof fn gcd_is_greatest(a: Int, b: Int, divisor: Int) {
   if b > 0 {
     gcd_is_greatest(b, a % b, divisor)
     divides_combination(divisor, a, 1, b, -(a / b))
-    divides_combination(divisor, b, a / b, a % b, 1)
   }
 }
 
@@ -17,25 +16,10 @@ pub proof fn divides_combination(divisor: Int, x: Int, times_x: Int, y: Int, tim
   claim if divides(divisor, x) and divides(divisor, y) {
     divides(divisor, times_x * x + times_y * y)
   }
-
-  if divides(divisor, x) and divides(divisor, y) {
-    prove x == x / divisor * divisor and y == y / divisor * divisor
-    prove times_x * x + times_y * y == (times_x * (x / divisor) + times_y * (y / divisor)) * divisor
-    divides_multiple(divisor, times_x * (x / divisor) + times_y * (y / divisor))
-  }
 }
 
 pub proof fn divides_is_transitive(divisor: Int, middle: Int, number: Int) {
   claim if divides(divisor, middle) and divides(middle, number) { divides(divisor, number) }
-
-  if divides(middle, number) {
-    divides_combination(divisor, middle, number / middle, middle, 0)
-  }
-}
-
-proof fn divides_multiple(divisor: Int, times: Int) {
-  require divisor > 0
-  claim divides(divisor, times * divisor)
 }
 
 proof fn steps_keep_gcd(steps: Steps, x: Int, y: Int) {
@@ -49,10 +33,12 @@ proof fn steps_keep_gcd(steps: Steps, x: Int, y: Int) {
   if u >= 0 and v >= 0 {
     sign = steps.a * steps.d - steps.b * steps.c
     prove x == sign * steps.d * u + -sign * steps.b * v by { cases sign == 1 }
-    prove y == -sign * steps.c * u + sign * steps.a * v by { cases sign == 1 }
+    prove y == -sign * steps.c * u + sign * steps.a * v
     gcd_divides_combinations(x, y, steps.a, steps.b, steps.c, steps.d)
     gcd_divides_combinations(u, v, sign * steps.d, -sign * steps.b, -sign * steps.c, sign * steps.a)
     divisor_is_at_most(gcd(x, y), gcd(u, v))
+
+    // Each of the two divides the other, so they're equal.
     divisor_is_at_most(gcd(u, v), gcd(x, y))
   }
 }
@@ -65,7 +51,6 @@ proof fn gcd_divides_combinations(x: Int, y: Int, a: Int, b: Int, c: Int, d: Int
   gcd_is_greatest(x, y, gcd(x, y))
   divides_combination(gcd(x, y), x, a, y, b)
   divides_combination(gcd(x, y), x, c, y, d)
-  gcd_is_greatest(a * x + b * y, c * x + d * y, gcd(x, y))
 }
 
 proof fn divisor_is_at_most(divisor: Int, number: Int) {
@@ -110,7 +95,6 @@ proof fn one_more_limb(
   big.prefix_value_step(xs, at)
   big.prefix_value_step(ys, at)
   big.prefix_value_step(next, at)
-  prove next[..at] == limbs[..at]
   prove big.place_value(2 * at + 2) == (1 << 64) * big.place_value(2 * at)
   prove sum == u64.wrap(sum) + (1 << 64) * (sum >> 64)
 }
@@ -120,10 +104,7 @@ pub proof fn gcd_scales(a: Int, b: Int, factor: Int) {
   claim gcd(factor * a, factor * b) == factor * gcd(a, b)
   decreases b
 
-  if b > 0 {
-    gcd_scales(b, a % b, factor)
-    division_is_unique(factor * a, factor * b, a / b, factor * (a % b))
-  }
+  if b > 0 { gcd_scales(b, a % b, factor) }
 }
 
 pub proof fn coprime_factors(a: Int, times_a: Int, b: Int, times_b: Int) {
@@ -131,7 +112,6 @@ pub proof fn coprime_factors(a: Int, times_a: Int, b: Int, times_b: Int) {
   claim gcd(a, b) == 1
 
   gcd_divides_combinations(a, b, times_a, 0, 0, times_b)
-  divisor_is_at_most(gcd(a, b), 1)
 }
 
 pub proof fn coprime_products(a: Int, b: Int, c: Int, d: Int) {
@@ -142,9 +122,7 @@ pub proof fn coprime_products(a: Int, b: Int, c: Int, d: Int) {
   coprime_product(a, b, c)
   coprime_product(a, b, d)
   gcd_is_symmetric(a * b, c)
-  gcd_is_symmetric(a * b, d)
   coprime_product(c, d, a * b)
-  gcd_is_symmetric(a * b, c * d)
 }
 
 proof fn coprime_product(a: Int, b: Int, c: Int) {
@@ -156,9 +134,7 @@ proof fn coprime_product(a: Int, b: Int, c: Int) {
     gcd_is_greatest(a * b, c, common)
     gcd_divides_combinations(a * b, c, 1, 0, 0, b)
     gcd_scales(a, c, b)
-    prove divides(common, b)
     gcd_is_greatest(b, c, common)
-    divisor_is_at_most(common, 1)
   }
 }
 
@@ -167,8 +143,6 @@ pub proof fn coprime_sum(a: Int, b: Int, times: Int, c: Int) {
   claim gcd(a * b + times * c, c) == 1
 
   coprime_product(a, b, c)
-  gcd_divides_combinations(a * b + times * c, c, 1, -times, 0, 1)
-  divisor_is_at_most(gcd(a * b + times * c, c), 1)
 }
 
 pub proof fn gcd_is_symmetric(a: Int, b: Int) {

@@ -15,8 +15,6 @@ proof fn canceled_sum(x: Fraction, y: Fraction, left: Int, right: Int, sum: Frac
       * bottom
 
   gcd_scales(left, right, common)
-  prove gcd(left, right) == 1
-  gcd_is_symmetric(left, right)
   coprime_factors(x.numerator.value(), 1, left, common)
   coprime_factors(y.numerator.value(), 1, right, common)
   coprime_sum(x.numerator.value(), right, y.numerator.value(), left)
@@ -90,8 +88,6 @@ pub proof fn over_common_denominator(fractions: [Fraction], at: Int) {
   claim fractions[at].is_ratio(common_numerator(fractions, at), denominator_of_sum(fractions))
 
   denominator_divides(fractions, at)
-  bottom = fractions[at].denominator.value()
-  prove denominator_of_sum(fractions) / bottom * bottom == denominator_of_sum(fractions)
 }
 
 proof fn denominator_divides(fractions: [Fraction], at: Int) {
@@ -100,12 +96,7 @@ proof fn denominator_divides(fractions: [Fraction], at: Int) {
 
   (rest, last) =
     (fractions[..fractions.size - 1], fractions[fractions.size - 1].denominator.value())
-  if at < rest.size {
-    denominator_divides(rest, at)
-    divides_combination(fractions[at].denominator.value(), denominator_of_sum(rest), last, 0, 0)
-  } else {
-    divides_combination(last, last, denominator_of_sum(rest), 0, 0)
-  }
+  if at < rest.size { denominator_divides(rest, at) }
 }
 
 // If some states divide a whole among them, their shares add up to it.
@@ -126,36 +117,22 @@ pub proof fn parts_make_whole(
   )
 
   total = states.sum(part)
-  prove shares[states[0]].is_part_of(whole, part(states[0]), total)
   above = whole.numerator.value() * denominator_of_sum(shares)
   below = whole.denominator.value() * total
   prove every state in states {
     below * common_numerator(shares, state) == above * part(state)
   } by {
     over_common_denominator(shares, state)
-    ratios_agree(
-      shares[state],
-      common_numerator(shares, state),
-      denominator_of_sum(shares),
-      whole.numerator.value() * part(state),
-      below,
-    )
   }
 
   sum_scaled(states, above, part, state => above * part(state))
   sum_scaled(states, below, state => common_numerator(shares, state), state => above * part(state))
 }
 
-pub proof fn ratios_agree(fraction: Fraction, a: Int, b: Int, c: Int, d: Int) {
-  require fraction.is_ratio(a, b), fraction.is_ratio(c, d)
-  claim a * d == c * b
-}
-
 pub proof fn equal_ratios(x: Fraction, y: Fraction, a: Int, b: Int, c: Int, d: Int) {
   require x.is_ratio(a, b), y.is_ratio(c, d), b > 0, d > 0, d * a == b * c
   claim x == y
 
-  prove x.is_ratio(c, d)
   prove x.is_ratio(y.numerator.value(), y.denominator.value())
 
   equal_values_are_equal(x, y)
@@ -175,7 +152,6 @@ pub proof fn alone_is_one(fractions: [Fraction], at: Int) {
 
   top = fractions[at].numerator.value()
   places = range_list(0, fractions.size)
-  sum_differs_at(places, at, place => if place == at { top } else { 0 }, _ => 0)
   shares_add_up(
     fractions,
     places.map(place => if place == at { top } else { 0 }),

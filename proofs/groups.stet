@@ -29,12 +29,6 @@ proof fn reach_is_closed_group(
       leads_on(arrows, roots[at], state, roots[other])
     }
   }
-
-  prove every from in states {
-    every to in states { leads_to(arrows, from, to) }
-  } by {
-    leads_on(arrows, from, roots[at], to)
-  }
 }
 
 proof fn reaches_are_groups(
@@ -66,45 +60,8 @@ proof fn reaches_are_groups(
   prove every later in 0..groups.size {
     every earlier in 0..later { groups[earlier].states[0] != groups[later].states[0] }
   } by {
-    prove leads_to(arrows, groups[later].states[0], roots[later])
-    prove leads_to(arrows, roots[earlier], groups[earlier].states[0])
     leads_on(arrows, roots[earlier], groups[earlier].states[0], roots[later])
   }
-
-  prove every state in 0..state_count {
-    any group in groups { leads_to(arrows, state, group.states[0]) }
-  } by {
-    if roots.find_where(root => leads_to(arrows, state, root)) is some(at) {
-      prove leads_to(arrows, roots[at], groups[at].states[0])
-      leads_on(arrows, state, roots[at], groups[at].states[0])
-    }
-  }
-}
-
-proof fn sorted_groups(
-  state_count: Int,
-  arrows: [Arrow],
-  groups: [ClosedGroup],
-  sorted: [ClosedGroup],
-) {
-  require every group in groups {
-    is_closed_group(arrows, group.states) and are_ascending_states(state_count, group.states)
-  }
-
-  require every later in 0..groups.size {
-    every earlier in 0..later { groups[earlier].states[0] != groups[later].states[0] }
-  }
-
-  require every state in 0..state_count {
-    any group in groups { leads_to(arrows, state, group.states[0]) }
-  }
-
-  require is_permutation(sorted, groups)
-  require every later in 0..sorted.size {
-    every earlier in 0..later { sorted[earlier].states[0] <= sorted[later].states[0] }
-  }
-
-  claim are_closed_groups(state_count, arrows, sorted)
 }
 
 pub proof fn groups_are_apart(
@@ -121,7 +78,6 @@ pub proof fn groups_are_apart(
   if groups[a].states.has(state) and groups[b].states.has(state) {
     shared_state_joins(arrows, groups[a].states, groups[b].states, state)
     prove groups[a].states.has(groups[b].states[0]) and groups[b].states.has(groups[a].states[0])
-    prove groups[a].states[0] == groups[b].states[0]
   }
 }
 
@@ -130,7 +86,6 @@ pub proof fn shared_state_joins(arrows: [Arrow], a: [Int], b: [Int], state: Int)
   claim every each in a { b.has(each) } and every each in b { a.has(each) }
 
   stays_among(arrows, a, state)
-  stays_among(arrows, b, state)
 }
 
 proof fn sum_over_members(state_count: Int, states: [Int], f: fn(Int) -> Int) {

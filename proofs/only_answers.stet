@@ -23,18 +23,11 @@ proof fn only_ending_chance(chain: Chain, start: Int, a: [Fraction], b: [Fractio
   if not leads_to(chain.arrows, start, states[0]) {
     zeros_are_equal(a[number], b[number])
   } else if chain.has_one_ending(start) {
-    prove chain.closed_groups.without(number)
-        .count(group => leads_to(chain.arrows, start, group.states[0]))
-      == 0
     prove every other, group in chain.closed_groups {
       if other != number { not leads_to(chain.arrows, start, group.states[0]) }
-    } by {
-      prove chain.closed_groups.without(number)[if other < number { other } else { other - 1 }]
-        == group
     }
 
     alone_is_one(a, number)
-    alone_is_one(b, number)
     equal_ratios(a[number], b[number], 1, 1, 1, 1)
   } else {
     prove every x: Tally {

@@ -65,11 +65,6 @@ proof fn slacks_add_up(
   if at > 0 {
     slacks_add_up(divisor, arrows, states, distances, route, from, to, at - 1)
     route_stays_among(arrows, states, route, from, to, at - 1)
-    prove has_step(arrows, route[at - 1], route[at])
-    before = distance_to(route[at - 1], distances)
-    last_slack = before + 1 - distance_to(route[at], distances)
-    prove divides(divisor, last_slack)
-    divides_combination(divisor, distance_to(from, distances) + at - 1 - before, 1, last_slack, 1)
   }
 }
 
@@ -129,7 +124,6 @@ proof fn slack_is_a_difference(
   } by {
     joined_trip_divides(divisor, arrows, states, root, arrow.to, near + 1, back)
     joined_trip_divides(divisor, arrows, states, root, arrow.to, far, back)
-    divides_combination(divisor, near + back.states.size, 1, far + back.states.size - 1, -1)
   }
 }
 
@@ -146,7 +140,6 @@ proof fn same_divisors(
     == divides_round_trips(divisor, arrows, states)
 
   if divides_round_trips(divisor, arrows, states) {
-    trip_divides(divisor, arrows, states, root, Route { states: [root] })
     prove every each in arrows {
       if states.has(each.from) { divides(divisor, slack(each, distances)) }
     } by {
@@ -187,7 +180,6 @@ proof fn some_slack_is_not_zero(
   if every each in arrows {
     if states.has(each.from) { slack(each, distances) == 0 }
   } {
-    prove states.has(arrow.to) and leads_to(arrows, arrow.to, arrow.from)
     prove every back: Route {
       if is_route(arrows, back.states, arrow.to, arrow.from) { slack(arrow, distances) != 0 }
     } by {

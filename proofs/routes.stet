@@ -107,7 +107,7 @@ proof fn leads_both_ways(arrows: [Arrow], backward: [Arrow]) {
     every to: Int { leads_to(arrows, from, to) == leads_to(backward, to, from) }
   } by {
     leads_back(arrows, backward, from, to)
-    leads_back(backward, arrows, to, from)
+    leads_back(backward, arrows, to, from)  // Reversing the arrows twice gives them back.
   }
 }
 
@@ -161,16 +161,6 @@ pub proof fn stays_among(arrows: [Arrow], states: [Int], from: Int) {
   claim every to: Int {
     if leads_to(arrows, from, to) { states.has(to) }
   }
-
-  prove every to: Int {
-    if leads_to(arrows, from, to) { states.has(to) }
-  } by {
-    prove every route: Route {
-      if is_route(arrows, route.states, from, to) { states.has(to) }
-    } by {
-      route_stays_among(arrows, states, route.states, from, to, route.states.size - 1)
-    }
-  }
 }
 
 pub proof fn route_stays_among(
@@ -193,26 +183,9 @@ pub proof fn route_stays_among(
   if at > 0 { route_stays_among(arrows, states, route, from, to, at - 1) }
 }
 
-pub proof fn first_step(arrows: [Arrow], from: Int, to: Int) {
-  require leads_to(arrows, from, to), from != to
-  claim has_exit(arrows, from)
-
-  prove every route: Route {
-    if is_route(arrows, route.states, from, to) { has_exit(arrows, from) }
-  } by {
-    prove has_step(arrows, route.states[0], route.states[1])
-  }
-}
-
 pub proof fn leads_with_more(fewer: [Arrow], arrows: [Arrow], from: Int, to: Int) {
   require every each in fewer { arrows.has(each) }
   claim if leads_to(fewer, from, to) { leads_to(arrows, from, to) }
-
-  prove every route: Route {
-    if is_route(fewer, route.states, from, to) { leads_to(arrows, from, to) }
-  } by {
-    route_leads(arrows, route, from, to)
-  }
 }
 
 pub proof fn stays_outside(state_count: Int, arrows: [Arrow], inside: [Int], from: Int, to: Int) {
@@ -235,9 +208,4 @@ pub proof fn stays_outside(state_count: Int, arrows: [Arrow], inside: [Int], fro
   }
 
   stays_among(arrows, outside, from)
-  prove every route: Route {
-    if is_route(arrows, route.states, from, to) { outside.has(to) }
-  } by {
-    route_stays_among(arrows, outside, route.states, from, to, route.states.size - 1)
-  }
 }

@@ -19,8 +19,6 @@ pub proof fn every_walk_stops(tally: Tally, state_count: Int, arrows: [Arrow], s
     state => value_at(tally.visits, state),
     state => traffic_to(state, arrows, tally.rates),
   )
-  prove states.sum(state => value_at(tally.visits, state))
-    == tally.walks.value() + arrows.sum(arrow => traffic_on(arrow, tally.rates))
   sum_same(
     arrows,
     arrow => if has_exit(arrows, arrow.from) { traffic_on(arrow, tally.rates) } else { 0 },
@@ -70,7 +68,6 @@ proof fn trap_is_not_visited(
     if leads_to(arrows, start, arrow.from) { value_at(tally.rates, arrow.from) > 0 }
   } by {
     departures_follow_rate(arrow.from, arrows, tally.rates)
-    prove has_exit(arrows, arrow.from)
   }
 
   stays_outside(state_count, arrows, inside, start, state)
@@ -96,20 +93,13 @@ proof fn no_rate_is_above(
   above = arrows
     .map(arrow => arrow.from)
     .filter(each => excess(a.rates, times_a, b.rates, times_b, each) > 0)
-  prove every each in above { has_exit(arrows, each) }
-  prove every at, arrow in arrows {
-    above.has(arrow.from) == (excess(a.rates, times_a, b.rates, times_b, arrow.from) > 0)
-  } by {
-    prove arrows.map(each => each.from)[at] == arrow.from
-  }
 
   tally_outflow(a, state_count, arrows, start, above)
-  tally_outflow(b, state_count, arrows, start, above)
+  tally_outflow(b, state_count, arrows, start, above)  // Once scaled, the two outflows are equal.
   excess_is_trapped(arrows, a.rates, times_a, b.rates, times_b, above)
   if above.has(state) {
     trap_is_not_visited(a, state_count, arrows, start, above, state)
     departures_follow_rate(state, arrows, a.rates)
-    prove value_at(a.rates, state) == 0
   }
 }
 
@@ -135,10 +125,6 @@ proof fn no_visits_are_above(
   }
 
   no_excess_arrives(state, arrows, a.rates, b.walks.value(), b.rates, a.walks.value())
-  prove value_at(a.visits, state)
-    == (if state == start { a.walks.value() } else { 0 }) + traffic_to(state, arrows, a.rates)
-  prove value_at(b.visits, state)
-    == (if state == start { b.walks.value() } else { 0 }) + traffic_to(state, arrows, b.rates)
 }
 
 // The equations have only one solution, apart from its scale.

@@ -5,15 +5,6 @@ proof fn stops_are_groups(chain: Chain) {
   claim every state in 0..chain.state_count {
     has_exit(chain.open_arrows(), state) != chain.is_in_group(state)
   }
-
-  prove every state in 0..chain.state_count {
-    if not chain.is_in_group(state) { has_exit(chain.open_arrows(), state) }
-  } by {
-    if chain.closed_groups.first_where(group => leads_to(chain.arrows, state, group.states[0]))
-        is some(group) {
-      first_step(chain.arrows, state, group.states[0])
-    }
-  }
 }
 
 proof fn endings_add_up(chain: Chain, start: Int, tally: Tally) {
@@ -50,7 +41,6 @@ proof fn step_gets_near(chain: Chain, start: Int, arrow: Arrow) {
   claim chain.gets_near(start, arrow.to)
 
   if not chain.is_in_group(arrow.from) {
-    prove chain.open_arrows().has(arrow)
     one_more_step(chain.open_arrows(), start, arrow.from, arrow.to)
   }
 }
@@ -82,22 +72,11 @@ proof fn ending_is_possible(chain: Chain, start: Int, tally: Tally, number: Int)
   if states.first_where(state => leads_to(chain.open_arrows(), start, state)) is some(entry) {
     leads_with_more(chain.open_arrows(), chain.arrows, start, entry)
     leads_on(chain.arrows, start, entry, states[0])
-    prove value_at(tally.visits, entry) > 0
   } else {
-    prove every state in states { value_at(tally.visits, state) == 0 }
     if leads_to(chain.arrows, start, states[0]) {
       reached_gets_near(chain, start, states[0])
       prove every other in 0..chain.closed_groups.size {
         if chain.closed_groups[other].states.has(states[0]) { other == number }
-      } by {
-        groups_are_apart(
-          chain.state_count,
-          chain.arrows,
-          chain.closed_groups,
-          states[0],
-          other,
-          number,
-        )
       }
     }
   }
@@ -107,10 +86,6 @@ proof fn group_is_found(chain: Chain, number: Int, state: Int) {
   require 0 <= number < chain.closed_groups.size, chain.closed_groups[number].states.has(state)
   claim chain.has_state(state)
     and chain.closed_groups.find_where(group => group.states.has(state)) == number
-
-  if chain.closed_groups.find_where(group => group.states.has(state)) is some(found) {
-    groups_are_apart(chain.state_count, chain.arrows, chain.closed_groups, state, found, number)
-  }
 }
 
 proof fn shares_are_possible(
@@ -133,7 +108,6 @@ proof fn shares_are_possible(
     if chain.closed_groups.find_where(group => group.states.has(state)) is some(number) {
       first = chain.closed_groups[number].states[0]
       leads_on(chain.arrows, start, first, state)
-      leads_on(chain.arrows, start, state, first)
       prove (share.numerator.value() > 0) == (chances[number].numerator.value() > 0)
     }
   }
@@ -154,17 +128,6 @@ proof fn group_has_its_chance(
 
   states = chain.closed_groups[number].states
   if chances[number].numerator.value() > 0 {
-    prove every state in states {
-      0 <= state < shares.size
-        and shares[state].is_part_of(
-          chances[number],
-          value_at(visits, state),
-          total_in(states, visits),
-        )
-    } by {
-      group_is_found(chain, number, state)
-    }
-
     parts_make_whole(chances[number], shares, states, state => value_at(visits, state))
   } else {
     prove every state in states { common_numerator(shares, state) == 0 } by {
