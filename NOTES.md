@@ -11,12 +11,14 @@
 4. A walker can never leave a closed group, and can get from each of its states to every other. No such group is missed.
 5. A group's period is the greatest common divisor of the lengths of its round trips.
 6. Every chance, number of visits, number of steps and share is the exact answer for the weights that were given.
+7. The long-run shares sum to exactly one, and are zero outside the closed groups that can be reached.
+8. A fraction is always in lowest terms, so `==` compares values.
 
 ## Other rules
 - A group's states are listed in ascending order.
 - An arrow whose weight is 0 is never taken, but its states still have to exist.
 - The weights out of a state may add up to more than an Int holds.
-- A start or a target that isn't a state fails with `NoSuchState`. Targets may repeat, and with no targets the expected steps are infinite.
+- A start or a target that isn't a state fails with `NoSuchState`, whatever the limit. Targets may repeat, and with no targets the expected steps are infinite.
 - A long-run share is an average over time, so a periodic group has shares too.
 - If a walk can end in only one closed group, its ending chances don't overflow under any limit of 1 bit or more.
 - A `Fraction`'s own `add` and `mul` have no limit on size.

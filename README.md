@@ -35,7 +35,7 @@ demo/main.stet has a shop's funnel, Snakes and Ladders and a repair cycle. Build
 Visits and steps are an `Expectation`, which is `:finite(fraction)` or `:infinite`. A `Fraction` is in lowest terms, and has a `numerator` and a `denominator` (each a `big.Nat`), `add`, `mul`, `compare`, `to_ints` and `nearest_float`. Only the last of those rounds.
 
 ## Overflow and size
-The four calls that take a `start` also take `max_bits`, which is 16,384 unless you pass another, as in `game.ending_chances(1, max_bits: 100_000)`. They fail with `Overflow` if a numerator or a denominator needs more bits than that, either in the answer or along the way. So a larger limit may succeed even where the answer is small. `to_ints` fails the same way if a fraction doesn't fit in two Ints.
+The four calls that take a `start` also take `max_bits`, which is 16,384 unless you pass another, as in `game.ending_chances(1, max_bits: 100_000)`. They fail with `Overflow` if a numerator or a denominator needs more bits than that, either in the answer or along the way. So a larger limit may succeed even where the answer is small. Twice the sum of the bit lengths of the states' total weights is enough, where a state with no arrow out counts as one bit. `to_ints` fails the same way if a fraction doesn't fit in two Ints.
 
 The limit is on the size of the numbers, and not on time. That depends on how tangled the chain is, since exact answers grow with it. Each call solves the chain anew.
 
@@ -48,17 +48,24 @@ The limit is on the size of the numbers, and not on time. That depends on how ta
 | 500 states with three random arrows each, or 1,000 | 1.5 s, or 17 s |
 
 ## What's proved and what's tested
-**Proved,** for every call that returns:
-- The ending chances have one fraction for each closed group, and sum to exactly one. That they're the right chances is checked and tested, as below.
-- `expected_steps` says infinite exactly when the walk can get, before it meets a target, to a state from which no route leads to one. It never reports overflow in place of that answer.
-- No answer has a fraction that's over the limit. `to_ints` gives the exact numbers, and fails exactly when one doesn't fit.
-- A chain is refused only for the three reasons above, and keeps exactly the arrows that have weight.
+The claims are in walks.stet and fraction.stet, and meaning.stet defines their terms. `stet prove --list-claims` prints them. They're about calls that return, and they assume the claims of Stet's `big` and `std`.
+
+**Proved:**
+- **Groups.** A walker can never leave a closed group, and can get from each of its states to every other. No such group is missed or listed twice, they and their states are in order, and `group_of` agrees with them.
+- **Periods.** A period is the greatest common divisor of the lengths of its group's round trips, or 1 for a state with no arrow out.
+- **Ending chances** sum to exactly one, and a group has a chance exactly when it can be reached. If only one can, that's the answer under any limit of 1 bit or more.
+- **Long-run shares** sum to exactly one, and a state has a share exactly when it's in a closed group that can be reached. Those are also exactly the states whose **expected visits** are infinite.
+- **Expected steps** are infinite exactly when the walk can get, before it meets a target, to a state from which no route leads to one. Overflow is never reported in place of that answer.
+- **Nothing is rounded.** Any two limits that give an answer give the same one, and no answer has a fraction that's over its limit. `Overflow` names the caller's limit, and only comes when the call has worked out a number that's over it.
+- **Refusals.** A question fails with `NoSuchState` exactly when its start or a target isn't a state. A chain is refused exactly for the three reasons above, with one that applies, and otherwise keeps exactly the arrows that have weight.
+- **Fractions** are in lowest terms, so `==` compares values. `add`, `mul` and `compare` are exact. `to_ints` gives the exact numbers, and fails exactly when one doesn't fit.
 
 **Checked on every call,** with a panic if it's ever false:
-- No division drops a remainder. Given that, it's proved that reducing, adding and multiplying fractions are exact.
-- The visits that come from eliminating states satisfy the balance equations exactly. The check itself is proved. Setting up those equations for a question, and reading its answer from them, are only tested.
+- Elimination isn't proved. What it proposes is checked against the balance equations of the caller's own arrows, start and targets. It's proved that the check is right, that each chance, number of visits, share and number of steps is read correctly from what passed it, and that the equations allow only that answer. So a mistake in elimination can't give a wrong number. The proofs of the sums, and of which numbers are zero, rest on this check too.
+- No division drops a remainder, and no step in finding a common divisor loses a carry. The proofs about fractions rest on those two checks.
 
 **Only tested:**
-- The closed groups and their periods, against a plain model, on every pattern of arrows among four states and on random chains.
-- The values of all the answers, and which visits are infinite, against a model that uses Gauss-Jordan elimination. That's on every pattern among three states and on random chains. Large chains are compared with answers known from theory.
-- That a tight limit gives either overflow or the very same answer, that a generous one gives an answer, and that fractions are in lowest terms.
+- That the balance equations are the right ones. The proofs stop at those and at routes, and have no theory of probability. All the answers are compared with a model that solves other equations by Gauss-Jordan elimination, on every pattern of arrows among three states and on random chains. Large chains are compared with answers known from theory.
+- That a call ends, and that none of the checks above panics.
+- How large a limit is enough. In the tests, twice the sum of the bit lengths of the states' total weights always is.
+- Which state a question's `NoSuchState` names, the text of fractions and failures, and `nearest_float`.
