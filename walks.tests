@@ -120,3 +120,22 @@ test "a state that doesn't exist is reported as that, however tight the limit" {
   expect chain.expected_steps(state, [1], max_bits) fails NoSuchState(e) and e == missing
   expect chain.expected_steps(0, [0, state], max_bits) fails NoSuchState(e) and e == missing
 }
+
+test "a path with no choices doesn't overflow, whatever its weights" {
+  chain = Chain(2001, List.filled_by(2000, state => Arrow(state, state + 1, 1_000_000 + state)))
+  expect chain.expected_steps(0, [2000]) == :finite(Fraction(2000))
+}
+
+test "a funnel with many segments doesn't overflow, when each of its chances is small" {
+  // Each segment has its own number of customers, of whom one buys.
+  var arrows = List<Arrow>()
+  for segment in 1..=2000 {
+    arrows += [
+      Arrow(0, segment),
+      Arrow(segment, 2000 + segment),
+      Arrow(segment, 4000 + segment, 1_000_000 + segment),
+    ]
+  }
+
+  expect Chain(6001, arrows).ending_chances(0)[0] == Fraction(1, 2000 * 1_000_002)
+}
