@@ -21,4 +21,5 @@
 - A start or a target that isn't a state fails with `NoSuchState`, whatever the limit. Targets may repeat, and with no targets the expected steps are infinite.
 - A long-run share is an average over time, so a periodic group has shares too.
 - If a walk can end in only one closed group, its ending chances don't overflow under any limit of 1 bit or more.
+- Multiplying each state's weights by a factor of its own changes no answer, and adds at most the bits of the largest factor to the limit that's needed.
 - A `Fraction`'s own `add` and `mul` have no limit on size.

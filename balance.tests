@@ -1,33 +1,33 @@
 import random
 import ./arrow { by_state }
 
-fn nats(numbers: [u64]) -> List<Nat> { numbers.map(number => Nat.from_u64(number)) }
+fn wholes(numbers: [u64]) -> List<Fraction> { numbers.map(number => Fraction(number)) }
 
 const seesaw: List<Arrow> = [Arrow(0, 0, 2), Arrow(0, 1, 1), Arrow(1, 0, 5)]
 
-fn checked_visits(size: Size, arrows: [Arrow], rates: [Nat]) -> List<Nat>? {
-  steady_if_right(size, arrows, [List.filled_by(size, state => state)], rates)?.visits
+fn checked_visits(size: Size, arrows: [Arrow], rates: [Fraction]) -> List<Fraction>? {
+  steady_if_right(size, arrows, [List.filled_by(size, state => state)], rates, 1000)?.fractions
 }
 
-fn relative_visits(size: Size, arrows: [Arrow], max_bits: Size) -> List<Nat> {
+fn relative_visits(size: Size, arrows: [Arrow], max_bits: Size) -> List<Fraction> {
   steady_state(
     arrows,
     by_state(size, arrows),
     [List.filled_by(size, state => state)],
     max_bits,
-  ).visits
+  ).fractions
 }
 
 test "a state that holds its walker gets more visits" {
-  expect relative_visits(2, seesaw, 64) == nats([15, 5])
-  expect relative_visits(1, [Arrow(0, 0, 4)], 64) == nats([4])
+  expect relative_visits(2, seesaw, 64) == wholes([15, 5])
+  expect relative_visits(1, [Arrow(0, 0, 4)], 64) == wholes([4])
 }
 
 test "the check refuses rates that are wrong, zero or missing" {
-  expect checked_visits(2, seesaw, nats([10, 2])) == nats([30, 10])
-  expect checked_visits(2, seesaw, nats([5, 2])) is none
-  expect checked_visits(2, seesaw, nats([0, 0])) is none
-  expect checked_visits(2, seesaw, nats([5])) is none
+  expect checked_visits(2, seesaw, wholes([10, 2])) == wholes([30, 10])
+  expect checked_visits(2, seesaw, wholes([5, 2])) is none
+  expect checked_visits(2, seesaw, wholes([0, 0])) is none
+  expect checked_visits(2, seesaw, wholes([5])) is none
 }
 
 test "elimination balances a ring with random shortcuts" (seed: u64) {
@@ -51,10 +51,10 @@ test "elimination stops when its numbers outgrow the limit" {
 
 test "each group has its own scale, and a state with no arrow out is visited too" {
   arrows = [Arrow(4, 0, 1), Arrow(0, 4, 3), Arrow(1, 0), Arrow(1, 2), Arrow(3, 3, 7)]
-  expect steady_state(arrows, by_state(5, arrows), [[0, 4], [2]], 64).visits
-    == nats([3, 0, 1, 0, 3])
+  expect steady_state(arrows, by_state(5, arrows), [[0, 4], [2]], 64).fractions
+    == wholes([1, 0, 1, 0, 1])
 }
 
 test "the check refuses a balance of only some of the chain's arrows" {
-  expect checked_visits(3, seesaw + [Arrow(1, 2)], nats([10, 2, 1])) is none
+  expect checked_visits(3, seesaw + [Arrow(1, 2)], wholes([10, 2, 1])) is none
 }

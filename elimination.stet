@@ -23,11 +23,11 @@ type Eliminated { state: Int, factors: List<(Int, Fraction)> }
 
 // Returns a rate for each state. If every arrow carries its weight times the rate of the state that
 // it leaves, then as much enters each state as leaves it. Every state has to lead to every other.
-pub fn balancing_rates(state_count: Size, arrows: [Arrow], max_bits: Size) -> List<Nat> {
+// The last state's rate is 1.
+pub fn balancing_rates(state_count: Size, arrows: [Arrow], max_bits: Size) -> List<Fraction> {
   var remainder = Remainder(state_count, arrows, max_bits)
-  eliminated = remainder.eliminate_all_but_one()
+  eliminated = remainder.eliminate_all_but_last()
 
-  // The state that was left keeps its rate of 1.
   var rates = List.filled(state_count, Fraction(1))
   for step in reverse eliminated {
     var rate = Fraction(0)
@@ -38,7 +38,7 @@ pub fn balancing_rates(state_count: Size, arrows: [Arrow], max_bits: Size) -> Li
     rates[step.state] = rate
   }
 
-  whole_multiples(rates, max_bits)
+  rates
 }
 
 fn Remainder.new(state_count: Size, arrows: [Arrow], max_bits: Size) -> Remainder {
@@ -66,11 +66,14 @@ fn Remainder.add_weight(edit self, from: Int, to: Int, take weight: Nat) {
 }
 
 // The cheapest state goes first, which keeps a sparse chain sparse.
-fn Remainder.eliminate_all_but_one(edit self) -> List<Eliminated> {
+fn Remainder.eliminate_all_but_last(edit self) -> List<Eliminated> {
   var queue = Heap.of(List.filled_by(@rows.size, state => (@cost(state), state)), is_cheaper)
   var eliminated = List<Eliminated>(), is_gone = List.filled(@rows.size, false)
-  while eliminated.size + 1 < @rows.size {
+  last = @rows.size - 1
+  while eliminated.size < last {
     (cost, state) = queue.pop(is_cheaper) else panic("every state that's left is in the queue")
+
+    if state == last { continue }
 
     // A state is queued again whenever its cost may have changed, so skip its older entries.
     if is_gone[state] or cost != @cost(state) { continue }
@@ -149,15 +152,4 @@ fn Row.reduce(edit self, max_bits: Size) fails Overflow {
 
 fn Row.fits(self, max_bits: Size) -> Bool {
   @unit.bit_length() <= max_bits and @weights.all((_, weight) => weight.bit_length() <= max_bits)
-}
-
-// Multiplies the fractions by the smallest number that makes them all whole.
-fn whole_multiples(fractions: [Fraction], max_bits: Size) -> List<Nat> {
-  var scale = Nat.from_u64(1)
-  for each in fractions {
-    scale = scale.mul(divide_exactly(each.denominator, scale.gcd(each.denominator)))
-    check_size(scale, max_bits)
-  }
-
-  fractions.map(each => each.numerator.mul(divide_exactly(scale, each.denominator)))
 }

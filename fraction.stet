@@ -150,56 +150,21 @@ pub spec fn has_outgrown(max_bits: Int) -> Bool {
   any check_size(number, _) failed _ { big.bit_size(number.value()) > max_bits }
 }
 
-// Returns each part's share of the total of the parts, which mustn't be zero.
-pub fn proportions(parts: [Nat], max_bits: Size) -> List<Fraction> fails Overflow {
-  claim if succeeds { result.size == parts.size and sums_to_one(result) }
-  claim if succeeds {
-    every at, share in result {
-      share.is_ratio(parts[at].value(), parts.sum(part => part.value())) and share.fits(max_bits)
-    }
-  }
-
-  claim if succeeds {
-    every at, share in result { (share.numerator.value() > 0) == (parts[at].value() > 0) }
-  }
-
-  // No share needs more bits than the total.
-  claim if big.bit_size(parts.sum(part => part.value())) <= max_bits { succeeds }
-
-  total = sum_of(parts)
-  if total.is_zero() { panic("there's something to share") }
-  var shares = List<Fraction>()
-  for part in parts {
-    share = Fraction.of(part, total)
-    prove share.numerator.value() <= total.value() and share.denominator.value() <= total.value()
-    proof big.bit_size_is_monotonic(share.numerator.value(), total.value())
-    proof big.bit_size_is_monotonic(share.denominator.value(), total.value())
-    shares.push(limited(share, max_bits))
-  }
-
-  proof shares_add_up(shares, parts.map(part => part.value()), total.value())
-  shares
-}
-
 // Returns `part / total` of the whole.
-pub fn part_of(whole: Fraction, part: Nat, total: Nat, max_bits: Size) -> Fraction fails Overflow {
-  require not total.is_zero()
+pub fn part_of(whole: Fraction, part: Fraction, total: Fraction, max_bits: Size) -> Fraction
+    fails Overflow {
+  spec top = part.numerator.value() * total.denominator.value()
+  spec bottom = part.denominator.value() * total.numerator.value()
+
+  require not total.numerator.is_zero()
   claim if succeeds {
-    result.is_part_of(whole, part.value(), total.value()) and result.fits(max_bits)
+    result.is_part_of(whole, top, bottom) and result.fits(max_bits)
   }
 
-  share = limited(Fraction.of(part, total), max_bits)
+  share = Fraction.of(part.numerator.mul(total.denominator), part.denominator.mul(total.numerator))
   product = whole.mul(share)
-  proof ratios_multiply(product, whole, share, part.value(), total.value())
+  proof ratios_multiply(product, whole, share, top, bottom)
   limited(product, max_bits)
-}
-
-pub fn sum_of(numbers: [Nat]) -> Nat {
-  claim result.value() == numbers.sum(number => number.value())
-
-  var total = Nat.zero()
-  for number in numbers { total = total.add(number) }
-  total
 }
 
 // This is the package's only division. It panics before it would drop a remainder.
@@ -219,6 +184,13 @@ fn to_int(number: Nat) -> Int fails Overflow {
 // Whether the fraction is exactly `top` divided by `bottom`.
 pub spec fn Fraction.is_ratio(self, top: Int, bottom: Int) -> Bool {
   @numerator.value() * bottom == top * @denominator.value()
+}
+
+// Whether the fractions are these numbers over one denominator.
+pub spec fn are_ratios(fractions: [Fraction], tops: [Int], bottom: Int) -> Bool {
+  bottom > 0
+    and fractions.size == tops.size
+    and every at, each in fractions { tops[at] >= 0 and each.is_ratio(tops[at], bottom) }
 }
 
 pub spec fn Fraction.is_reduced_from(self, top: Int, bottom: Int) -> Bool {

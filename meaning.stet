@@ -23,9 +23,9 @@ pub spec fn Chain.are_expected_visits(self, start: Int, counts: [Expectation]) -
     }
 }
 
-pub spec fn are_averages(counts: [Expectation], visits: [Nat], walks: Nat) -> Bool {
+pub spec fn are_averages(counts: [Expectation], visits: [Int], walks: Int) -> Bool {
   every state, each in counts {
-    if each is :finite(count) { count.is_ratio(value_at(visits, state), walks.value()) }
+    if each is :finite(count) { count.is_ratio(value_at(visits, state), walks) }
   }
 }
 
@@ -45,7 +45,7 @@ pub spec fn Chain.are_ending_chances(self, start: Int, chances: [Fraction]) -> B
     and (@has_one_ending(start) or any tally: Tally {
       tally.is_right(@state_count, @open_arrows(), start)
         and every number, group in @closed_groups {
-          chances[number].is_ratio(total_in(group.states, tally.visits), tally.walks.value())
+          chances[number].is_ratio(total_in(group.states, tally.visits), tally.walks)
         }
     })
 }
@@ -65,7 +65,7 @@ pub spec fn Chain.are_long_run_shares(self, start: Int, shares: [Fraction]) -> B
 
 pub spec fn Chain.are_divided_as(
   self,
-  visits: [Nat],
+  visits: [Int],
   chances: [Fraction],
   shares: [Fraction],
 ) -> Bool {
@@ -78,7 +78,7 @@ pub spec fn Chain.are_divided_as(
 pub spec fn Chain.is_share_of(
   self,
   state: Int,
-  visits: [Nat],
+  visits: [Int],
   chances: [Fraction],
   share: Fraction,
 ) -> Bool {
@@ -101,8 +101,8 @@ pub spec fn Chain.are_expected_steps(self, start: Int, targets: [Int], steps: Fr
   any tally: Tally {
     tally.is_right(@state_count, stopping_at(@arrows, targets), start)
       and steps.is_ratio(
-        tally.visits.sum(visits => visits.value()) - tally.walks.value(),
-        tally.walks.value(),
+        total_in(range_list(0, tally.visits.size), tally.visits) - tally.walks,
+        tally.walks,
       )
   }
 }

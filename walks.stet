@@ -4,15 +4,15 @@ pub module
 
 part meaning, proofs/only_answers, proofs/walks
 
-import big { Nat }
-import ./arrow { are_within, by_state, has_exit, is_by_state }
+import ./arrow { are_within, by_state, exits, has_exit, is_by_state }
 import ./balance {
-  SteadyState, excess, steady_state, steady_states_agree, sum_in, total_excess, total_in, value_at,
+  RelativeVisits, SteadyState, excess, is_sum_in, sum_at_scale, steady_state, steady_states_agree,
+  sum_in, total_excess, total_in, value_at,
 }
 import ./fraction {
-  alone_is_one, common_numerator, denominator_of_sum, equal_ratios, has_outgrown, limited,
-  over_common_denominator, part_of, parts_make_whole, proportions, shares_add_up, sum_of,
-  sums_to_one, zeros_are_equal,
+  alone_is_one, are_ratios, common_numerator, denominator_of_sum, equal_ratios, has_outgrown,
+  limited, over_common_denominator, part_of, part_over_one_denominator, parts_make_whole,
+  shares_add_up, sums_to_one, zeros_are_equal,
 }
 import ./groups {
   are_closed_groups, are_group_numbers, closed_groups, group_numbers, has_right_period,
@@ -22,7 +22,9 @@ import ./routes {
   Route, arrows_until, can_get_lost, leads_on, leads_to, leads_with_more, might_never_arrive,
   one_more_step, reached_from, route_leads, stays_among, stopping_at,
 }
-import ./tally { Tally, every_walk_stops, tallies_agree, tally_walks }
+import ./tally {
+  AverageVisits, Tally, every_walk_stops, steps_follow_visits, tallies_agree, tally_walks,
+}
 
 pub type Arrow = arrow.Arrow
 pub type ClosedGroup = groups.ClosedGroup
@@ -153,24 +155,16 @@ pub fn Chain.ending_chances(self, start: Int, max_bits: Size = default_max_bits)
   is_reached = reached_from(@state_count, @arrows, [start])
   is_possible = @closed_groups.map(group => is_reached[group.states[0]])
   if is_possible.count(flag => flag) == 1 {
-    return proportions(is_possible.map(flag => Nat.from_u64(if flag { 1 } else { 0 })), max_bits)
+    sure = is_possible.map(flag => limited(Fraction(if flag { 1 } else { 0 }), max_bits))
+    proof one_flag_is_one(is_possible, sure)
+    return sure
   }
 
-  tally = @tally_until_closed(start, max_bits)
-  proof endings_add_up(self, start, tally)
-  prove every number, group in @closed_groups {
-    (total_in(group.states, tally.visits) > 0) == leads_to(@arrows, start, group.states[0])
-  } by {
-    ending_is_possible(self, start, tally, number)
-  }
-
-  endings = @closed_groups.map(group => sum_in(group.states, tally.visits))
-  prove endings.sum(each => each.value()) == tally.walks.value()
-  chances = proportions(endings, max_bits)
-  prove every number, group in @closed_groups {
-    chances[number].is_ratio(total_in(group.states, tally.visits), tally.walks.value())
-  }
-
+  visits = @tally_until_closed(start, max_bits)
+  endings = @closed_groups.map(group => sum_in(group.states, visits.fractions, max_bits))
+  chances = endings.map(chance => limited(chance, max_bits))
+  prove chances == endings
+  proof sums_are_ending_chances(self, start, visits.tally, visits.fractions, chances)
   chances
 }
 
@@ -185,13 +179,13 @@ pub fn Chain.expected_visits(
   claim (fails NoSuchState) == not @has_state(start)
   claim if fails Overflow(overflow) { overflow.max_bits == max_bits and has_outgrown(max_bits) }
   claim if succeeds {
-    result.size == @state_count and result.all(visits => visits.fits(max_bits))
+    result.size == @state_count and result.all(count => count.fits(max_bits))
   }
 
   claim if succeeds { @are_expected_visits(start, result) }
 
   check_state(start, @state_count)
-  tally = @tally_until_closed(start, max_bits)
+  visits = @tally_until_closed(start, max_bits)
   is_reached = reached_from(@state_count, @arrows, [start])
   var counts = List<Expectation>()
   for state, number in @group_numbers {
@@ -200,12 +194,12 @@ pub fn Chain.expected_visits(
       (count is :infinite) == (@is_in_group(done) and leads_to(@arrows, start, done))
     }
 
-    invariant are_averages(counts, tally.visits, tally.walks)
+    invariant are_averages(counts, visits.tally.visits, visits.tally.walks)
 
     if is_reached[state] and number is not none {
       counts.push(:infinite)
     } else {
-      counts.push(:finite(limited(Fraction.of(tally.visits[state], tally.walks), max_bits)))
+      counts.push(:finite(limited(visits.fractions[state], max_bits)))
     }
   }
 
@@ -242,39 +236,57 @@ pub fn Chain.long_run_shares(self, start: Int, max_bits: Size = default_max_bits
     if not chance.numerator.is_zero() { entered.push(@closed_groups[number].states) }
   }
 
-  steady = steady_state(@arrows, @outgoing, entered, max_bits)
-  shares = @divide_chances(steady.visits, chances, max_bits)
-  proof shares_are_possible(self, start, steady.visits, chances, shares)
-  proof divided_chances_add_up(self, steady.visits, chances, shares)
+  visits = steady_state(@arrows, @outgoing, entered, max_bits)
+  shares = @divide_chances(visits, chances, max_bits)
+  proof shares_are_possible(self, start, visits.steady.visits, chances, shares)
+  proof divided_chances_add_up(self, visits.steady.visits, chances, shares)
   shares
 }
 
-fn Chain.divide_chances(self, visits: [Nat], chances: [Fraction], max_bits: Size) -> List<Fraction>
-    fails Overflow {
-  proved require chances.size == @closed_groups.size, visits.size == @state_count
+fn Chain.divide_chances(
+  self,
+  visits: RelativeVisits,
+  chances: [Fraction],
+  max_bits: Size,
+) -> List<Fraction> fails Overflow {
+  proved require chances.size == @closed_groups.size, visits.fractions.size == @state_count
+  proved require are_ratios(visits.fractions, visits.steady.visits, visits.steady.scale)
   proved require every number, group in @closed_groups {
     if chances[number].numerator.value() > 0 {
-      every state in group.states { value_at(visits, state) > 0 }
+      every state in group.states { value_at(visits.steady.visits, state) > 0 }
     }
   }
 
   claim if succeeds {
-    @are_divided_as(visits, chances, result) and result.all(share => share.fits(max_bits))
+    @are_divided_as(visits.steady.visits, chances, result)
+      and result.all(share => share.fits(max_bits))
   }
 
-  totals = @closed_groups.map(group => sum_in(group.states, visits))
+  totals = @closed_groups.map(group => sum_in(group.states, visits.fractions, max_bits))
   var shares = List<Fraction>()
   for state, number in @group_numbers {
     invariant shares.size == state and shares.all(share => share.fits(max_bits))
-    invariant every done in 0..state { @is_share_of(done, visits, chances, shares[done]) }
+    invariant every done in 0..state {
+      @is_share_of(done, visits.steady.visits, chances, shares[done])
+    }
 
     share = if number is some(at) and not chances[at].numerator.is_zero() {
-      part_of(chances[at], visits[state], totals[at], max_bits)
+      part = part_of(chances[at], visits.fractions[state], totals[at], max_bits)
+      proof share_at_scale(
+        part,
+        chances[at],
+        totals[at],
+        @closed_groups[at].states,
+        state,
+        visits.fractions,
+        visits.steady,
+      )
+      part
     } else {
       limited(Fraction(0), max_bits)
     }
 
-    prove @is_share_of(state, visits, chances, share) by {
+    prove @is_share_of(state, visits.steady.visits, chances, share) by {
       if number is some(at) { group_is_found(self, at, state) }
     }
 
@@ -305,15 +317,28 @@ pub fn Chain.expected_steps(
   for target in targets { check_state(target, @state_count) }
   if can_get_lost(@state_count, @arrows, start, targets) { return :infinite }
 
-  tally = tally_walks(@state_count, arrows_until(@arrows, targets), start, max_bits)
-  steps = sum_of(tally.visits).checked_sub(tally.walks) else panic("every walk makes a visit")
-  :finite(limited(Fraction.of(steps, tally.walks), max_bits))
+  // A walk takes one step for each visit to a state that it doesn't stop in.
+  arrows = arrows_until(@arrows, targets)
+  visits = tally_walks(@state_count, arrows, start, max_bits)
+  can_leave = exits(@state_count, arrows)
+  states = List.filled_by(@state_count, state => state)
+  on_the_way = states.filter(state => can_leave[state])
+  steps = sum_in(on_the_way, visits.fractions, max_bits)
+  prove states == range_list(0, @state_count)
+  proof filter_same(
+    range_list(0, @state_count),
+    state => can_leave[state],
+    state => has_exit(arrows, state),
+  )
+  proof steps_follow_visits(visits.tally, @state_count, arrows, start, on_the_way)
+  proof sum_at_scale(steps, on_the_way, visits.fractions, visits.tally.visits, visits.tally.walks)
+  :finite(limited(steps, max_bits))
 }
 
 // Tallies walks that stop as soon as they're in a closed group.
-fn Chain.tally_until_closed(self, start: Int, max_bits: Size) -> Tally {
+fn Chain.tally_until_closed(self, start: Int, max_bits: Size) -> AverageVisits {
   require 0 <= start < @state_count
-  claim if succeeds { result.is_right(@state_count, @open_arrows(), start) }
+  claim if succeeds { result.are_right(@state_count, @open_arrows(), start) }
 
   open_arrows = @arrows.filter(each => @group_numbers[each.from] is none)
   proof filter_same(

@@ -81,6 +81,10 @@ test "weights may add up to more than an Int holds" {
   expect chain.long_run_shares(0, max_bits: 64) fails Overflow { max_bits: 64 }
 }
 
+test "a state that keeps its walker has the whole share under any limit, however heavy its arrow" {
+  expect Chain(1, [Arrow(0, 0, Int.max_value())]).long_run_shares(0, max_bits: 1) == [Fraction(1)]
+}
+
 test "a fair game lasts for the product of the two distances" {
   expect gambler(10, 1, 1).expected_steps(3, [0, 10]) == :finite(Fraction(21))
   expect gambler(10, 1, 1).expected_steps(3, [3]) == :finite(Fraction(0))

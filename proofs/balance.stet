@@ -5,7 +5,7 @@ part of balance
 pub proof fn traffic_by_arrows(
   state_count: Int,
   arrows: [Arrow],
-  rates: [Nat],
+  rates: [Int],
   is_inside: fn(Int) -> Bool,
 ) {
   require are_within(arrows, state_count), state_count >= 0
@@ -39,7 +39,7 @@ pub spec fn crossing(arrow: Arrow, inside: [Int]) -> Int {
   (if inside.has(arrow.from) { 1 } else { 0 }) - (if inside.has(arrow.to) { 1 } else { 0 })
 }
 
-pub spec fn outflow(arrows: [Arrow], rates: [Nat], inside: [Int]) -> Int {
+pub spec fn outflow(arrows: [Arrow], rates: [Int], inside: [Int]) -> Int {
   arrows.sum(arrow => crossing(arrow, inside) * traffic_on(arrow, rates))
 }
 
@@ -47,7 +47,7 @@ pub spec fn outflow(arrows: [Arrow], rates: [Nat], inside: [Int]) -> Int {
 pub proof fn outflow_is_what_is_added(
   state_count: Int,
   arrows: [Arrow],
-  rates: [Nat],
+  rates: [Int],
   inside: [Int],
   start: Int,
   added: Int,
@@ -72,7 +72,7 @@ pub proof fn outflow_is_what_is_added(
   )
 }
 
-proof fn outflow_splits(arrows: [Arrow], rates: [Nat], inside: [Int]) {
+proof fn outflow_splits(arrows: [Arrow], rates: [Int], inside: [Int]) {
   claim outflow(arrows, rates, inside)
     == arrows.sum(arrow => if inside.has(arrow.from) { traffic_on(arrow, rates) } else { 0 })
       - arrows.sum(arrow => if inside.has(arrow.to) { traffic_on(arrow, rates) } else { 0 })
@@ -85,15 +85,15 @@ pub spec fn have_weight(arrows: [Arrow]) -> Bool {
 }
 
 // How far one list of numbers is above another at a state, once each has been scaled.
-pub spec fn excess(a: [Nat], times_a: Int, b: [Nat], times_b: Int, state: Int) -> Int {
+pub spec fn excess(a: [Int], times_a: Int, b: [Int], times_b: Int, state: Int) -> Int {
   times_a * value_at(a, state) - times_b * value_at(b, state)
 }
 
 proof fn excess_outflow(
   arrows: [Arrow],
-  a: [Nat],
+  a: [Int],
   times_a: Int,
-  b: [Nat],
+  b: [Int],
   times_b: Int,
   inside: [Int],
 ) {
@@ -109,9 +109,9 @@ proof fn excess_outflow(
 // The excess can only flow out of the states that have it. So if none does, no arrow leaves them.
 pub proof fn excess_is_trapped(
   arrows: [Arrow],
-  a: [Nat],
+  a: [Int],
   times_a: Int,
-  b: [Nat],
+  b: [Int],
   times_b: Int,
   inside: [Int],
 ) {
@@ -137,7 +137,7 @@ pub proof fn excess_is_trapped(
 }
 
 // If no arrow leaves some states and nothing piles up there, then no traffic enters them.
-pub proof fn nothing_enters(arrows: [Arrow], rates: [Nat], inside: [Int]) {
+pub proof fn nothing_enters(arrows: [Arrow], rates: [Int], inside: [Int]) {
   require have_weight(arrows), outflow(arrows, rates, inside) >= 0
   require every arrow in arrows {
     if inside.has(arrow.from) { inside.has(arrow.to) }
@@ -160,7 +160,15 @@ pub spec fn weight_out(state: Int, arrows: [Arrow]) -> Int {
   arrows.sum(arrow => if arrow.from == state { arrow.weight } else { 0 })
 }
 
-pub proof fn departures_follow_rate(state: Int, arrows: [Arrow], rates: [Nat]) {
+proof fn departures_are_weighted(state: Int, arrows: [Arrow], rates: [Int]) {
+  claim traffic_from(state, arrows, rates) == value_at(rates, state) * weight_out(state, arrows)
+
+  if arrows.size > 0 {
+    departures_are_weighted(state, arrows[..arrows.size - 1], rates)
+  }
+}
+
+pub proof fn departures_follow_rate(state: Int, arrows: [Arrow], rates: [Int]) {
   require have_weight(arrows)
   claim traffic_from(state, arrows, rates) == value_at(rates, state) * weight_out(state, arrows)
   claim weight_out(state, arrows) >= 0
@@ -174,9 +182,9 @@ pub proof fn departures_follow_rate(state: Int, arrows: [Arrow], rates: [Nat]) {
 pub proof fn excess_follows_rate(
   state: Int,
   arrows: [Arrow],
-  a: [Nat],
+  a: [Int],
   times_a: Int,
-  b: [Nat],
+  b: [Int],
   times_b: Int,
 ) {
   require have_weight(arrows), has_exit(arrows, state)
@@ -190,9 +198,9 @@ pub proof fn excess_follows_rate(
 pub proof fn no_excess_arrives(
   state: Int,
   arrows: [Arrow],
-  a: [Nat],
+  a: [Int],
   times_a: Int,
-  b: [Nat],
+  b: [Int],
   times_b: Int,
 ) {
   require have_weight(arrows),
@@ -246,7 +254,7 @@ proof fn no_share_is_above(
   }
 }
 
-pub proof fn total_excess(a: [Nat], times_a: Int, b: [Nat], times_b: Int, states: [Int]) {
+pub proof fn total_excess(a: [Int], times_a: Int, b: [Int], times_b: Int, states: [Int]) {
   claim states.sum(state => excess(a, times_a, b, times_b, state))
     == times_a * total_in(states, a) - times_b * total_in(states, b)
 
@@ -272,4 +280,107 @@ pub proof fn steady_states_agree(
 
   no_share_is_above(a, b, state_count, arrows, group, state)
   no_share_is_above(b, a, state_count, arrows, group, state)
+}
+
+proof fn rate_carries(
+  carried: Fraction,
+  rates: [Fraction],
+  state: Int,
+  weight: Fraction,
+  times: Int,
+) {
+  require 0 <= state < rates.size, weight.is_ratio(times, 1)
+  require carried.is_ratio(
+    rates[state].numerator.value() * weight.numerator.value(),
+    rates[state].denominator.value() * weight.denominator.value(),
+  )
+  claim carried.is_ratio(
+    value_at(common_numerators(rates), state) * times,
+    denominator_of_sum(rates),
+  )
+
+  all_over_common_denominator(rates)
+  ratio_times_whole(
+    carried,
+    rates[state],
+    weight,
+    value_at(common_numerators(rates), state),
+    denominator_of_sum(rates),
+    times,
+  )
+}
+
+proof fn balanced_rates_are_steady(arrows: [Arrow], rates: [Fraction], traffic: [Fraction]) {
+  spec whole = common_numerators(rates)
+  spec scale = denominator_of_sum(rates)
+
+  require traffic.size == rates.size,
+    every state, each in traffic {
+      each.is_ratio(traffic_from(state, arrows, whole), scale)
+        and each.is_ratio(traffic_to(state, arrows, whole), scale)
+    }
+
+  claim steady_at(arrows, rates).is_right(rates.size, arrows)
+
+  prove every state in 0..rates.size {
+    traffic_from(state, arrows, whole) == traffic_to(state, arrows, whole)
+      and traffic_from(state, arrows, whole) >= 0
+  } by {
+    (from, to) = (traffic_from(state, arrows, whole), traffic_to(state, arrows, whole))
+    tops_are_in_proportion(traffic[state], from, scale, to, scale)
+    ratio_has_sign(traffic[state], from, scale)
+  }
+}
+
+proof fn one_more_in_sum(
+  next: Fraction,
+  total: Fraction,
+  states: [Int],
+  state: Int,
+  visits: [Fraction],
+) {
+  require 0 <= state < visits.size, is_sum_in(total, states, visits)
+  require next.is_ratio(
+    total.numerator.value() * visits[state].denominator.value()
+      + visits[state].numerator.value() * total.denominator.value(),
+    total.denominator.value() * visits[state].denominator.value(),
+  )
+  claim is_sum_in(next, states + [state], visits)
+
+  whole = common_numerators(visits)
+  all_over_common_denominator(visits)
+  ratios_add(
+    next,
+    total,
+    visits[state],
+    total_in(states, whole),
+    value_at(whole, state),
+    denominator_of_sum(visits),
+  )
+}
+
+// A sum is the same over any denominator that the fractions share.
+pub proof fn sum_at_scale(
+  total: Fraction,
+  states: [Int],
+  visits: [Fraction],
+  tops: [Int],
+  bottom: Int,
+) {
+  require is_sum_in(total, states, visits), are_ratios(visits, tops, bottom)
+  claim total.is_ratio(total_in(states, tops), bottom)
+  claim (total.numerator.value() > 0) == (total_in(states, tops) > 0)
+
+  (whole, scale) = (common_numerators(visits), denominator_of_sum(visits))
+  all_over_common_denominator(visits)
+  prove every state in states { excess(whole, bottom, tops, scale, state) == 0 } by {
+    if 0 <= state < visits.size {
+      tops_are_in_proportion(visits[state], whole[state], scale, tops[state], bottom)
+    }
+  }
+
+  total_excess(whole, bottom, tops, scale, states)
+  sum_bounds(states, state => excess(whole, bottom, tops, scale, state), 0, 0)
+  ratio_rescales(total, total_in(states, whole), scale, total_in(states, tops), bottom)
+  ratio_has_sign(total, total_in(states, tops), bottom)
 }

@@ -59,6 +59,79 @@ proof fn ratios_multiply(
   claim product.is_ratio(whole.numerator.value() * part, whole.denominator.value() * total)
 }
 
+pub proof fn ratio_times_whole(
+  product: Fraction,
+  x: Fraction,
+  factor: Fraction,
+  top: Int,
+  bottom: Int,
+  times: Int,
+) {
+  require x.is_ratio(top, bottom), factor.is_ratio(times, 1)
+  require product.is_ratio(
+    x.numerator.value() * factor.numerator.value(),
+    x.denominator.value() * factor.denominator.value(),
+  )
+  claim product.is_ratio(top * times, bottom)
+}
+
+pub proof fn ratios_add(sum: Fraction, x: Fraction, y: Fraction, a: Int, b: Int, bottom: Int) {
+  require x.is_ratio(a, bottom), y.is_ratio(b, bottom)
+  require sum.is_ratio(
+    x.numerator.value() * y.denominator.value() + y.numerator.value() * x.denominator.value(),
+    x.denominator.value() * y.denominator.value(),
+  )
+  claim sum.is_ratio(a + b, bottom)
+}
+
+pub proof fn ratio_has_sign(x: Fraction, top: Int, bottom: Int) {
+  require x.is_ratio(top, bottom), bottom > 0
+  claim top >= 0 and (top > 0) == (x.numerator.value() > 0)
+}
+
+pub proof fn tops_are_in_proportion(x: Fraction, a: Int, b: Int, c: Int, d: Int) {
+  require x.is_ratio(a, b), x.is_ratio(c, d)
+  claim d * a == b * c and (b <= 0 or b != d or a == c)
+}
+
+pub proof fn ratio_rescales(x: Fraction, a: Int, b: Int, c: Int, d: Int) {
+  require x.is_ratio(a, b), b > 0, d * a == b * c
+  claim x.is_ratio(c, d)
+}
+
+// A denominator that the part and the total share cancels.
+pub proof fn part_over_one_denominator(
+  share: Fraction,
+  whole: Fraction,
+  part: Fraction,
+  total: Fraction,
+  a: Int,
+  b: Int,
+  bottom: Int,
+) {
+  require part.is_ratio(a, bottom), total.is_ratio(b, bottom), bottom > 0
+  require share.is_part_of(
+    whole,
+    part.numerator.value() * total.denominator.value(),
+    part.denominator.value() * total.numerator.value(),
+  )
+  claim share.is_part_of(whole, a, b)
+
+  (top, under) = (
+    part.numerator.value() * total.denominator.value(),
+    part.denominator.value() * total.numerator.value(),
+  )
+  ratio_has_sign(total, b, bottom)
+  prove b * top == under * a
+  ratio_rescales(
+    share,
+    whole.numerator.value() * top,
+    whole.denominator.value() * under,
+    whole.numerator.value() * a,
+    whole.denominator.value() * b,
+  )
+}
+
 pub proof fn shares_add_up(shares: [Fraction], parts: [Int], total: Int) {
   require shares.size == parts.size, total > 0
   require every at, share in shares { share.is_ratio(parts[at], total) }
@@ -83,11 +156,27 @@ pub spec fn common_numerator(fractions: [Fraction], at: Int) -> Int {
   each.numerator.value() * (denominator_of_sum(fractions) / each.denominator.value())
 }
 
+pub spec fn common_numerators(fractions: [Fraction]) -> [Int] {
+  range_list(0, fractions.size).map(at => common_numerator(fractions, at))
+}
+
 pub proof fn over_common_denominator(fractions: [Fraction], at: Int) {
   require 0 <= at < fractions.size
   claim fractions[at].is_ratio(common_numerator(fractions, at), denominator_of_sum(fractions))
 
   denominator_divides(fractions, at)
+}
+
+pub proof fn all_over_common_denominator(fractions: [Fraction]) {
+  claim are_ratios(fractions, common_numerators(fractions), denominator_of_sum(fractions))
+
+  prove every at, each in fractions {
+    each.is_ratio(common_numerators(fractions)[at], denominator_of_sum(fractions))
+      and common_numerators(fractions)[at] >= 0
+  } by {
+    over_common_denominator(fractions, at)
+    ratio_has_sign(each, common_numerator(fractions, at), denominator_of_sum(fractions))
+  }
 }
 
 proof fn denominator_divides(fractions: [Fraction], at: Int) {

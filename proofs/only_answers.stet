@@ -34,27 +34,22 @@ proof fn only_ending_chance(chain: Chain, start: Int, a: [Fraction], b: [Fractio
       every y: Tally {
         if chain.is_open_tally(start, x)
             and chain.is_open_tally(start, y)
-            and a[number].is_ratio(total_in(states, x.visits), x.walks.value())
-            and b[number].is_ratio(total_in(states, y.visits), y.walks.value()) {
+            and a[number].is_ratio(total_in(states, x.visits), x.walks)
+            and b[number].is_ratio(total_in(states, y.visits), y.walks) {
           a[number] == b[number]
         }
       }
     } by {
       tallies_agree(x, y, chain.state_count, chain.open_arrows(), start)
-      total_excess(x.visits, y.walks.value(), y.visits, x.walks.value(), states)
-      sum_bounds(
-        states,
-        state => excess(x.visits, y.walks.value(), y.visits, x.walks.value(), state),
-        0,
-        0,
-      )
+      total_excess(x.visits, y.walks, y.visits, x.walks, states)
+      sum_bounds(states, state => excess(x.visits, y.walks, y.visits, x.walks, state), 0, 0)
       equal_ratios(
         a[number],
         b[number],
         total_in(states, x.visits),
-        x.walks.value(),
+        x.walks,
         total_in(states, y.visits),
-        y.walks.value(),
+        y.walks,
       )
     }
   }
@@ -87,9 +82,9 @@ proof fn only_expected_visits(chain: Chain, start: Int, a: [Expectation], b: [Ex
           one,
           other,
           value_at(x.visits, state),
-          x.walks.value(),
+          x.walks,
           value_at(y.visits, state),
-          y.walks.value(),
+          y.walks,
         )
       }
     }
@@ -168,30 +163,21 @@ proof fn only_expected_steps(chain: Chain, start: Int, targets: [Int], a: Fracti
   prove every x: Tally {
     every y: Tally {
       if x.is_right(chain.state_count, arrows, start)
-          and a.is_ratio(steps_in(x), x.walks.value())
+          and a.is_ratio(steps_in(x), x.walks)
           and y.is_right(chain.state_count, arrows, start)
-          and b.is_ratio(steps_in(y), y.walks.value()) {
+          and b.is_ratio(steps_in(y), y.walks) {
         a == b
       }
     }
   } by {
     tallies_agree(x, y, chain.state_count, arrows, start)
-    totals_agree(x.visits, y.walks.value(), y.visits, x.walks.value())
-    equal_ratios(a, b, steps_in(x), x.walks.value(), steps_in(y), y.walks.value())
+    states = range_list(0, chain.state_count)
+    total_excess(x.visits, y.walks, y.visits, x.walks, states)
+    sum_bounds(states, state => excess(x.visits, y.walks, y.visits, x.walks, state), 0, 0)
+    equal_ratios(a, b, steps_in(x), x.walks, steps_in(y), y.walks)
   }
 }
 
 spec fn steps_in(tally: Tally) -> Int {
-  tally.visits.sum(visits => visits.value()) - tally.walks.value()
-}
-
-proof fn totals_agree(a: [Nat], times_a: Int, b: [Nat], times_b: Int) {
-  require a.size == b.size,
-    every at in 0..a.size { times_a * value_at(a, at) == times_b * value_at(b, at) }
-  claim times_a * a.sum(each => each.value()) == times_b * b.sum(each => each.value())
-
-  if a.size > 0 {
-    prove times_a * value_at(a, a.size - 1) == times_b * value_at(b, a.size - 1)
-    totals_agree(a[..a.size - 1], times_a, b[..a.size - 1], times_b)
-  }
+  total_in(range_list(0, tally.visits.size), tally.visits) - tally.walks
 }

@@ -9,8 +9,7 @@ proof fn stops_are_groups(chain: Chain) {
 
 proof fn endings_add_up(chain: Chain, start: Int, tally: Tally) {
   require chain.has_state(start), tally.is_right(chain.state_count, chain.open_arrows(), start)
-  claim chain.closed_groups.sum(group => total_in(group.states, tally.visits))
-    == tally.walks.value()
+  claim chain.closed_groups.sum(group => total_in(group.states, tally.visits)) == tally.walks
 
   stops_are_groups(chain)
   every_walk_stops(tally, chain.state_count, chain.open_arrows(), start)
@@ -82,6 +81,80 @@ proof fn ending_is_possible(chain: Chain, start: Int, tally: Tally, number: Int)
   }
 }
 
+proof fn one_flag_is_one(flags: [Bool], chances: [Fraction]) {
+  require flags.count(flag => flag) == 1, chances.size == flags.size
+  require every at, chance in chances {
+    chance.is_ratio(if flags[at] { 1 } else { 0 }, 1)
+  }
+
+  claim sums_to_one(chances)
+  claim every at, chance in chances { (chance.numerator.value() > 0) == flags[at] }
+
+  shares_add_up(chances, flags.map(flag => if flag { 1 } else { 0 }), 1)
+}
+
+proof fn sums_are_ending_chances(
+  chain: Chain,
+  start: Int,
+  tally: Tally,
+  visits: [Fraction],
+  chances: [Fraction],
+) {
+  require chain.has_state(start), tally.is_right(chain.state_count, chain.open_arrows(), start)
+  require are_ratios(visits, tally.visits, tally.walks), chances.size == chain.closed_groups.size
+  require every number, group in chain.closed_groups {
+    is_sum_in(chances[number], group.states, visits)
+  }
+
+  claim chain.are_ending_chances(start, chances)
+
+  prove every number, group in chain.closed_groups {
+    chances[number].is_ratio(total_in(group.states, tally.visits), tally.walks)
+      and (chances[number].numerator.value() > 0) == leads_to(chain.arrows, start, group.states[0])
+  } by {
+    sum_at_scale(chances[number], group.states, visits, tally.visits, tally.walks)
+    ending_is_possible(chain, start, tally, number)
+  }
+
+  endings_add_up(chain, start, tally)
+  shares_add_up(
+    chances,
+    chain.closed_groups.map(group => total_in(group.states, tally.visits)),
+    tally.walks,
+  )
+}
+
+proof fn share_at_scale(
+  share: Fraction,
+  chance: Fraction,
+  total: Fraction,
+  states: [Int],
+  state: Int,
+  visits: [Fraction],
+  steady: SteadyState,
+) {
+  require are_ratios(visits, steady.visits, steady.scale),
+    is_sum_in(total, states, visits),
+    0 <= state < visits.size
+  require share.is_part_of(
+    chance,
+    visits[state].numerator.value() * total.denominator.value(),
+    visits[state].denominator.value() * total.numerator.value(),
+  )
+  claim share.is_part_of(chance, value_at(steady.visits, state), total_in(states, steady.visits))
+
+  sum_at_scale(total, states, visits, steady.visits, steady.scale)
+  part_over_one_denominator(
+    share,
+    chance,
+    visits[state],
+    total,
+    value_at(steady.visits, state),
+    total_in(states, steady.visits),
+    steady.scale,
+  )
+}
+
 proof fn group_is_found(chain: Chain, number: Int, state: Int) {
   require 0 <= number < chain.closed_groups.size, chain.closed_groups[number].states.has(state)
   claim chain.has_state(state)
@@ -91,7 +164,7 @@ proof fn group_is_found(chain: Chain, number: Int, state: Int) {
 proof fn shares_are_possible(
   chain: Chain,
   start: Int,
-  visits: [Nat],
+  visits: [Int],
   chances: [Fraction],
   shares: [Fraction],
 ) {
@@ -115,7 +188,7 @@ proof fn shares_are_possible(
 
 proof fn group_has_its_chance(
   chain: Chain,
-  visits: [Nat],
+  visits: [Int],
   chances: [Fraction],
   shares: [Fraction],
   number: Int,
@@ -138,7 +211,7 @@ proof fn group_has_its_chance(
 
 proof fn divided_chances_add_up(
   chain: Chain,
-  visits: [Nat],
+  visits: [Int],
   chances: [Fraction],
   shares: [Fraction],
 ) {
