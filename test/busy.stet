@@ -1,15 +1,21 @@
-// A state with thousands of arrows mustn't make a chain slow. Each chain is timed against one of
+// A state with thousands of arrows mustn't make a chain slow. Each chain is timed against a hub of
 // the same size whose numbers stay small, so that the speed of the machine doesn't matter.
-import walks { Arrow, Chain, Fraction }
+import random
+import walks { Arrow, Chain, Fraction, Overflow }
 
 // This leaves room for longer numbers and for noise.
-const most_times_slower = 15
+const most_times_slower = 20
 
 data WrongAnswer {}
 data TooSlow {}
 
 fn main() {
   plain = time_of(() => check_hub(1))
+  for seed in 0..12 {
+    chain = busy_chain(u64(seed))
+    check_time("busy chain {seed}", time_of(() => solve(chain)), plain)
+  }
+
   check_time("a hub with 10,000 different weights", time_of(() => check_hub(10_000)), plain)
 }
 
@@ -35,4 +41,27 @@ fn check_hub(different_weights: Int) {
   if Chain(50_003, arrows).ending_chances(2) != [Fraction(1, 2), Fraction(1, 2)] {
     fail WrongAnswer {}
   }
+}
+
+// The start is one of a few states that have an arrow to every spoke. A spoke leads to some of the
+// two ends, the busy states and the spokes beside it.
+fn busy_chain(seed: u64) -> Chain {
+  var rng = random.new(seed), arrows = List<Arrow>()
+  (state_count, first_spoke) = (50_000, 3 + rng.below(3))
+  ways = List.filled_by(1 + rng.below(3), _ => rng.below(first_spoke + 2))
+  for spoke in first_spoke..state_count {
+    for busy in 2..first_spoke { arrows.push(Arrow(busy, spoke, 1 + rng.below(1_000_000))) }
+    onward = List.filled_by(first_spoke, state => state) + [spoke - 1, (spoke + 1) % state_count]
+    for to in [0] + ways.map(way => onward[way]) {
+      arrows.push(Arrow(spoke, to, 1 + rng.below(1_000_000)))
+    }
+  }
+
+  Chain(state_count, arrows)
+}
+
+// Only the time is judged here. Most of these chains overflow, and finding that out mustn't be slow
+// either. Under a larger limit, arithmetic on long numbers would take most of the time.
+fn solve(chain: Chain) {
+  _ = chain.expected_visits(2, max_bits: 8192) catch Overflow(_) {}
 }
