@@ -41,6 +41,19 @@ test "elimination balances a ring with random shortcuts" (seed: u64) {
   expect checked_visits(size, arrows, balancing_rates(size, arrows, 1000)) is not none
 }
 
+test "elimination balances a ring with a few very long rows" (seed: u64) {
+  var rng = random.new(seed)
+  size = 40 + rng.below(40)
+  var arrows = List.filled_by(size, state => Arrow(state, (state + 1) % size, 1 + rng.below(9)))
+  for _ in 0..=rng.below(3) {
+    busy = rng.below(size)
+    for _ in 0..2 * size { arrows.push(Arrow(busy, rng.below(size), 1 + rng.below(99))) }
+    for _ in 0..rng.below(size) { arrows.push(Arrow(rng.below(size), busy, 1 + rng.below(9))) }
+  }
+
+  expect checked_visits(size, arrows, balancing_rates(size, arrows, 1000)) is not none
+}
+
 test "elimination stops when its numbers outgrow the limit" {
   // Each state has twice the visits of the one before.
   arrows =

@@ -10,10 +10,19 @@ import big { Nat }
 import ./arrow { Arrow }
 import ./fraction { Fraction, Overflow, check_size, divide_exactly, limited }
 
-// The arrows out of one state, by where they lead. An arrow's real weight is its number here times
-// `unit`. With one fraction for the whole row, an update needs no common divisor for each arrow,
-// which would take most of the time.
-type Row { weights: Map<Int, Nat> = Map(), unit: Fraction = Fraction(1) }
+// The arrows out of one state, by where they lead. Each is in just one of the two maps.
+type Row {
+  // An arrow's real weight is its number here times `unit`. With one fraction for them all, an
+  // update needs no common divisor for each arrow, which would take most of the time.
+  weights: Map<Int, Nat> = Map(),
+  unit: Fraction = Fraction(1),
+  // These have their real weights, so that one can change without rewriting the whole row.
+  separate: Map<Int, Fraction> = Map(),
+}
+
+// A row that's more than this many times as long as the arrows that it gains keeps them separate.
+// Rewriting it for each of them would take time in proportion to the square of its length.
+const long_row_factor = 16
 
 // What's left of the chain. `sources` has the states that have an arrow to each state.
 type Remainder { rows: List<Row>, sources: List<Set<Int>>, max_bits: Size }
@@ -73,11 +82,9 @@ fn Remainder.eliminate_all_but_last(edit self) -> List<Eliminated> {
   while eliminated.size < last {
     (cost, state) = queue.pop(is_cheaper) else panic("every state that's left is in the queue")
 
-    if state == last { continue }
-
     // A state is queued again whenever its cost may have changed, so skip its older entries.
-    if is_gone[state] or cost != @cost(state) { continue }
-    neighbors = @sources[state].keys() + @rows[state].weights.keys()
+    if state == last or is_gone[state] or cost != @cost(state) { continue }
+    neighbors = @sources[state].keys() + @rows[state].weights.keys() + @rows[state].separate.keys()
     eliminated.push(@eliminate(state))
     is_gone[state] = true
     for neighbor in neighbors { queue.push((@cost(neighbor), neighbor), is_cheaper) }
@@ -87,12 +94,13 @@ fn Remainder.eliminate_all_but_last(edit self) -> List<Eliminated> {
 }
 
 // How many arrows it would add or change to eliminate the state.
-fn Remainder.cost(self, state: Int) -> Int { @sources[state].size * @rows[state].weights.size }
+fn Remainder.cost(self, state: Int) -> Int { @sources[state].size * @rows[state].size() }
 
 fn is_cheaper(a: (Int, Int), b: (Int, Int)) -> Bool { a < b }
 
 fn Remainder.eliminate(edit self, state: Int) -> Eliminated {
   var exits = replace(edit @rows[state], Row {})
+  exits.gather(@max_bits)
   exits.reduce(@max_bits)
   total = exits.total()
   per_exit = Fraction.of(exits.unit.denominator, exits.unit.numerator.mul(total))
@@ -100,28 +108,83 @@ fn Remainder.eliminate(edit self, state: Int) -> Eliminated {
 
   var factors = List<(Int, Fraction)>()
   for source in replace(edit @sources[state], Set()) {
-    weight = @rows[source].weights.swap_remove(state) else panic("a source has an arrow")
-    factor = @rows[source].unit.mul(Fraction.whole(weight)).mul(per_exit)
-    factors.push((source, limited(factor, @max_bits)))
-    @reroute(source, Fraction.of(weight, total), exits)
+    weight = if @rows[source].size() > long_row_factor * exits.size() {
+      @reroute_separately(source, state, exits, total)
+    } else {
+      @reroute_together(source, state, exits, total)
+    }
+
+    factors.push((source, limited(weight.mul(per_exit), @max_bits)))
   }
 
   Eliminated { state, factors }
 }
 
-// Adds `share` times each of the exits to the source's own arrows.
-fn Remainder.reroute(edit self, source: Int, share: Fraction, exits: Row) {
-  // Leaving the rest of the row alone where that's possible keeps a state with thousands of arrows
-  // from being rewritten once for each of them.
-  is_whole = share.denominator.to_u64() == 1
-  if not is_whole { @rows[source].subdivide(share.denominator) }
-  for to, weight in exits.weights { @add_weight(source, to, weight.mul(share.numerator)) }
-  if is_whole { return }
-
-  // For the same reason, a long row keeps its small unit while it fits. Its next share is then
-  // likely to be whole.
+// Divides the source's arrow to the state among the state's exits, whose numbers add up to `total`.
+// Returns that arrow's real weight.
+fn Remainder.reroute_together(
+  edit self,
+  source: Int,
+  state: Int,
+  exits: Row,
+  total: Nat,
+) -> Fraction {
   edit row = @rows[source]
-  if row.weights.size <= 2 * exits.weights.size or not row.fits(@max_bits) { row.reduce(@max_bits) }
+  row.gather(@max_bits)
+  number = row.weights.swap_remove(state) else panic("a source has an arrow")
+  weight = row.unit.mul(Fraction.whole(number))
+  share = Fraction.of(number, total)
+  row.subdivide(share.denominator)
+  for to, exit in exits.weights { @add_weight(source, to, exit.mul(share.numerator)) }
+  @rows[source].reduce(@max_bits)
+  weight
+}
+
+// Does the same, but touches none of the source's other arrows.
+fn Remainder.reroute_separately(
+  edit self,
+  source: Int,
+  state: Int,
+  exits: Row,
+  total: Nat,
+) -> Fraction {
+  edit row = @rows[source]
+  weight = row.remove(state) else panic("a source has an arrow")
+  share = weight.mul(Fraction.of(Nat.from_u64(1), total))
+  for to, exit in exits.weights {
+    if to == source { continue }
+    before = row.remove(to) else Fraction(0)
+    row.separate[to] = limited(before.add(share.mul(Fraction.whole(exit))), @max_bits)
+    @sources[to].add(source)
+  }
+
+  weight
+}
+
+fn Row.size(self) -> Int { @weights.size + @separate.size }
+
+// Removes an arrow, and returns its real weight.
+fn Row.remove(edit self, to: Int) -> Fraction? {
+  @separate.swap_remove(to)
+    else @weights.swap_remove(to).map(number => @unit.mul(Fraction.whole(number)))
+}
+
+// Puts the separate arrows back with the others, under a unit that measures them all.
+fn Row.gather(edit self, max_bits: Size) fails Overflow {
+  if @separate.is_empty() { return }
+  var common = @unit.denominator
+  for _, weight in @separate {
+    common = common.mul(divide_exactly(weight.denominator, common.gcd(weight.denominator)))
+    check_size(common, max_bits)
+  }
+
+  times = @unit.numerator.mul(divide_exactly(common, @unit.denominator))
+  for _, edit number in @weights { number = number.mul(times) }
+  for to, weight in replace(edit @separate, Map()) {
+    @weights[to] = weight.numerator.mul(divide_exactly(common, weight.denominator))
+  }
+
+  @unit = Fraction.of(Nat.from_u64(1), common)
 }
 
 fn Row.total(self) -> Nat {
@@ -148,8 +211,4 @@ fn Row.reduce(edit self, max_bits: Size) fails Overflow {
   check_size(@unit.numerator, max_bits)
   check_size(@unit.denominator, max_bits)
   for _, weight in @weights { check_size(weight, max_bits) }
-}
-
-fn Row.fits(self, max_bits: Size) -> Bool {
-  @unit.bit_length() <= max_bits and @weights.all((_, weight) => weight.bit_length() <= max_bits)
 }

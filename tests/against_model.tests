@@ -101,6 +101,17 @@ test "that's enough too if every state has a huge weight to every other" (seed: 
   expect_no_overflow(size, arrows.filter(arrow => arrow.from >= ends), size - 1, [0, 1])
 }
 
+test "and if a few states have arrows to most of the others" (seed: u64) {
+  var rng = random.new(seed)
+  size = 40 + rng.below(30)
+  var arrows = random_arrows(edit rng, size)
+  for busy in 0..=rng.below(3) {
+    for _ in 0..2 * size { arrows.push(Arrow(busy, rng.below(size), 1 + rng.below(9))) }
+  }
+
+  expect_no_overflow(size, arrows, 0, [rng.below(size)])
+}
+
 test "and for every way to draw arrows among three states" {
   for drawn in 0..1 << 9 {
     arrows = List.filled_by(9, at => Arrow(at / 3, at % 3, (drawn >> at) & 1))
