@@ -8,7 +8,7 @@
 // ever subtracted, and no number is negative.
 import big { Nat }
 import ./arrow { Arrow }
-import ./fraction { Fraction, Overflow, check_size, divide_exactly, limited }
+import ./fraction { Fraction, Overflow, check_size, divide_exactly, has_outgrown, limited }
 
 // The arrows out of one state, by where they lead. Each is in just one of the two maps.
 type Row {
@@ -26,6 +26,10 @@ const long_row_factor = 16
 
 // What's left of the chain. `sources` has the states that have an arrow to each state.
 type Remainder { rows: List<Row>, sources: List<Set<Int>>, max_bits: Size }
+  claim every method except [add_weight, cost] {
+    @max_bits == old @max_bits
+      and if fails Overflow(overflow) { overflow.max_bits == @max_bits and has_outgrown(@max_bits) }
+  }
 
 // An eliminated state's rate is the sum of its sources' rates, each times its factor.
 type Eliminated { state: Int, factors: List<(Int, Fraction)> }
@@ -34,6 +38,8 @@ type Eliminated { state: Int, factors: List<(Int, Fraction)> }
 // it leaves, then as much enters each state as leaves it. Every state has to lead to every other.
 // The last state's rate is 1.
 pub fn balancing_rates(state_count: Size, arrows: [Arrow], max_bits: Size) -> List<Fraction> {
+  claim if fails Overflow(overflow) { overflow.max_bits == max_bits and has_outgrown(max_bits) }
+
   var remainder = Remainder(state_count, arrows, max_bits)
   eliminated = remainder.eliminate_all_but_last()
 
