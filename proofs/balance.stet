@@ -148,6 +148,7 @@ pub proof fn nothing_enters(arrows: [Arrow], rates: [Int], inside: [Int]) {
     if inside.has(arrow.to) and not inside.has(arrow.from) { value_at(rates, arrow.from) == 0 }
   }
 
+  // No arrow's inflow is negative, and together they bring nothing in.
   terms_are_zero(arrows, arrow => -crossing(arrow, inside) * traffic_on(arrow, rates))
 }
 
@@ -328,7 +329,6 @@ proof fn balanced_rates_are_steady(arrows: [Arrow], rates: [Fraction], traffic: 
   } by {
     (from, to) = (traffic_from(state, arrows, whole), traffic_to(state, arrows, whole))
     tops_are_in_proportion(traffic[state], from, scale, to, scale)
-    ratio_has_sign(traffic[state], from, scale)
   }
 }
 
@@ -373,14 +373,7 @@ pub proof fn sum_at_scale(
 
   (whole, scale) = (common_numerators(visits), denominator_of_sum(visits))
   all_over_common_denominator(visits)
-  prove every state in states { excess(whole, bottom, tops, scale, state) == 0 } by {
-    if 0 <= state < visits.size {
-      tops_are_in_proportion(visits[state], whole[state], scale, tops[state], bottom)
-    }
-  }
+  prove every state in states { excess(whole, bottom, tops, scale, state) == 0 }
 
   total_excess(whole, bottom, tops, scale, states)
-  sum_bounds(states, state => excess(whole, bottom, tops, scale, state), 0, 0)
-  ratio_rescales(total, total_in(states, whole), scale, total_in(states, tops), bottom)
-  ratio_has_sign(total, total_in(states, tops), bottom)
 }

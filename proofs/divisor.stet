@@ -36,7 +36,6 @@ proof fn steps_keep_gcd(steps: Steps, x: Int, y: Int) {
     prove y == -sign * steps.c * u + sign * steps.a * v
     gcd_divides_combinations(x, y, steps.a, steps.b, steps.c, steps.d)
     gcd_divides_combinations(u, v, sign * steps.d, -sign * steps.b, -sign * steps.c, sign * steps.a)
-    divisor_is_at_most(gcd(x, y), gcd(u, v))
 
     // Each of the two divides the other, so they're equal.
     divisor_is_at_most(gcd(u, v), gcd(x, y))

@@ -121,8 +121,6 @@ pub proof fn part_over_one_denominator(
     part.numerator.value() * total.denominator.value(),
     part.denominator.value() * total.numerator.value(),
   )
-  ratio_has_sign(total, b, bottom)
-  prove b * top == under * a
   ratio_rescales(
     share,
     whole.numerator.value() * top,

@@ -23,10 +23,6 @@ proof fn only_ending_chance(chain: Chain, start: Int, a: [Fraction], b: [Fractio
   if not leads_to(chain.arrows, start, states[0]) {
     zeros_are_equal(a[number], b[number])
   } else if chain.has_one_ending(start) {
-    prove every other, group in chain.closed_groups {
-      if other != number { not leads_to(chain.arrows, start, group.states[0]) }
-    }
-
     alone_is_one(a, number)
     equal_ratios(a[number], b[number], 1, 1, 1, 1)
   } else {

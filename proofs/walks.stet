@@ -72,12 +72,7 @@ proof fn ending_is_possible(chain: Chain, start: Int, tally: Tally, number: Int)
     leads_with_more(chain.open_arrows(), chain.arrows, start, entry)
     leads_on(chain.arrows, start, entry, states[0])
   } else {
-    if leads_to(chain.arrows, start, states[0]) {
-      reached_gets_near(chain, start, states[0])
-      prove every other in 0..chain.closed_groups.size {
-        if chain.closed_groups[other].states.has(states[0]) { other == number }
-      }
-    }
+    if leads_to(chain.arrows, start, states[0]) { reached_gets_near(chain, start, states[0]) }
   }
 }
 
