@@ -32,7 +32,7 @@ demo/main.stet has a shop's funnel, Snakes and Ladders and a repair cycle. Build
 | `long_run_shares(start)` | The expected share of time in each state. For a group's own steady state, start in that group. |
 | `expected_steps(start, targets)` | The expected steps until the walk is first in a target. That's 0 if it starts in one. |
 
-Visits and steps are an `Expectation`, which is `:finite(fraction)` or `:infinite`. A `Fraction` is in lowest terms, and has a `numerator` and a `denominator` (each a `big.Nat`), `add`, `mul`, `compare`, `to_ints` and `nearest_float`. Only the last of those rounds.
+Visits and steps are an `Expectation`, which is `:finite(fraction)` or `:infinite`. A `Fraction` is in lowest terms, and has a `numerator` and a `denominator` (each a `big.Nat`), `add`, `mul`, `compare`, `to_ints` and `nearest_float`. Only the last of those rounds, and it rounds a very small chance to 0.
 
 ## Overflow and size
 The four calls that take a `start` also take `max_bits`, which is 16,384 unless you pass another, as in `game.ending_chances(1, max_bits: 100_000)`. They fail with `Overflow` if a numerator or a denominator needs more bits than that, either in the answer or along the way. So a larger limit may succeed even where the answer is small. Twice the sum of the bit lengths of the states' total weights is enough, where a state with no arrow out counts as one bit. `to_ints` fails the same way if a fraction doesn't fit in two Ints.
@@ -41,11 +41,13 @@ The limit is on the size of the numbers, and not on time. That depends on how ta
 
 | Chain | One call takes about |
 |-|-|
-| A line, a ring or a hub of 50,000 to 100,000 states | 0.5 s |
+| A line, a ring or a hub of 50,000 to 100,000 states | 0.3 s, or 1 s if its fractions have thousands of bits |
 | A ring of 1,000,000 states | 2 s |
-| A 30 by 30 grid | 1.5 s |
-| 100 states that all have arrows to each other, or 200 | 1 s, or 13 s |
-| 500 states with three random arrows each, or 1,000 | 1.5 s, or 17 s |
+| A 30 by 30 grid, or 60 by 60 | 1 s, or 40 s |
+| 100 states that all have arrows to each other, or 200 | 0.5 s, or 6 s |
+| 500 states with three random arrows each, or 1,000 | 0.7 s, or 9 s |
+
+Finding that a chain overflows can take as long as solving it.
 
 ## What's proved and what's tested
 The claims are in walks.stet and fraction.stet, and meaning.stet defines their terms. `stet prove --list-claims` prints them. They're about calls that return, and they assume the claims of Stet's `big` and `std`.
@@ -56,7 +58,7 @@ The claims are in walks.stet and fraction.stet, and meaning.stet defines their t
 - **Ending chances** sum to exactly one, and a group has a chance exactly when it can be reached. If only one can, that's the answer under any limit of 1 bit or more.
 - **Long-run shares** sum to exactly one, and a state has a share exactly when it's in a closed group that can be reached. Those are also exactly the states whose **expected visits** are infinite.
 - **Expected steps** are infinite exactly when the walk can get, before it meets a target, to a state from which no route leads to one. Overflow is never reported in place of that answer.
-- **Nothing is rounded.** Any two limits that give an answer give the same one, and no answer has a fraction that's over its limit. `Overflow` names the caller's limit, and only comes when the call has worked out a number that's over it.
+- **Nothing is rounded.** Any two limits that give an answer give the same one, and no answer has a fraction that's over its limit. `Overflow` names the caller's limit, and only comes when the call has worked out a number that's over it, though the answer may not have needed that number.
 - **Refusals.** A question fails with `NoSuchState` exactly when its start or a target isn't a state. A chain is refused exactly for the three reasons above, with one that applies, and otherwise keeps exactly the arrows that have weight.
 - **Fractions** are in lowest terms, so `==` compares values. `add`, `mul` and `compare` are exact. `to_ints` gives the exact numbers, and fails exactly when one doesn't fit.
 
@@ -67,5 +69,6 @@ The claims are in walks.stet and fraction.stet, and meaning.stet defines their t
 **Only tested:**
 - That the balance equations are the right ones. The proofs stop at those and at routes, and have no theory of probability. All the answers are compared with a model that solves other equations by Gauss-Jordan elimination, on every pattern of arrows among three states and on random chains. Large chains are compared with answers known from theory.
 - That a call ends, and that none of the checks above panics.
-- How large a limit is enough. In the tests, twice the sum of the bit lengths of the states' total weights always is.
+- How large a limit is enough. In the tests, twice the sum of the bit lengths of the states' total weights always is. Multiplying each state's weights by its own factor costs only the bits of the largest factor, and a branching funnel needs bits for its depth and not its width.
+- That a state with thousands of arrows doesn't make a chain slow.
 - Which state a question's `NoSuchState` names, the text of fractions and failures, and `nearest_float`.

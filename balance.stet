@@ -17,7 +17,8 @@ import ./fraction {
 import ./groups { is_closed_group }
 import ./routes { stays_among }
 
-// Within each closed group, these visits are in proportion to those of an endless walk.
+// Within each closed group, these visits are in proportion to those of an endless walk. The scale
+// is the denominator that made them whole.
 pub spec data SteadyState { visits: List<Int>, rates: List<Int>, scale: Int }
 
 // The fractions are a steady state's visits, each divided by the scale.

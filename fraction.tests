@@ -42,6 +42,7 @@ test "a float is only given if one is near" {
   expect Fraction(1, 3).nearest_float() == 1.0 / 3.0
   expect Fraction.of(huge, huge.add(Nat.from_u64(1))).nearest_float() == 1.0
   expect Fraction.of(huge, Nat.from_u64(3)).nearest_float() is none
+  expect Fraction.of(Nat.from_u64(3), huge).nearest_float() == 0.0
 }
 
 test "equal values are equal however they were reached, beyond 64 bits too" (
