@@ -1,9 +1,7 @@
 # Notes
 
 ## Open questions about the spec
-- **How large is "too large to hold"?** SPEC.md doesn't say. 64 bits can't hold the length of a game of Snakes and Ladders, so fractions have big integers, and each question takes a limit, `max_bits`, which is 16,384 unless the caller gives another. It covers the numbers along the way too, so a question can overflow even though its answer would have fit. On a circular board of 20,000 squares with one die, every share is 1/20,000, and the default limit gives Overflow. The alternative is to limit only the answer, and then nothing would stop such a call from running for minutes or filling memory.
-- **Should a call's time or memory be limited too?** Neither is. The expected steps across a 60 by 60 grid take about 45 s to report Overflow. A state takes about 350 bytes while a question is answered, so a chain can fill memory long before the 2^30 states at which it's refused. The alternative is a limit on work that the caller can set.
-- **What does a walker do in a state that has no arrow out?** It stays there forever, so that state is a closed group with a period of 1. Refusing the chain would make every funnel spell out its end states.
+None.
 
 ## Rules that must always hold
 1. The chances of ending in the closed groups sum to exactly one.
@@ -14,8 +12,14 @@
 6. Every chance, number of visits, number of steps and share is the exact answer for the weights that were given.
 7. The long-run shares sum to exactly one, and are zero outside the closed groups that can be reached.
 8. A fraction is always in lowest terms, so `==` compares values.
+9. A chance of arriving is 0, and its mean steps are absent, exactly when no route leads to a goal without meeting an avoided state. It's 1 exactly when the walk can't fail to arrive, and it's never more.
+10. With nothing avoided, a chance of arriving is 1 exactly where the expected steps to those goals are finite, and then the mean steps equal them.
+11. Every chance of arriving and every mean, for a state or a mix, is exact or reported as overflow.
 
 ## Other rules
+- The limit on bits covers the numbers along the way, so a question can overflow even though its answer would have fit. On a circular board of 20,000 squares with one die, every share is 1/20,000, and the default limit gives Overflow.
+- A call's time and memory aren't limited. A state takes hundreds of bytes while a question is answered, so a chain can fill memory long before the 2^30 states at which it's refused.
+- A state with no arrow out keeps its walker forever, so it's a closed group with a period of 1.
 - A group's states are listed in ascending order.
 - An arrow whose weight is 0 is never taken, but its states still have to exist.
 - The weights out of a state may add up to more than an Int holds.
@@ -25,3 +29,9 @@
 - Multiplying each state's weights by a factor of its own changes no answer, and adds at most the bits of the largest factor to the limit that's needed.
 - `nearest_float` gives 0 for a fraction that's too small for a float, and none for one that's too large.
 - A `Fraction`'s own `add` and `mul` have no limit on size.
+- A walk stops when it's first in a goal or an avoided state, and arrives if that's a goal. Any state may be either, and both lists may repeat a state. The mean steps are those of just the walks that arrive.
+- A mix draws its start in proportion to its weights. Repeated states add up, and the total may be more than an Int holds. A weight of 0 counts for nothing, but its state still has to exist.
+- Whatever the limit, these are refused, each in its own way: a goal, an avoided state or a start that isn't a state; a goal that's also avoided; a negative weight in a mix; and a mix with no positive weight. If several apply, any one may be reported.
+- Arrows out of a goal, or out of a state whose chance of arriving is 0, never cause overflow.
+- A mix has its own limit, and doesn't inherit the one that its question was given.
+- The arrivals from all starts cost about as much as a few of the other questions, and a mix doesn't solve the chain again.
