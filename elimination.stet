@@ -6,6 +6,9 @@
 //
 // An arrow from a state to itself adds as much as it takes, so it's dropped. That means nothing is
 // ever subtracted, and no number is negative.
+//
+// The same steps also give what a walk from each state is expected to collect. An eliminated
+// state's reward is passed back to its sources, and it's put back by looking at where it led.
 import big { Nat }
 import ./arrow { Arrow }
 import ./fraction { Fraction, Overflow, check_size, divide_exactly, has_outgrown, limited }
@@ -24,8 +27,14 @@ type Row {
 // Rewriting it for each of them would take time in proportion to the square of its length.
 const long_row_factor = 16
 
-// What's left of the chain. `sources` has the states that have an arrow to each state.
-type Remainder { rows: List<Row>, sources: List<Set<Int>>, max_bits: Size }
+// What's left of the chain. `sources` has the states that have an arrow to each state. With
+// `keeps_rows`, an eliminated state keeps the row that it had then, which balancing doesn't need.
+type Remainder {
+  rows: List<Row>,
+  sources: List<Set<Int>>,
+  max_bits: Size,
+  keeps_rows: Bool = false,
+}
   claim every method except [add_weight, cost] {
     @max_bits == old @max_bits
       and if fails Overflow(overflow) { overflow.max_bits == @max_bits and has_outgrown(@max_bits) }
@@ -54,6 +63,43 @@ pub fn balancing_rates(state_count: Size, arrows: [Arrow], max_bits: Size) -> Li
   }
 
   rates
+}
+
+// A chain that's been eliminated once, and can then be solved for any rewards.
+pub type Solver { eliminated: List<Eliminated>, rows: List<Row> }
+
+// Every state has to lead to the last one, which has no arrow out.
+pub fn Solver.new(state_count: Size, arrows: [Arrow], max_bits: Size) -> Solver {
+  var remainder = Remainder(state_count, arrows, max_bits)
+  remainder.keeps_rows = true
+  eliminated = remainder.eliminate_all_but_last()
+  Solver { eliminated, rows: take remainder.rows }
+}
+
+// Returns a value for each state. Times the state's total weight, that's its reward plus each of
+// its arrows' weights times the value where the arrow leads. The last state's value is its reward.
+pub fn Solver.values(self, take rewards: List<Fraction>, max_bits: Size) -> List<Fraction> {
+  for step in @eliminated {
+    if rewards[step.state].numerator.is_zero() { continue }
+    for (source, factor) in step.factors {
+      rewards[source] = limited(rewards[source].add(rewards[step.state].mul(factor)), max_bits)
+    }
+  }
+
+  // Each reward is replaced by its state's value. A row only leads to states that went later.
+  var values = rewards
+  for step in reverse @eliminated {
+    row = @rows[step.state]
+    var sum = values[step.state].mul(Fraction.of(row.unit.denominator, row.unit.numerator))
+    for to, weight in row.weights {
+      sum = sum.add(values[to].mul(Fraction.whole(weight)))
+      check_size(sum.denominator, max_bits)
+    }
+
+    values[step.state] = limited(sum.mul(Fraction.of(Nat.from_u64(1), row.total())), max_bits)
+  }
+
+  values
 }
 
 fn Remainder.new(state_count: Size, arrows: [Arrow], max_bits: Size) -> Remainder {
@@ -123,6 +169,7 @@ fn Remainder.eliminate(edit self, state: Int) -> Eliminated {
     factors.push((source, limited(weight.mul(per_exit), @max_bits)))
   }
 
+  if @keeps_rows { @rows[state] = exits }
   Eliminated { state, factors }
 }
 
