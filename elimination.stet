@@ -11,7 +11,9 @@
 // state's reward is passed back to its sources, and it's put back by looking at where it led.
 import big { Nat }
 import ./arrow { Arrow }
-import ./fraction { Fraction, Overflow, check_size, divide_exactly, has_outgrown, limited }
+import ./fraction {
+  Fraction, Overflow, check_size, divide_exactly, has_outgrown, limited, reciprocal,
+}
 
 // The arrows out of one state, by where they lead. Each is in just one of the two maps.
 type Row {
@@ -90,7 +92,7 @@ pub fn Solver.values(self, take rewards: List<Fraction>, max_bits: Size) -> List
   var values = rewards
   for step in reverse @eliminated {
     row = @rows[step.state]
-    var sum = values[step.state].mul(Fraction.of(row.unit.denominator, row.unit.numerator))
+    var sum = values[step.state].mul(reciprocal(row.unit))
     for to, weight in row.weights {
       sum = sum.add(values[to].mul(Fraction.whole(weight)))
       check_size(sum.denominator, max_bits)

@@ -150,6 +150,12 @@ pub spec fn has_outgrown(max_bits: Int) -> Bool {
   any check_size(number, _) failed _ { big.bit_size(number.value()) > max_bits }
 }
 
+pub fn reciprocal(fraction: Fraction) -> Fraction {
+  require not fraction.numerator.is_zero()
+
+  Fraction { numerator: copy fraction.denominator, denominator: copy fraction.numerator }
+}
+
 // Returns `part / total` of the whole.
 pub fn part_of(whole: Fraction, part: Fraction, total: Fraction, max_bits: Size) -> Fraction
     fails Overflow {

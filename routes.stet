@@ -62,7 +62,7 @@ fn mark_reached(
 }
 
 // Returns a flag for each state, which says whether it leads to one of the goals.
-fn leading_to(state_count: Size, arrows: [Arrow], goals: [Int]) -> List<Bool> {
+pub fn leading_to(state_count: Size, arrows: [Arrow], goals: [Int]) -> List<Bool> {
   proved require are_within(arrows, state_count), every goal in goals { 0 <= goal < state_count }
   claim result.size == state_count
   claim every state in 0..state_count { result[state] == leads_to_any(arrows, state, goals) }

@@ -1,7 +1,7 @@
 // Compares the package with the model, on every tiny chain and on many random ones.
 import big { Integer }
 import random
-import walks { Arrow, Chain, NoSuchState, Overflow, default_max_bits }
+import walks { Arrow, Chain, Fraction, NoSuchState, Overflow, default_max_bits }
 import ./model { Model }
 import ./ratio { Ratio }
 
@@ -25,7 +25,31 @@ fn expect_agreement(size: Size, arrows: [Arrow], target_lists: [List<Int>]) {
     for start, steps in model.steps_to(targets) {
       expect "{chain.expected_steps(start, targets)}" == text_of(steps)
     }
+
+    for others in target_lists {
+      expect_same_arrivals(chain, model, targets, others.filter(state => not targets.has(state)))
+    }
+
+    expect_arrivals_match_expected_steps(chain, targets)
   }
+}
+
+fn expect_same_arrivals(chain: Chain, model: Model, goals: [Int], avoid: [Int]) {
+  expect chain.arrivals(goals, avoid).by_state.map(arrival => "{arrival}")
+    == model.arrivals(goals, avoid).map(((chance, mean)) => arrival_text(chance, mean))
+}
+
+fn expect_arrivals_match_expected_steps(chain: Chain, goals: [Int]) {
+  for start, arrival in chain.arrivals(goals).by_state {
+    match chain.expected_steps(start, goals) {
+      :finite(steps) => expect arrival.chance == Fraction(1) and arrival.mean_steps == steps
+      :infinite => expect arrival.chance.compare(Fraction(1)) < 0
+    }
+  }
+}
+
+fn arrival_text(chance: Ratio, mean: Ratio?) -> Text {
+  if mean is some(steps) { "({chance}, {steps})" } else { "({chance}, absent)" }
 }
 
 fn text_of(count: Ratio?) -> Text {

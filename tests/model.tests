@@ -108,3 +108,28 @@ pub fn Model.steps_to(self, targets: [Int]) -> List<Ratio?> {
   steps = @values(state => on_the_way.has(state), state => on_the_way.has(state))
   @states().map(start => if is_sure[start] { some(steps[start]) } else { none })
 }
+
+// For each start, the chance of being in a goal before any state to avoid, and the mean steps of
+// the walks that are. Those walks make a chain of their own, in which each step is likelier in
+// proportion to the chance of arriving after it. The package never builds that chain.
+pub fn Model.arrivals(self, goals: [Int], avoid: [Int]) -> List<(Ratio, Ratio?)> {
+  var stopped = copy self
+  for state in avoid {
+    stopped.weights[state] = @states().map(to => i128(if to == state { 1 } else { 0 }))
+  }
+
+  chances = stopped.arrival_chances(goals)
+  steps = solve(@states().map(from => {
+    goes_on = not goals.has(from) and chances[from] != Ratio(0)
+    row = @states().map(to => {
+      step = if goes_on { @chance(from, to).mul(chances[to]).div(chances[from]) } else { Ratio(0) }
+      Ratio.of_flag(from == to).sub(step)
+    })
+
+    row + [Ratio.of_flag(goes_on)]
+  }))
+
+  @states().map(start => {
+    (chances[start], if chances[start] == Ratio(0) { none } else { some(steps[start]) })
+  })
+}
