@@ -2,10 +2,25 @@
 part of walks
 
 pub data AvoidedGoal { state: Int }
+pub data NegativeStartWeight { state: Int }
+pub data NoPositiveWeight {}
 
 AvoidedGoal is Shown {
   fn text(self) -> Text { "state {@state} is both a goal and avoided" }
 }
+
+NegativeStartWeight is Shown {
+  fn text(self) -> Text { "state {@state} has a negative weight in the mix" }
+}
+
+NoPositiveWeight is Shown {
+  fn text(self) -> Text { "no state has a positive weight in the mix" }
+}
+
+// A walk begins in this state with a chance in proportion to its weight, among those of a mix.
+pub data Start { state: Int, weight: Int }
+
+pub fn Start.new(state: Int, weight: Int = 1) -> Start { Start { state, weight } }
 
 // The chance that a walk arrives, and the mean steps of just the walks that do. There's no mean if
 // the chance is 0.
@@ -21,6 +36,7 @@ pub Arrival is Shown {
 pub type Arrivals {
   // The answer for each state as the start.
   pub readonly by_state: List<Arrival>,
+  averages: AverageOutcomes,
 }
 
 // Returns, for every start, the chance of being in one of the goals before any state to avoid, and
@@ -39,19 +55,46 @@ pub fn Chain.arrivals(
   averages = average_outcomes(@state_count, arrows_until(@arrows, avoid), goals, max_bits)
   by_state = List.filled_by(
     @state_count,
-    state => arrival_of(averages.chances[state], averages.steps[state], max_bits),
+    state => arrival_of(Fraction(1), averages.chances[state], averages.steps[state], max_bits),
   )
-  Arrivals { by_state }
+  Arrivals { by_state, averages }
 }
 
-// In `steps`, a walk that doesn't arrive counts as taking none.
-fn arrival_of(chance: Fraction, steps: Fraction, max_bits: Size) -> Arrival fails Overflow {
-  Arrival {
-    chance: limited(chance, max_bits),
-    mean_steps: if chance.numerator.is_zero() {
-      none
-    } else {
-      limited(steps.mul(reciprocal(chance)), max_bits)
-    },
+// Returns the same two numbers for a walk whose start is drawn from a mix. The weights of a state
+// that's repeated add up. This doesn't solve the chain again.
+pub fn Arrivals.of_mix(self, starts: [Start], max_bits: Size = default_max_bits) -> Arrival
+    fails NegativeStartWeight | NoPositiveWeight | NoSuchState | Overflow {
+  for start in starts {
+    check_state(start.state, @by_state.size)
+    if start.weight < 0 { fail NegativeStartWeight { state: start.state } }
   }
+
+  if not starts.any(start => start.weight > 0) { fail NoPositiveWeight {} }
+  arrived = weighted_sum(starts, @averages.chances, max_bits)
+  steps = weighted_sum(starts, @averages.steps, max_bits)
+  arrival_of(Fraction.whole(total_weight(starts)), arrived, steps, max_bits)
+}
+
+fn total_weight(starts: [Start]) -> Nat {
+  var total = Nat.zero()
+  for start in starts { total = total.add(Nat.from_u64(u64(start.weight))) }
+  total
+}
+
+fn weighted_sum(starts: [Start], values: [Fraction], max_bits: Size) -> Fraction fails Overflow {
+  var total = Fraction(0)
+  for start in starts {
+    total = total.add(values[start.state].mul(Fraction(u64(start.weight))))
+    check_sum(total, max_bits)
+  }
+
+  total
+}
+
+// Of so many walks, so many arrive on average, and those take so many steps in all.
+fn arrival_of(walks: Fraction, arrived: Fraction, steps: Fraction, max_bits: Size) -> Arrival
+    fails Overflow {
+  chance = quotient(arrived, walks, max_bits)
+  if arrived.numerator.is_zero() { return Arrival { chance, mean_steps: none } }
+  Arrival { chance, mean_steps: quotient(steps, arrived, max_bits) }
 }

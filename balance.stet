@@ -200,7 +200,7 @@ pub fn sum_in(states: [Int], visits: [Fraction], max_bits: Size) -> Fraction fai
 
 // A long sum's denominator can grow with every term, so it's limited. Its numerator only follows,
 // and limiting that would refuse a simple answer just because its weights are large.
-fn check_sum(total: Fraction, max_bits: Size) fails Overflow {
+pub fn check_sum(total: Fraction, max_bits: Size) fails Overflow {
   check_size(total.denominator, max_bits)
 }
 

@@ -156,6 +156,12 @@ pub fn reciprocal(fraction: Fraction) -> Fraction {
   Fraction { numerator: copy fraction.denominator, denominator: copy fraction.numerator }
 }
 
+pub fn quotient(top: Fraction, bottom: Fraction, max_bits: Size) -> Fraction fails Overflow {
+  require not bottom.numerator.is_zero()
+
+  limited(top.mul(reciprocal(bottom)), max_bits)
+}
+
 // Returns `part / total` of the whole.
 pub fn part_of(whole: Fraction, part: Fraction, total: Fraction, max_bits: Size) -> Fraction
     fails Overflow {

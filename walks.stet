@@ -4,21 +4,22 @@ pub module
 
 part arrivals, meaning, proofs/only_answers, proofs/walks
 
+import big { Nat }
 import ./arrow { are_within, by_state, exits, has_exit, is_by_state }
 import ./balance {
-  RelativeVisits, SteadyState, excess, is_sum_in, sum_at_scale, steady_state, steady_states_agree,
-  sum_in, total_excess, total_in, value_at,
+  RelativeVisits, SteadyState, check_sum, excess, is_sum_in, sum_at_scale, steady_state,
+  steady_states_agree, sum_in, total_excess, total_in, value_at,
 }
 import ./fraction {
   alone_is_one, are_ratios, common_numerator, denominator_of_sum, equal_ratios, has_outgrown,
-  limited, over_common_denominator, part_of, part_over_one_denominator, parts_make_whole,
-  reciprocal, shares_add_up, sums_to_one, zeros_are_equal,
+  limited, over_common_denominator, part_of, part_over_one_denominator, parts_make_whole, quotient,
+  shares_add_up, sums_to_one, zeros_are_equal,
 }
 import ./groups {
   are_closed_groups, are_group_numbers, closed_groups, group_numbers, has_right_period,
   is_closed_group, is_in_any, shared_state_joins, sum_over_groups,
 }
-import ./outcomes { average_outcomes }
+import ./outcomes { AverageOutcomes, average_outcomes }
 import ./routes {
   Route, arrows_until, can_get_lost, leads_on, leads_to, leads_with_more, might_never_arrive,
   one_more_step, reached_from, route_leads, stays_among, stopping_at,

@@ -1,7 +1,7 @@
 // Compares the package with the model, on every tiny chain and on many random ones.
 import big { Integer }
 import random
-import walks { Arrow, Chain, Fraction, NoSuchState, Overflow, default_max_bits }
+import walks { Arrow, Chain, Fraction, NoSuchState, Overflow, Start, default_max_bits }
 import ./model { Model }
 import ./ratio { Ratio }
 
@@ -83,6 +83,18 @@ test "a random chain agrees with the model" (seed: u64) {
   expect_agreement(size, random_arrows(edit rng, size), target_lists)
 }
 
+test "a mix is like a new state with an arrow to each start, but for that first step" (seed: u64) {
+  var rng = random.new(seed)
+  size = 1 + rng.below(8)
+  arrows = random_arrows(edit rng, size)
+  (goals, avoid) = random_stops(edit rng, size)
+  starts = random_mix(edit rng, size)
+  entries = starts.map(start => Arrow(size, start.state, start.weight))
+  (chance, mean) = Model(size + 1, arrows + entries).arrivals(goals, avoid)[size]
+  expect "{Chain(size, arrows).arrivals(goals, avoid).of_mix(starts)}"
+    == arrival_text(chance, mean.map(steps => steps.sub(Ratio(1))))
+}
+
 test "a tight limit gives overflow or the very same answer" (seed: u64) {
   var rng = random.new(seed)
   size = 1 + rng.below(16)
@@ -159,16 +171,31 @@ fn random_arrows(edit rng: random.Rng, size: Size) -> List<Arrow> {
   most_arrows = 1 + rng.below(4)
   for from in 0..size {
     for _ in 0..=rng.below(most_arrows) {
-      weight = match rng.below(12) {
-        0 => 0
-        1 => Int.max_value() - rng.below(3)
-        else => 1 + rng.below(9)
-      }
-
+      weight = random_weight(edit rng)
       arrows.push(Arrow(from, rng.below(size), weight))
     }
   }
 
   rng.shuffle(edit arrows)
   arrows
+}
+
+fn random_weight(edit rng: random.Rng) -> Int {
+  match rng.below(12) {
+    0 => 0
+    1 => Int.max_value() - rng.below(3)
+    else => 1 + rng.below(9)
+  }
+}
+
+// Returns some goals, and some other states to avoid.
+fn random_stops(edit rng: random.Rng, size: Size) -> (List<Int>, List<Int>) {
+  goals = List.filled_by(1 + rng.below(2), _ => rng.below(size))
+  others = List.filled_by(rng.below(3), _ => rng.below(size))
+  (goals, others.filter(state => not goals.has(state)))
+}
+
+fn random_mix(edit rng: random.Rng, size: Size) -> List<Start> {
+  starts = List.filled_by(rng.below(2 * size), _ => Start(rng.below(size), random_weight(edit rng)))
+  starts + [Start(rng.below(size))]
 }

@@ -1,5 +1,8 @@
 // The chance and the time to reach a goal, on small chains whose answers are known.
-import walks { Arrow, AvoidedGoal, Chain, NoSuchState, Overflow, default_max_bits }
+import walks {
+  Arrow, AvoidedGoal, Chain, NegativeStartWeight, NoPositiveWeight, NoSuchState, Overflow, Start,
+  default_max_bits,
+}
 
 fn gambler() -> Chain {
   Chain(4, [Arrow(1, 2, 2), Arrow(1, 0, 1), Arrow(2, 3, 2), Arrow(2, 1, 1)])
@@ -56,4 +59,40 @@ test "a bad goal or avoided state is refused, however tight the limit" {
 
 test "a mean that's too long for the limit overflows" {
   expect gambler().arrivals([3], max_bits: 4) fails Overflow { max_bits: 4 }
+}
+
+fn mixed(starts: [Start]) -> Text { "{gambler().arrivals([3]).of_mix(starts)}" }
+
+test "a mix's mean steps are over just the walks that arrive" {
+  expect mixed([Start(1, 1), Start(2, 1)]) == "(5/7, 69/35)"
+  expect mixed([Start(0, 2), Start(1, 1), Start(2, 1)]) == "(5/14, 69/35)"
+  expect mixed([Start(1, 1), Start(3, 1)]) == "(11/14, 72/77)"
+  expect mixed([Start(0, 5), Start(2, 0)]) == "(0, absent)"
+}
+
+test "a mix's weights add up, even to more than an Int holds" {
+  starts = [1, 2, 1, 2].map(state => Start(state, Int.max_value()))
+  expect mixed(starts) == "(5/7, 69/35)"
+  expect "{gambler().arrivals([3]).of_mix(starts, max_bits: 7)}" == "(5/7, 69/35)"
+}
+
+test "a bad mix is refused, however tight the limit" {
+  max_bits = each(0, default_max_bits)
+  wins = gambler().arrivals([3])
+  expect wins.of_mix([Start(1, 1), Start(9, 0)], max_bits) fails NoSuchState { state: 9 }
+  expect wins.of_mix([Start(-1, 1)], max_bits) fails NoSuchState { state: -1 }
+  expect wins.of_mix([Start(4, 1)], max_bits) fails NoSuchState { state: 4 }
+  expect wins.of_mix([Start(1, 3), Start(2, -1)], max_bits) fails NegativeStartWeight { state: 2 }
+  expect wins.of_mix([Start(2, 3), Start(2, -1)], max_bits) fails NegativeStartWeight { state: 2 }
+  expect wins.of_mix([], max_bits) fails NoPositiveWeight {}
+  expect wins.of_mix([Start(1, 0)], max_bits) fails NoPositiveWeight {}
+  expect "{NegativeStartWeight { state: 2 }}" == "state 2 has a negative weight in the mix"
+  expect "{NoPositiveWeight {}}" == "no state has a positive weight in the mix"
+}
+
+test "a mix has a limit of its own, which a start with no weight doesn't count against" {
+  wins = gambler().arrivals([3])
+  expect wins.of_mix([Start(1), Start(2)], max_bits: 6) fails Overflow { max_bits: 6 }
+  expect "{wins.of_mix([Start(1, 0), Start(3)], max_bits: 1)}" == "(1, 0)"
+  expect gambler().arrivals([3], max_bits: 16).of_mix([Start(1, 1 << 40), Start(2)]) succeeds
 }
