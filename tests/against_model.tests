@@ -1,7 +1,10 @@
 // Compares the package with the model, on every tiny chain and on many random ones.
 import big { Integer }
 import random
-import walks { Arrow, Chain, Fraction, NoSuchState, Overflow, Start, default_max_bits }
+import walks {
+  Arrow, AvoidedGoal, Chain, Fraction, NegativeStartWeight, NoPositiveWeight, NoSuchState, Overflow,
+  Start, default_max_bits,
+}
 import ./model { Model }
 import ./ratio { Ratio }
 
@@ -100,19 +103,23 @@ test "a tight limit gives overflow or the very same answer" (seed: u64) {
   size = 1 + rng.below(16)
   chain = Chain(size, random_arrows(edit rng, size))
   (start, target) = (rng.below(size), rng.below(size))
+  (goals, avoid) = random_stops(edit rng, size)
+  (arrivals, starts) = (chain.arrivals(goals, avoid), random_mix(edit rng, size))
   for limit in [0, 1, 4, 8, 16, 32, 64, 128] {
     expect_never_rounded(limit, bits => "{chain.ending_chances(start, bits)}")
     expect_never_rounded(limit, bits => "{chain.expected_visits(start, bits)}")
     expect_never_rounded(limit, bits => "{chain.long_run_shares(start, bits)}")
     expect_never_rounded(limit, bits => "{chain.expected_steps(start, [target], bits)}")
+    expect_never_rounded(limit, bits => "{chain.arrivals(goals, avoid, bits).by_state}")
+    expect_never_rounded(limit, bits => "{arrivals.of_mix(starts, bits)}")
   }
 }
 
 // By the matrix-tree theorem, a number that elimination keeps is a sum over forests, or at worst a
 // product of two. No such sum is larger than the product of the states' total weights.
-fn ample_bits(model: Model) -> Size {
-  2 * model.weights.sum(row => Integer.from_i128(row.sum()).magnitude.bit_length())
-}
+fn ample_bits(model: Model) -> Size { 2 * model.weights.sum(row => bits_of(row.sum())) }
+
+fn bits_of(number: i128) -> Size { Integer.from_i128(number).magnitude.bit_length() }
 
 fn expect_no_overflow(size: Size, arrows: [Arrow], start: Int, targets: [Int]) {
   chain = Chain(size, arrows)
@@ -121,6 +128,20 @@ fn expect_no_overflow(size: Size, arrows: [Arrow], start: Int, targets: [Int]) {
   expect chain.expected_visits(start, max_bits) succeeds
   expect chain.long_run_shares(start, max_bits) succeeds
   expect chain.expected_steps(start, targets, max_bits) succeeds
+  expect_arrivals_to_fit(size, arrows, targets, [])
+  if not targets.has(start) { expect_arrivals_to_fit(size, arrows, targets, [start]) }
+}
+
+// A mean's numerator adds up one such product for each state, and a mix's for each unit of weight.
+// Only the states that a walk may leave on its way to a goal count.
+fn expect_arrivals_to_fit(size: Size, arrows: [Arrow], goals: [Int], avoid: [Int]) {
+  (chain, model) = (Chain(size, arrows), Model(size, arrows))
+  known = chain.arrivals(goals, avoid).by_state
+  on_the_way = model.states().filter(at => known[at].mean_steps is not none and not goals.has(at))
+  max_bits = 2 * on_the_way.sum(state => bits_of(model.weights[state].sum())) + bits_of(size)
+  starts = model.states().map(state => Start(state, 1 + state * state))
+  mix_bits = max_bits + bits_of(starts.sum(start => start.weight))
+  expect chain.arrivals(goals, avoid, max_bits).of_mix(starts, mix_bits) succeeds
 }
 
 test "twice the bits of the states' total weights is always enough" (seed: u64) {
@@ -155,7 +176,26 @@ test "and for every way to draw arrows among three states" {
   }
 }
 
-fn expect_never_rounded(limit: Size, answer: fn(Size) -> Text fails NoSuchState | Overflow) {
+test "arrivals can need the extra bits for the number of states" {
+  // A walk nearly always goes straight on, and each state's total weight just fits in 62 bits.
+  // With a prime weight, next to nothing cancels.
+  prime = (1 << 62) - 57
+  var arrows = List<Arrow>()
+  for state in 1..=100 {
+    arrows += [Arrow(state, state + 1, prime), Arrow(state, 1), Arrow(state, 0)]
+  }
+
+  max_bits = ample_bits(Model(102, arrows))
+  expect Chain(102, arrows).arrivals([101], [], max_bits) fails Overflow { .. }
+  expect_arrivals_to_fit(102, arrows, [101], [])
+}
+
+fn expect_never_rounded(
+  limit: Size,
+  answer: fn(
+    Size,
+  ) -> Text fails AvoidedGoal | NegativeStartWeight | NoPositiveWeight | NoSuchState | Overflow,
+) {
   limited = answer(limit) catch Overflow(overflow) {
     expect overflow.max_bits == limit
     return

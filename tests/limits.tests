@@ -1,7 +1,7 @@
 // A limit has to hold each fraction, and never all of them over one denominator. So what a chain
 // needs mustn't grow with the number of different weights in it.
 import random
-import walks { Arrow, Chain, NoSuchState, Overflow }
+import walks { Arrow, AvoidedGoal, Chain, NoSuchState, Overflow }
 
 const count_bits = 20
 
@@ -22,12 +22,13 @@ test "multiplying each state's weights by its own factor costs the bits of just 
   expect_same_answer(plain, heavy, (chain, bits) => "{chain.expected_visits(start, bits)}")
   expect_same_answer(plain, heavy, (chain, bits) => "{chain.long_run_shares(start, bits)}")
   expect_same_answer(plain, heavy, (chain, bits) => "{chain.expected_steps(start, [target], bits)}")
+  expect_same_answer(plain, heavy, (chain, bits) => "{chain.arrivals([target], [], bits).by_state}")
 }
 
 fn expect_same_answer(
   plain: Chain,
   heavy: Chain,
-  answer: fn(Chain, Size) -> Text fails NoSuchState | Overflow,
+  answer: fn(Chain, Size) -> Text fails AvoidedGoal | NoSuchState | Overflow,
 ) {
   var least = 0
   loop {
@@ -57,4 +58,24 @@ test "a branching funnel needs bits for its depth, and none for its width" (seed
   expect funnel.expected_visits(0, max_bits) succeeds
   expect funnel.long_run_shares(0, max_bits) succeeds
   expect "{funnel.expected_steps(0, ends, max_bits)}" == "{depth}"
+  expect "{funnel.arrivals(ends, [], max_bits).by_state[0]}" == "(1, {depth})"
+}
+
+test "arrows out of a goal, or of a state that can't arrive, need no bits" (seed: u64) {
+  var rng = random.new(seed)
+  var arrows = [Arrow(1, 2, 2), Arrow(1, 0, 1), Arrow(2, 3, 2), Arrow(2, 1, 1)] + List<Arrow>()
+
+  // The goal 3 and the avoided state 4 lead anywhere, but 0 and the rest only lead to each other
+  // and to 4.
+  lost = [0] + List.filled_by(20, at => 4 + at)
+  for from in lost + [3] {
+    for _ in 0..5 {
+      to = if from is 3 | 4 { rng.below(24) } else { lost[rng.below(lost.size)] }
+      arrows.push(Arrow(from, to, 1 + rng.below(Int.max_value())))
+    }
+  }
+
+  found = Chain(24, arrows).arrivals([3], avoid: [4], max_bits: 7).by_state
+  expect "{found[1..4]}" == "[(4/7, 18/7), (6/7, 11/7), (1, 0)]"
+  expect lost.all(state => "{found[state]}" == "(0, absent)")
 }
