@@ -1,11 +1,13 @@
 // Runs large chains of several shapes, whose answers are known from theory, and prints their times.
 import random
-import walks { Arrow, Chain, ClosedGroup, Fraction, Overflow }
+import walks { Arrival, Arrow, Chain, ClosedGroup, Fraction, Overflow }
 
 data WrongAnswer {}
 
 fn main() {
   timed("a fair game with 100,000 states", fair_game)
+  timed("arrivals in a fair game to 10,000", () => fair_arrivals(10_000))
+  timed("arrivals in a fair game to 100,000", () => fair_arrivals(100_000))
   timed("an unfair game that overflows", unfair_game)
   timed("a ring of 100,000 states", ring)
   timed("one-way paths of 100,000 states, up and down", paths)
@@ -38,6 +40,17 @@ fn fair_game() -> Bool {
   chain = line(100_000, 1)
   chain.ending_chances(30_000) == [Fraction(7, 10), Fraction(3, 10)]
     and chain.expected_steps(30_000, [0, 100_000]) == :finite(Fraction(30_000 * 70_000))
+}
+
+fn fair_arrivals(goal: Size) -> Bool {
+  wins = line(goal, 1).arrivals([goal])
+  "{wins.by_state[0]}" == "(0, absent)" and goal.all_below(below => {
+    coins = below + 1
+    wins.by_state[coins] == Arrival {
+      chance: Fraction(u64(coins), u64(goal)),
+      mean_steps: Fraction(u64(goal * goal - coins * coins), 3),
+    }
+  })
 }
 
 fn unfair_game() -> Bool {
