@@ -1,10 +1,10 @@
 # walks
-Where random walks end: a Stet package that analyzes a Markov chain in exact fractions. Give it numbered states and arrows with integer weights. It finds the closed groups that a walker can never leave, their periods, the chance of ending in each, the expected visits, the long-run shares and the expected steps to a target.
+Where random walks end: a Stet package that analyzes a Markov chain in exact fractions. Give it numbered states and arrows with integer weights. It finds the closed groups that a walker can never leave, their periods, the chance of ending in each, the expected visits, the long-run shares, the expected steps to a target, and the chance and the time to reach a goal from every state.
 
 Add it to your project with `stet add DIR local/walks`, where DIR is this folder.
 
 ```stet
-import local/walks { Arrow, Chain }
+import local/walks { Arrow, Chain, Start }
 
 fn main() {
   // A gambler has 0 to 3 coins, wins a coin twice as often as she loses one, and stops at 0 or 3.
@@ -17,6 +17,14 @@ fn main() {
   Console.print("{game.long_run_shares(1)}")  // [3/7, 0, 0, 4/7]
   Console.print("{game.expected_steps(1, [0, 3])}")  // 15/7
   Console.print("{game.expected_steps(1, [3])}")  // infinite
+
+  // From each state, her chance of getting to 3 coins, and the mean steps of the games that do.
+  wins = game.arrivals([3])
+  Console.print("{wins.by_state}")  // [(0, absent), (4/7, 18/7), (6/7, 11/7), (1, 0)]
+  Console.print("{game.arrivals([3], avoid: [1]).by_state[2].chance}")  // 2/3
+
+  // The same, if she's as likely to begin with 1 coin as with 2. A start is a state and a weight.
+  Console.print("{wins.of_mix([Start(1, 1), Start(2, 1)])}")  // (5/7, 69/35)
 }
 ```
 
@@ -31,13 +39,20 @@ demo/main.stet has a shop's funnel, Snakes and Ladders and a repair cycle. Build
 | `expected_visits(start)` | The expected visits to each state, counting the start. They're infinite in a closed group that the walk may enter. |
 | `long_run_shares(start)` | The expected share of time in each state. For a group's own steady state, start in that group. |
 | `expected_steps(start, targets)` | The expected steps until the walk is first in a target. That's 0 if it starts in one. |
+| `arrivals(goals, avoid)` | An `Arrival` for each start, in `by_state`. A walk stops when it's first in a state of either list, and arrives if that's a goal. `avoid` is empty unless you give it. It fails with `NoSuchState`, or `AvoidedGoal` for a state that's in both lists. |
+| `of_mix(starts)`, on that answer | The `Arrival` of a walk whose start is drawn in proportion to the weights, without solving the chain again. It fails with `NoSuchState`, `NegativeStartWeight` or `NoPositiveWeight`. |
 
-Visits and steps are an `Expectation`, which is `:finite(fraction)` or `:infinite`. A `Fraction` is in lowest terms, and has a `numerator` and a `denominator` (each a `big.Nat`), `add`, `mul`, `compare`, `to_ints` and `nearest_float`. Only the last of those rounds, and it rounds a very small chance to 0.
+An `Arrival` has the `chance` of arriving, and the `mean_steps` of just the walks that arrive, which is none if the chance is 0. Visits and steps are an `Expectation`, which is `:finite(fraction)` or `:infinite`. A `Fraction` is in lowest terms, and has a `numerator` and a `denominator` (each a `big.Nat`), `add`, `mul`, `compare`, `to_ints` and `nearest_float`. Only the last of those rounds, and it rounds a very small chance to 0.
 
 ## Overflow and size
-The four calls that take a `start` also take `max_bits`, which is 16,384 unless you pass another, as in `game.ending_chances(1, max_bits: 100_000)`. They fail with `Overflow` if a numerator or a denominator needs more bits than that, either in the answer or along the way. So a larger limit may succeed even where the answer is small. Twice the sum of the bit lengths of the states' total weights is enough, where a state with no arrow out counts as one bit. `to_ints` fails the same way if a fraction doesn't fit in two Ints.
+The four calls that take a `start`, `arrivals` and `of_mix` each take `max_bits`, which is 16,384 unless you pass another, as in `game.ending_chances(1, max_bits: 100_000)`. They fail with `Overflow` if a numerator or a denominator needs more bits than that, either in the answer or along the way. So a larger limit may succeed even where the answer is small. `to_ints` fails the same way if a fraction doesn't fit in two Ints.
 
-The limit is on the size of the numbers, and not on time. That depends on how tangled the chain is, since exact answers grow with it. Each call solves the chain anew.
+These limits are enough:
+- **For the four calls that take a `start`,** twice the sum of the bit lengths of the states' total weights, where a state with no arrow out counts as one bit.
+- **For `arrivals`,** that plus the bit length of the number of states. Goals and states whose chance is 0 can be left out of the sum, since their arrows never cause overflow. A mean often needs twice the bits of its chance.
+- **For `of_mix`,** what's enough for its `arrivals`, plus the bit length of the mix's total weight.
+
+The limit is on the size of the numbers, and not on time. That depends on how tangled the chain is, since exact answers grow with it. Each call but `of_mix` solves the chain anew.
 
 | Chain | One call takes about |
 |-|-|
@@ -47,7 +62,7 @@ The limit is on the size of the numbers, and not on time. That depends on how ta
 | 100 states that all have arrows to each other, or 200 | 0.5 s, or 6 s |
 | 500 states with three random arrows each, or 1,000 | 0.7 s, or 9 s |
 
-Finding that a chain overflows can take as long as solving it.
+For all starts together, `arrivals` takes two or three times as long as one of those calls, or about twelve times on a line whose fractions have many thousands of bits. Finding that a chain overflows can take as long as solving it.
 
 ## What's proved and what's tested
 The claims are in walks.stet and fraction.stet, and meaning.stet defines their terms. `stet prove --list-claims` prints them. They're about calls that return, and they assume the claims of Stet's `big` and `std`.

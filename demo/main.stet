@@ -29,6 +29,12 @@ fn funnel() {
   Console.print("  steps until buying: {rounded(shop.expected_steps(start, [Int(Stage.bought)]))}")
   ends = [Int(Stage.bought), Int(Stage.left)]
   Console.print("  steps until buying or leaving: {rounded(shop.expected_steps(start, ends))}")
+
+  to_checkout = shop.arrivals([Int(Stage.checkout)]).by_state[start]
+  Console.print("  chance of reaching the checkout: {to_checkout.chance}")
+  if shop.arrivals([Int(Stage.bought)]).by_state[start].mean_steps is some(mean) {
+    Console.print("  mean steps of those who buy: {mean}, or {rounded(:finite(mean))}")
+  }
 }
 
 const ladders = [

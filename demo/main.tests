@@ -8,6 +8,8 @@ const expected = """
     visits to the cart: about 0.51
     steps until buying: infinite
     steps until buying or leaving: about 2.60
+    chance of reaching the checkout: 75/311
+    mean steps of those who buy: 1147/275, or about 4.17
   Snakes and Ladders
     turns to finish: about 39.23
     exactly: 225837582538403273407117496273279920181931269186581786048583/5757472998140039232950575874628786131130999406013041613400
