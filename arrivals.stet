@@ -38,6 +38,7 @@ pub type Arrivals {
   pub readonly by_state: List<Arrival>,
   averages: AverageOutcomes,
 }
+  claim @averages.are_exact() and are_read_from(@by_state, @averages.counts)
 
 // Returns, for every start, the chance of being in one of the goals before any state to avoid, and
 // the mean steps of the walks that are. A start that's a goal arrives in 0 steps.
@@ -47,17 +48,56 @@ pub fn Chain.arrivals(
   avoid: [Int] = [],
   max_bits: Size = default_max_bits,
 ) -> Arrivals fails AvoidedGoal | NoSuchState | Overflow {
+  spec are_states = goals.all(goal => @has_state(goal)) and avoid.all(state => @has_state(state))
+
+  claim (fails NoSuchState) == not are_states
+  claim if fails NoSuchState(fault) {
+    not @has_state(fault.state) and (goals.has(fault.state) or avoid.has(fault.state))
+  }
+
+  claim (fails AvoidedGoal) == (are_states and goals.any(goal => avoid.has(goal)))
+  claim if fails AvoidedGoal(fault) { goals.has(fault.state) and avoid.has(fault.state) }
+  claim if fails Overflow(overflow) { overflow.max_bits == max_bits and has_outgrown(max_bits) }
+  claim if succeeds { result.by_state.all(arrival => arrival.fits(max_bits)) }
+  claim if succeeds { @are_arrivals(goals, avoid, result) }
+
   for goal in goals { check_state(goal, @state_count) }
   for state in avoid { check_state(state, @state_count) }
   avoided = Set.of(avoid)
   if goals.first_where(goal => avoided.has(goal)) is some(state) { fail AvoidedGoal { state } }
 
   averages = average_outcomes(@state_count, arrows_until(@arrows, avoid), goals, max_bits)
-  by_state = List.filled_by(
-    @state_count,
-    state => arrival_of(Fraction(1), averages.chances[state], averages.steps[state], max_bits),
-  )
-  Arrivals { by_state, averages }
+  Arrivals { by_state: arrivals_by_state(averages, max_bits), averages }
+}
+
+fn arrivals_by_state(averages: AverageOutcomes, max_bits: Size) -> List<Arrival> fails Overflow {
+  proved require averages.are_exact(), averages.chances.size == averages.steps.size
+  claim if succeeds {
+    are_read_from(result, averages.counts) and result.all(arrival => arrival.fits(max_bits))
+  }
+
+  spec counts = averages.counts
+  var found = List<Arrival>()
+  for state, chance in averages.chances {
+    invariant found.size == state and found.all(arrival => arrival.fits(max_bits))
+    invariant every done, each in found { each.is_read_from(counts, done) }
+
+    (one, steps) = (Fraction(1), averages.steps[state])
+    arrival = arrival_of(one, chance, steps, max_bits)
+    proof arrival_at_scale(
+      arrival,
+      one,
+      chance,
+      steps,
+      1,
+      counts.arrived[state],
+      counts.steps[state],
+      counts.walks,
+    )
+    found.push(arrival)
+  }
+
+  found
 }
 
 // Returns the same two numbers for a walk whose start is drawn from a mix. The weights of a state
@@ -94,6 +134,10 @@ fn weighted_sum(starts: [Start], values: [Fraction], max_bits: Size) -> Fraction
 // Of so many walks, so many arrive on average, and those take so many steps in all.
 fn arrival_of(walks: Fraction, arrived: Fraction, steps: Fraction, max_bits: Size) -> Arrival
     fails Overflow {
+  claim if succeeds {
+    result.is_quotient_of(walks, arrived, steps) and result.fits(max_bits)
+  }
+
   chance = quotient(arrived, walks, max_bits)
   if arrived.numerator.is_zero() { return Arrival { chance, mean_steps: none } }
   Arrival { chance, mean_steps: quotient(steps, arrived, max_bits) }

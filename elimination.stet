@@ -72,6 +72,8 @@ pub type Solver { eliminated: List<Eliminated>, rows: List<Row> }
 
 // Every state has to lead to the last one, which has no arrow out.
 pub fn Solver.new(state_count: Size, arrows: [Arrow], max_bits: Size) -> Solver {
+  claim if fails Overflow(overflow) { overflow.max_bits == max_bits and has_outgrown(max_bits) }
+
   var remainder = Remainder(state_count, arrows, max_bits)
   remainder.keeps_rows = true
   eliminated = remainder.eliminate_all_but_last()
@@ -81,6 +83,8 @@ pub fn Solver.new(state_count: Size, arrows: [Arrow], max_bits: Size) -> Solver 
 // Returns a value for each state. Times the state's total weight, that's its reward plus each of
 // its arrows' weights times the value where the arrow leads. The last state's value is its reward.
 pub fn Solver.values(self, take rewards: List<Fraction>, max_bits: Size) -> List<Fraction> {
+  claim if fails Overflow(overflow) { overflow.max_bits == max_bits and has_outgrown(max_bits) }
+
   for step in @eliminated {
     if rewards[step.state].numerator.is_zero() { continue }
     for (source, factor) in step.factors {

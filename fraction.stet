@@ -3,7 +3,8 @@ part proofs/fraction
 
 import big { Nat }
 import ./divisor {
-  coprime_factors, coprime_products, coprime_sum, divides, gcd, gcd_scales, greatest_common_divisor,
+  coprime_factors, coprime_products, coprime_sum, divides, gcd, gcd_is_symmetric, gcd_scales,
+  greatest_common_divisor,
 }
 
 // A number needed more bits than the limit allows.
@@ -152,12 +153,15 @@ pub spec fn has_outgrown(max_bits: Int) -> Bool {
 
 pub fn reciprocal(fraction: Fraction) -> Fraction {
   require not fraction.numerator.is_zero()
+  claim result.numerator == fraction.denominator and result.denominator == fraction.numerator
 
+  proof gcd_is_symmetric(fraction.numerator.value(), fraction.denominator.value())
   Fraction { numerator: copy fraction.denominator, denominator: copy fraction.numerator }
 }
 
 pub fn quotient(top: Fraction, bottom: Fraction, max_bits: Size) -> Fraction fails Overflow {
   require not bottom.numerator.is_zero()
+  claim if succeeds { result.is_quotient_of(top, bottom) and result.fits(max_bits) }
 
   limited(top.mul(reciprocal(bottom)), max_bits)
 }
@@ -211,6 +215,20 @@ pub spec fn Fraction.is_reduced_from(self, top: Int, bottom: Int) -> Bool {
 
 pub spec fn Fraction.is_part_of(self, whole: Fraction, part: Int, total: Int) -> Bool {
   total > 0 and @is_ratio(whole.numerator.value() * part, whole.denominator.value() * total)
+}
+
+pub spec fn Fraction.is_sum_of(self, x: Fraction, y: Fraction) -> Bool {
+  @is_ratio(
+    x.numerator.value() * y.denominator.value() + y.numerator.value() * x.denominator.value(),
+    x.denominator.value() * y.denominator.value(),
+  )
+}
+
+pub spec fn Fraction.is_quotient_of(self, x: Fraction, y: Fraction) -> Bool {
+  @is_ratio(
+    x.numerator.value() * y.denominator.value(),
+    x.denominator.value() * y.numerator.value(),
+  )
 }
 
 pub spec fn Fraction.fits(self, max_bits: Int) -> Bool {

@@ -107,6 +107,39 @@ pub spec fn Chain.are_expected_steps(self, start: Int, targets: [Int], steps: Fr
   }
 }
 
+// The answers are read from outcomes that meet the equations of the chain, once the arrows out of
+// the avoided states are gone.
+pub spec fn Chain.are_arrivals(self, goals: [Int], avoid: [Int], arrivals: Arrivals) -> Bool {
+  are_read_from(arrivals.by_state, arrivals.outcomes())
+    and arrivals.outcomes().are_right(@state_count, stopping_at(@arrows, avoid), goals)
+}
+
+internal spec fn Arrivals.outcomes(self) -> Outcomes { @averages.counts }
+
+internal spec fn are_read_from(by_state: [Arrival], counts: Outcomes) -> Bool {
+  by_state.size == counts.arrived.size
+    and by_state.size == counts.steps.size
+    and every state, arrival in by_state { arrival.is_read_from(counts, state) }
+}
+
+internal spec fn Arrival.is_read_from(self, counts: Outcomes, state: Int) -> Bool {
+  @is_average_of(counts.walks, value_at(counts.arrived, state), value_at(counts.steps, state))
+}
+
+// Of so many walks, so many arrive, and those take so many steps in all.
+pub spec fn Arrival.is_average_of(self, walks: Int, arrived: Int, steps: Int) -> Bool {
+  @chance.is_ratio(arrived, walks)
+    and if @mean_steps is some(mean) {
+      arrived > 0 and mean.is_ratio(steps, arrived)
+    } else {
+      arrived == 0
+    }
+}
+
+pub spec fn Arrival.fits(self, max_bits: Int) -> Bool {
+  @chance.fits(max_bits) and if @mean_steps is some(mean) { mean.fits(max_bits) }
+}
+
 // Any states that make a closed group are listed as one.
 pub proof fn no_group_is_missed(chain: Chain, states: [Int]) {
   require is_closed_group(chain.arrows, states), chain.has_state(states[0])

@@ -2,7 +2,7 @@
 
 pub module
 
-part arrivals, meaning, proofs/only_answers, proofs/walks
+part arrivals, meaning, proofs/arrivals, proofs/only_answers, proofs/walks
 
 import big { Nat }
 import ./arrow { are_within, by_state, exits, has_exit, is_by_state }
@@ -13,13 +13,13 @@ import ./balance {
 import ./fraction {
   alone_is_one, are_ratios, common_numerator, denominator_of_sum, equal_ratios, has_outgrown,
   limited, over_common_denominator, part_of, part_over_one_denominator, parts_make_whole, quotient,
-  shares_add_up, sums_to_one, zeros_are_equal,
+  ratio_has_sign, ratio_scales, ratios_divide, shares_add_up, sums_to_one, zeros_are_equal,
 }
 import ./groups {
   are_closed_groups, are_group_numbers, closed_groups, group_numbers, has_right_period,
   is_closed_group, is_in_any, shared_state_joins, sum_over_groups,
 }
-import ./outcomes { AverageOutcomes, average_outcomes }
+import ./outcomes { AverageOutcomes, Outcomes, average_outcomes }
 import ./routes {
   Route, arrows_until, can_get_lost, leads_on, leads_to, leads_with_more, might_never_arrive,
   one_more_step, reached_from, route_leads, stays_among, stopping_at,

@@ -99,6 +99,22 @@ pub proof fn ratio_rescales(x: Fraction, a: Int, b: Int, c: Int, d: Int) {
   claim x.is_ratio(c, d)
 }
 
+pub proof fn ratio_scales(x: Fraction, top: Int, bottom: Int, times: Int) {
+  require x.is_ratio(top, bottom)
+  claim x.is_ratio(top * times, bottom * times)
+}
+
+pub proof fn ratios_divide(ratio: Fraction, x: Fraction, y: Fraction, a: Int, b: Int, bottom: Int) {
+  require ratio.is_quotient_of(x, y), y.numerator.value() > 0
+  require x.is_ratio(a, bottom), y.is_ratio(b, bottom), bottom > 0
+  claim ratio.is_ratio(a, b)
+
+  (top, under) =
+    (x.numerator.value() * y.denominator.value(), x.denominator.value() * y.numerator.value())
+  prove (b * top) * bottom == (under * a) * bottom
+  ratio_rescales(ratio, top, under, a, b)
+}
+
 // A denominator that the part and the total share cancels.
 pub proof fn part_over_one_denominator(
   share: Fraction,

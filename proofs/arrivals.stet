@@ -1,0 +1,37 @@
+// Lemmas about arrivals.
+part of walks
+
+spec fn Arrival.is_quotient_of(self, walks: Fraction, arrived: Fraction, steps: Fraction) -> Bool {
+  @chance.is_quotient_of(arrived, walks)
+    and if @mean_steps is some(mean) {
+      arrived.numerator.value() > 0 and mean.is_quotient_of(steps, arrived)
+    } else {
+      arrived.numerator.value() == 0
+    }
+}
+
+// An arrival is the same over any denominator that its counts share.
+proof fn arrival_at_scale(
+  arrival: Arrival,
+  walks: Fraction,
+  arrived: Fraction,
+  steps: Fraction,
+  walk_count: Int,
+  arrived_top: Int,
+  steps_top: Int,
+  scale: Int,
+) {
+  require arrival.is_quotient_of(walks, arrived, steps), scale > 0, walk_count > 0
+  require walks.is_ratio(walk_count, 1),
+    arrived.is_ratio(arrived_top, scale),
+    steps.is_ratio(steps_top, scale)
+  claim arrival.is_average_of(walk_count * scale, arrived_top, steps_top)
+
+  ratio_has_sign(arrived, arrived_top, scale)
+  ratio_has_sign(walks, walk_count, 1)
+  ratio_scales(walks, walk_count, 1, scale)
+  ratios_divide(arrival.chance, arrived, walks, arrived_top, walk_count * scale, scale)
+  if arrival.mean_steps is some(mean) {
+    ratios_divide(mean, steps, arrived, steps_top, arrived_top, scale)
+  }
+}
