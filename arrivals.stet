@@ -60,6 +60,10 @@ pub fn Chain.arrivals(
   claim if fails Overflow(overflow) { overflow.max_bits == max_bits and has_outgrown(max_bits) }
   claim if succeeds { result.by_state.all(arrival => arrival.fits(max_bits)) }
   claim if succeeds { @are_arrivals(goals, avoid, result) }
+  claim if succeeds {
+    result.by_state.size == @state_count
+      and every start, arrival in result.by_state { @follows_routes(start, goals, avoid, arrival) }
+  }
 
   for goal in goals { check_state(goal, @state_count) }
   for state in avoid { check_state(state, @state_count) }
@@ -67,7 +71,12 @@ pub fn Chain.arrivals(
   if goals.first_where(goal => avoided.has(goal)) is some(state) { fail AvoidedGoal { state } }
 
   averages = average_outcomes(@state_count, arrows_until(@arrows, avoid), goals, max_bits)
-  Arrivals { by_state: arrivals_by_state(averages, max_bits), averages }
+  by_state = arrivals_by_state(averages, max_bits)
+  prove every start, arrival in by_state { @follows_routes(start, goals, avoid, arrival) } by {
+    arrival_follows_routes(self, start, goals, avoid, averages.counts, arrival)
+  }
+
+  Arrivals { by_state, averages }
 }
 
 fn arrivals_by_state(averages: AverageOutcomes, max_bits: Size) -> List<Arrival> fails Overflow {

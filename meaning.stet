@@ -107,6 +107,30 @@ pub spec fn Chain.are_expected_steps(self, start: Int, targets: [Int], steps: Fr
   }
 }
 
+// A chance is 0, and has no mean, exactly when no route leads to a goal without meeting an avoided
+// state. It's 1 exactly when the walk can't fail to arrive, and it's never more.
+pub spec fn Chain.follows_routes(
+  self,
+  start: Int,
+  goals: [Int],
+  avoid: [Int],
+  arrival: Arrival,
+) -> Bool {
+  allowed = stopping_at(@arrows, avoid)
+  arrival.is_possible() == leads_to_any(allowed, start, goals)
+    and arrival.is_sure() == not might_never_arrive(@state_count, allowed, start, goals)
+    and arrival.is_sound()
+}
+
+pub spec fn Arrival.is_possible(self) -> Bool { @chance.numerator.value() > 0 }
+
+pub spec fn Arrival.is_sure(self) -> Bool { @chance.is_ratio(1, 1) }
+
+pub spec fn Arrival.is_sound(self) -> Bool {
+  @chance.numerator.value() <= @chance.denominator.value()
+    and (@mean_steps is not none) == @is_possible()
+}
+
 // The answers are read from outcomes that meet the equations of the chain, once the arrows out of
 // the avoided states are gone.
 pub spec fn Chain.are_arrivals(self, goals: [Int], avoid: [Int], arrivals: Arrivals) -> Bool {

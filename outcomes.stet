@@ -1,16 +1,21 @@
 // Works out, for every start at once, how many walks arrive at a goal and how long those take.
 // Elimination proposes the answer, and it's checked against equations that look one step ahead.
-part proofs/outcomes
+part proofs/outcomes, proofs/peaks
 
 import ./arrow { Arrow, are_within, exits }
-import ./balance { arrivals, departures, traffic_from, traffic_to, value_at }
+import ./balance {
+  arrivals, departures, excess, have_weight, terms_are_zero, traffic_from, traffic_to, value_at,
+}
 import ./elimination { Solver }
 import ./fraction {
   Fraction, Overflow, all_over_common_denominator, are_ratios, common_numerators,
   denominator_of_sum, has_outgrown, ratio_has_sign, ratio_scales, ratios_add,
   tops_are_in_proportion,
 }
-import ./routes { arrows_until, leading_to, leads_to_any, stopping_at }
+import ./routes {
+  Route, arrows_until, leading_to, leads_on, leads_to, leads_to_any, might_never_arrive,
+  one_more_step, route_leads, stays_among, stopping_at,
+}
 
 // If this many walks start in a state, then on average this many of them arrive, and those take
 // this many steps in all.

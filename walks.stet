@@ -19,10 +19,13 @@ import ./groups {
   are_closed_groups, are_group_numbers, closed_groups, group_numbers, has_right_period,
   is_closed_group, is_in_any, shared_state_joins, sum_over_groups,
 }
-import ./outcomes { AverageOutcomes, Outcomes, average_outcomes }
+import ./outcomes {
+  AverageOutcomes, Outcomes, all_arrive_unless_lost, at_most_all_arrive, average_outcomes,
+  some_arrive_if_they_can,
+}
 import ./routes {
-  Route, arrows_until, can_get_lost, leads_on, leads_to, leads_with_more, might_never_arrive,
-  one_more_step, reached_from, route_leads, stays_among, stopping_at,
+  Route, arrows_until, can_get_lost, leads_on, leads_to, leads_to_any, leads_with_more,
+  might_never_arrive, one_more_step, reached_from, route_leads, stays_among, stopping_at,
 }
 import ./tally {
   AverageVisits, Tally, every_walk_stops, steps_follow_visits, tallies_agree, tally_walks,

@@ -152,7 +152,7 @@ pub proof fn nothing_enters(arrows: [Arrow], rates: [Int], inside: [Int]) {
   terms_are_zero(arrows, arrow => -crossing(arrow, inside) * traffic_on(arrow, rates))
 }
 
-proof fn terms_are_zero(arrows: [Arrow], term: fn(Arrow) -> Int) {
+pub proof fn terms_are_zero(arrows: [Arrow], term: fn(Arrow) -> Int) {
   require every arrow in arrows { term(arrow) >= 0 }, arrows.sum(term) <= 0
   claim arrows.sum(term) == 0 and every arrow in arrows { term(arrow) == 0 }
 }
