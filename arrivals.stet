@@ -39,6 +39,7 @@ pub type Arrivals {
   averages: AverageOutcomes,
 }
   claim @averages.are_exact() and are_read_from(@by_state, @averages.counts)
+  claim every arrival in @by_state { arrival.is_sound() }
 
 // Returns, for every start, the chance of being in one of the goals before any state to avoid, and
 // the mean steps of the walks that are. A start that's a goal arrives in 0 steps.
@@ -113,6 +114,27 @@ fn arrivals_by_state(averages: AverageOutcomes, max_bits: Size) -> List<Arrival>
 // that's repeated add up. This doesn't solve the chain again.
 pub fn Arrivals.of_mix(self, starts: [Start], max_bits: Size = default_max_bits) -> Arrival
     fails NegativeStartWeight | NoPositiveWeight | NoSuchState | Overflow {
+  spec is_mix = starts.all(start => @has_state(start.state) and start.weight >= 0)
+    and starts.any(start => start.weight > 0)
+
+  // A refusal names a fault that's really there.
+  claim (succeeds or fails Overflow) == is_mix
+  claim if fails NoSuchState(fault) {
+    not @has_state(fault.state) and starts.any(start => start.state == fault.state)
+  }
+
+  claim if fails NegativeStartWeight(fault) {
+    starts.any(start => start.state == fault.state and start.weight < 0)
+  }
+
+  claim if fails NoPositiveWeight(_) { starts.all(start => start.weight <= 0) }
+  claim if fails Overflow(overflow) { overflow.max_bits == max_bits and has_outgrown(max_bits) }
+  claim if succeeds {
+    result.is_mix_of(@outcomes(), starts) and result.fits(max_bits)
+  }
+
+  claim if succeeds { @follows_starts(starts, result) }
+
   for start in starts {
     check_state(start.state, @by_state.size)
     if start.weight < 0 { fail NegativeStartWeight { state: start.state } }
@@ -121,20 +143,42 @@ pub fn Arrivals.of_mix(self, starts: [Start], max_bits: Size = default_max_bits)
   if not starts.any(start => start.weight > 0) { fail NoPositiveWeight {} }
   arrived = weighted_sum(starts, @averages.chances, max_bits)
   steps = weighted_sum(starts, @averages.steps, max_bits)
-  arrival_of(Fraction.whole(total_weight(starts)), arrived, steps, max_bits)
+  walks = Fraction.whole(total_weight(starts))
+  arrival = arrival_of(walks, arrived, steps, max_bits)
+  proof sums_give_mix(arrival, @averages, starts, walks, arrived, steps)
+  proof mix_follows_starts(self, starts, arrival)
+  arrival
 }
 
 fn total_weight(starts: [Start]) -> Nat {
+  claim result.value() == weight_of(starts)
+
   var total = Nat.zero()
   for start in starts { total = total.add(Nat.from_u64(u64(start.weight))) }
   total
 }
 
 fn weighted_sum(starts: [Start], values: [Fraction], max_bits: Size) -> Fraction fails Overflow {
+  claim if succeeds { is_weighted_sum(result, starts, values) }
+
   var total = Fraction(0)
-  for start in starts {
-    total = total.add(values[start.state].mul(Fraction(u64(start.weight))))
-    check_sum(total, max_bits)
+  for at, start in starts {
+    invariant is_weighted_sum(total, starts[..at], values)
+
+    weight = Fraction(u64(start.weight))
+    carried = values[start.state].mul(weight)
+    next = total.add(carried)
+    proof rate_carries(carried, values, start.state, weight, start.weight)
+    proof ratios_add(
+      next,
+      total,
+      carried,
+      weighted(starts[..at], common_numerators(values)),
+      value_at(common_numerators(values), start.state) * start.weight,
+      denominator_of_sum(values),
+    )
+    check_sum(next, max_bits)
+    total = next
   }
 
   total

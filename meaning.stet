@@ -150,6 +150,33 @@ internal spec fn Arrival.is_read_from(self, counts: Outcomes, state: Int) -> Boo
   @is_average_of(counts.walks, value_at(counts.arrived, state), value_at(counts.steps, state))
 }
 
+pub spec fn Arrivals.has_state(self, state: Int) -> Bool { 0 <= state < @by_state.size }
+
+// Each start's outcomes count as many times as its weight.
+internal spec fn Arrival.is_mix_of(self, counts: Outcomes, starts: [Start]) -> Bool {
+  @is_average_of(
+    weight_of(starts) * counts.walks,
+    weighted(starts, counts.arrived),
+    weighted(starts, counts.steps),
+  )
+}
+
+pub spec fn weight_of(starts: [Start]) -> Int { starts.sum(start => start.weight) }
+
+pub spec fn weighted(starts: [Start], values: [Int]) -> Int {
+  starts.sum(start => value_at(values, start.state) * start.weight)
+}
+
+// A mix can arrive exactly when a start that has weight can, and is sure to when they all are.
+pub spec fn Arrivals.follows_starts(self, starts: [Start], mixed: Arrival) -> Bool {
+  every start in starts { @has_state(start.state) }
+    and mixed.is_possible()
+      == any start in starts { start.weight > 0 and @by_state[start.state].is_possible() }
+    and mixed.is_sure()
+      == every start in starts { start.weight == 0 or @by_state[start.state].is_sure() }
+    and mixed.is_sound()
+}
+
 // Of so many walks, so many arrive, and those take so many steps in all.
 pub spec fn Arrival.is_average_of(self, walks: Int, arrived: Int, steps: Int) -> Bool {
   @chance.is_ratio(arrived, walks)

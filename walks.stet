@@ -7,13 +7,15 @@ part arrivals, meaning, proofs/arrivals, proofs/only_answers, proofs/walks
 import big { Nat }
 import ./arrow { are_within, by_state, exits, has_exit, is_by_state }
 import ./balance {
-  RelativeVisits, SteadyState, check_sum, excess, is_sum_in, sum_at_scale, steady_state,
-  steady_states_agree, sum_in, total_excess, total_in, value_at,
+  RelativeVisits, SteadyState, check_sum, excess, is_sum_in, rate_carries, sum_at_scale,
+  steady_state, steady_states_agree, sum_in, total_excess, total_in, value_at,
 }
 import ./fraction {
-  alone_is_one, are_ratios, common_numerator, denominator_of_sum, equal_ratios, has_outgrown,
-  limited, over_common_denominator, part_of, part_over_one_denominator, parts_make_whole, quotient,
-  ratio_has_sign, ratio_scales, ratios_divide, shares_add_up, sums_to_one, zeros_are_equal,
+  all_over_common_denominator, alone_is_one, are_ratios, common_numerator, common_numerators,
+  denominator_of_sum, equal_ratios, has_outgrown, limited, over_common_denominator, part_of,
+  part_over_one_denominator, parts_make_whole, quotient, ratio_has_sign, ratio_rescales,
+  ratio_scales, ratios_add, ratios_divide, shares_add_up, sums_to_one, tops_are_in_proportion,
+  zeros_are_equal,
 }
 import ./groups {
   are_closed_groups, are_group_numbers, closed_groups, group_numbers, has_right_period,

@@ -72,3 +72,132 @@ proof fn arrival_follows_routes(
     value_at(counts.steps, start),
   )
 }
+
+spec fn is_weighted_sum(total: Fraction, starts: [Start], values: [Fraction]) -> Bool {
+  total.is_ratio(weighted(starts, common_numerators(values)), denominator_of_sum(values))
+}
+
+proof fn weighted_in_proportion(starts: [Start], a: [Int], times_a: Int, b: [Int], times_b: Int) {
+  require every start in starts { excess(a, times_a, b, times_b, start.state) == 0 }
+  claim times_a * weighted(starts, a) == times_b * weighted(starts, b)
+
+  if starts.last() is some(last) {
+    weighted_in_proportion(starts[..starts.size - 1], a, times_a, b, times_b)
+    prove excess(a, times_a, b, times_b, last.state) * last.weight == 0
+  }
+}
+
+proof fn weighted_at_scale(
+  total: Fraction,
+  starts: [Start],
+  values: [Fraction],
+  tops: [Int],
+  bottom: Int,
+) {
+  require is_weighted_sum(total, starts, values), are_ratios(values, tops, bottom)
+  claim total.is_ratio(weighted(starts, tops), bottom)
+
+  (whole, scale) = (common_numerators(values), denominator_of_sum(values))
+  all_over_common_denominator(values)
+  prove every start in starts { excess(whole, bottom, tops, scale, start.state) == 0 } by {
+    if values.get(start.state) is some(value) {
+      tops_are_in_proportion(value, whole[start.state], scale, tops[start.state], bottom)
+    }
+  }
+
+  weighted_in_proportion(starts, whole, bottom, tops, scale)
+  ratio_rescales(total, weighted(starts, whole), scale, weighted(starts, tops), bottom)
+}
+
+spec fn has_weight(starts: [Start]) -> Bool {
+  every start in starts { start.weight >= 0 } and any start in starts { start.weight > 0 }
+}
+
+proof fn weight_is_positive(starts: [Start]) {
+  require has_weight(starts)
+  claim weight_of(starts) > 0
+}
+
+proof fn sums_give_mix(
+  arrival: Arrival,
+  averages: AverageOutcomes,
+  starts: [Start],
+  walks: Fraction,
+  arrived: Fraction,
+  steps: Fraction,
+) {
+  spec counts = averages.counts
+
+  require averages.are_exact(), has_weight(starts), walks.is_ratio(weight_of(starts), 1)
+  require is_weighted_sum(arrived, starts, averages.chances),
+    is_weighted_sum(steps, starts, averages.steps)
+  require arrival.is_quotient_of(walks, arrived, steps)
+
+  claim arrival.is_mix_of(counts, starts)
+
+  weight_is_positive(starts)
+  weighted_at_scale(arrived, starts, averages.chances, counts.arrived, counts.walks)
+  weighted_at_scale(steps, starts, averages.steps, counts.steps, counts.walks)
+  arrival_at_scale(
+    arrival,
+    walks,
+    arrived,
+    steps,
+    weight_of(starts),
+    weighted(starts, counts.arrived),
+    weighted(starts, counts.steps),
+    counts.walks,
+  )
+}
+
+proof fn weighted_bounds(starts: [Start], values: [Int], most: Int) {
+  require every start in starts { start.weight >= 0 and value_at(values, start.state) <= most }
+  claim 0 <= weighted(starts, values) <= weight_of(starts) * most
+  claim (weighted(starts, values) > 0)
+    == any start in starts { start.weight > 0 and value_at(values, start.state) > 0 }
+  claim (weighted(starts, values) == weight_of(starts) * most)
+    == every start in starts { start.weight == 0 or value_at(values, start.state) == most }
+
+  if starts.last() is some(last) {
+    rest = starts[..starts.size - 1]
+    weighted_bounds(rest, values, most)
+    value = value_at(values, last.state)
+    prove starts == rest + [last]
+    prove value * last.weight >= 0 and (value * last.weight > 0) == (last.weight > 0 and value > 0)
+    prove (most - value) * last.weight >= 0
+      and ((most - value) * last.weight == 0) == (last.weight == 0 or value == most)
+  }
+}
+
+proof fn mix_follows_starts(arrivals: Arrivals, starts: [Start], mixed: Arrival) {
+  spec counts = arrivals.outcomes()
+
+  require has_weight(starts), every start in starts { arrivals.has_state(start.state) }
+  require mixed.is_mix_of(counts, starts)
+
+  claim arrivals.follows_starts(starts, mixed)
+
+  prove every start in starts {
+    value_at(counts.arrived, start.state) <= counts.walks
+      and arrivals.by_state[start.state].is_possible()
+        == (value_at(counts.arrived, start.state) > 0)
+      and arrivals.by_state[start.state].is_sure()
+        == (value_at(counts.arrived, start.state) == counts.walks)
+  } by {
+    chance_is_share(
+      arrivals.by_state[start.state],
+      counts.walks,
+      value_at(counts.arrived, start.state),
+      value_at(counts.steps, start.state),
+    )
+  }
+
+  weight_is_positive(starts)
+  weighted_bounds(starts, counts.arrived, counts.walks)
+  chance_is_share(
+    mixed,
+    weight_of(starts) * counts.walks,
+    weighted(starts, counts.arrived),
+    weighted(starts, counts.steps),
+  )
+}
