@@ -251,3 +251,30 @@ pub proof fn limit_changes_no_answer(
     only_expected_steps(chain, start, targets, a, b)
   }
 }
+
+// The same holds for the arrivals, and for a mix under any limit of its own.
+pub proof fn limit_changes_no_arrival(
+  chain: Chain,
+  goals: [Int],
+  avoid: [Int],
+  starts: [Start],
+  one: Size,
+  other: Size,
+  one_for_mix: Size,
+  other_for_mix: Size,
+) {
+  claim if chain.arrivals(goals, avoid, one) returns a
+      and chain.arrivals(goals, avoid, other) returns b {
+    a.by_state == b.by_state
+      and if a.of_mix(starts, one_for_mix) returns x and b.of_mix(starts, other_for_mix) returns y {
+        x == y
+      }
+  }
+
+  if chain.arrivals(goals, avoid, one) returns a and chain.arrivals(goals, avoid, other) returns b {
+    only_arrivals(chain, goals, avoid, a, b)
+    if a.of_mix(starts, one_for_mix) returns x and b.of_mix(starts, other_for_mix) returns y {
+      only_mix(chain, goals, avoid, a, b, starts, x, y)
+    }
+  }
+}

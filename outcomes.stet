@@ -4,7 +4,8 @@ part proofs/outcomes, proofs/peaks
 
 import ./arrow { Arrow, are_within, exits }
 import ./balance {
-  arrivals, departures, excess, have_weight, terms_are_zero, traffic_from, traffic_to, value_at,
+  arrivals, departures, departures_follow_rate, excess, have_weight, terms_are_zero, traffic_from,
+  traffic_to, value_at, weight_out,
 }
 import ./elimination { Solver }
 import ./fraction {

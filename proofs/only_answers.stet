@@ -177,3 +177,101 @@ proof fn only_expected_steps(chain: Chain, start: Int, targets: [Int], a: Fracti
 spec fn steps_in(tally: Tally) -> Int {
   total_in(range_list(0, tally.visits.size), tally.visits) - tally.walks
 }
+
+proof fn only_arrival(
+  a: Arrival,
+  walks_a: Int,
+  arrived_a: Int,
+  steps_a: Int,
+  times_a: Int,
+  b: Arrival,
+  walks_b: Int,
+  arrived_b: Int,
+  steps_b: Int,
+  times_b: Int,
+) {
+  require a.is_average_of(walks_a, arrived_a, steps_a), b.is_average_of(walks_b, arrived_b, steps_b)
+  require walks_a > 0, walks_b > 0, times_a > 0, times_b > 0, times_a * walks_a == times_b * walks_b
+  require times_a * arrived_a == times_b * arrived_b, times_a * steps_a == times_b * steps_b
+  claim a == b
+
+  ratio_scales(a.chance, arrived_a, walks_a, times_a)
+  ratio_scales(b.chance, arrived_b, walks_b, times_b)
+  equal_ratios(
+    a.chance,
+    b.chance,
+    times_a * arrived_a,
+    times_a * walks_a,
+    times_a * arrived_a,
+    times_a * walks_a,
+  )
+  if a.mean_steps is some(one) and b.mean_steps is some(other) {
+    ratio_scales(one, steps_a, arrived_a, times_a)
+    ratio_scales(other, steps_b, arrived_b, times_b)
+    equal_ratios(
+      one,
+      other,
+      times_a * steps_a,
+      times_a * arrived_a,
+      times_a * steps_a,
+      times_a * arrived_a,
+    )
+  }
+}
+
+proof fn only_arrivals(chain: Chain, goals: [Int], avoid: [Int], a: Arrivals, b: Arrivals) {
+  require chain.are_arrivals(goals, avoid, a), chain.are_arrivals(goals, avoid, b)
+  claim a.by_state == b.by_state
+
+  (x, y) = (a.outcomes(), b.outcomes())
+  outcomes_agree(x, y, chain.state_count, stopping_at(chain.arrows, avoid), goals)
+  prove every state in 0..chain.state_count { a.by_state[state] == b.by_state[state] } by {
+    only_arrival(
+      a.by_state[state],
+      x.walks,
+      value_at(x.arrived, state),
+      value_at(x.steps, state),
+      y.walks,
+      b.by_state[state],
+      y.walks,
+      value_at(y.arrived, state),
+      value_at(y.steps, state),
+      x.walks,
+    )
+  }
+}
+
+proof fn only_mix(
+  chain: Chain,
+  goals: [Int],
+  avoid: [Int],
+  a: Arrivals,
+  b: Arrivals,
+  starts: [Start],
+  one: Arrival,
+  other: Arrival,
+) {
+  require chain.are_arrivals(goals, avoid, a),
+    chain.are_arrivals(goals, avoid, b),
+    has_weight(starts)
+  require one.is_mix_of(a.outcomes(), starts), other.is_mix_of(b.outcomes(), starts)
+  claim one == other
+
+  (x, y) = (a.outcomes(), b.outcomes())
+  outcomes_agree(x, y, chain.state_count, stopping_at(chain.arrows, avoid), goals)
+  weight_is_positive(starts)
+  weighted_in_proportion(starts, x.arrived, y.walks, y.arrived, x.walks)
+  weighted_in_proportion(starts, x.steps, y.walks, y.steps, x.walks)
+  only_arrival(
+    one,
+    weight_of(starts) * x.walks,
+    weighted(starts, x.arrived),
+    weighted(starts, x.steps),
+    y.walks,
+    other,
+    weight_of(starts) * y.walks,
+    weighted(starts, y.arrived),
+    weighted(starts, y.steps),
+    x.walks,
+  )
+}

@@ -321,3 +321,66 @@ pub proof fn all_arrive_unless_lost(
     all_arrive_if_none_is_lost(counts, state_count, arrows, goals, start)
   }
 }
+
+proof fn no_arrived_are_above(
+  a: Outcomes,
+  b: Outcomes,
+  state_count: Int,
+  arrows: [Arrow],
+  goals: [Int],
+) {
+  require a.solve(state_count, arrows, goals), b.solve(state_count, arrows, goals)
+  claim every state in 0..state_count { excess(a.arrived, b.walks, b.arrived, a.walks, state) <= 0 }
+
+  none_is_in_excess(state_count, arrows, goals, a.arrived, b.walks, b.arrived, a.walks)
+}
+
+proof fn no_steps_are_above(
+  a: Outcomes,
+  b: Outcomes,
+  state_count: Int,
+  arrows: [Arrow],
+  goals: [Int],
+) {
+  require a.solve(state_count, arrows, goals), b.solve(state_count, arrows, goals)
+  require every state in 0..state_count {
+    excess(a.arrived, b.walks, b.arrived, a.walks, state) == 0
+  }
+
+  claim every state in 0..state_count { excess(a.steps, b.walks, b.steps, a.walks, state) <= 0 }
+
+  prove every state in 0..state_count {
+    if not goals.has(state) and leads_to_any(arrows, state, goals) {
+      is_level(state, arrows, a.steps, b.walks, b.steps, a.walks)
+    }
+  } by {
+    departures_follow_rate(state, arrows, a.arrived)
+    departures_follow_rate(state, arrows, b.arrived)
+    prove excess(a.arrived, b.walks, b.arrived, a.walks, state) * weight_out(state, arrows) == 0
+    prove b.walks * traffic_from(state, arrows, a.arrived)
+      == a.walks * traffic_from(state, arrows, b.arrived)
+    prove a.follow_arrows(state, arrows) and b.follow_arrows(state, arrows)
+  }
+
+  none_is_in_excess(state_count, arrows, goals, a.steps, b.walks, b.steps, a.walks)
+}
+
+// The equations have only one solution, apart from its scale.
+pub proof fn outcomes_agree(
+  a: Outcomes,
+  b: Outcomes,
+  state_count: Int,
+  arrows: [Arrow],
+  goals: [Int],
+) {
+  require a.solve(state_count, arrows, goals), b.solve(state_count, arrows, goals)
+  claim every state in 0..state_count {
+    excess(a.arrived, b.walks, b.arrived, a.walks, state) == 0
+      and excess(a.steps, b.walks, b.steps, a.walks, state) == 0
+  }
+
+  no_arrived_are_above(a, b, state_count, arrows, goals)
+  no_arrived_are_above(b, a, state_count, arrows, goals)
+  no_steps_are_above(a, b, state_count, arrows, goals)
+  no_steps_are_above(b, a, state_count, arrows, goals)
+}
