@@ -278,3 +278,26 @@ pub proof fn limit_changes_no_arrival(
     }
   }
 }
+
+// With nothing avoided, a chance is 1 exactly where the expected steps are finite, and then the
+// mean equals them.
+pub proof fn arrivals_match_expected_steps(
+  chain: Chain,
+  start: Int,
+  goals: [Int],
+  one: Size,
+  other: Size,
+) {
+  claim if chain.arrivals(goals, [], one) returns found
+      and chain.expected_steps(start, goals, other) returns expected {
+    found.by_state[start].is_sure() == (expected is :finite(_))
+      and if expected is :finite(steps) { found.by_state[start].mean_steps == steps }
+  }
+
+  prove stopping_at(chain.arrows, []) == chain.arrows
+
+  if chain.arrivals(goals, [], one) returns found
+      and chain.expected_steps(start, goals, other) returns :finite(steps) {
+    sure_mean_is_expected(chain, start, goals, found.outcomes(), found.by_state[start], steps)
+  }
+}

@@ -1,11 +1,11 @@
 // Works out, for every start at once, how many walks arrive at a goal and how long those take.
 // Elimination proposes the answer, and it's checked against equations that look one step ahead.
-part proofs/outcomes, proofs/peaks
+part proofs/outcomes, proofs/peaks, proofs/sure_steps
 
-import ./arrow { Arrow, are_within, exits }
+import ./arrow { Arrow, are_within, exits, has_exit }
 import ./balance {
-  arrivals, departures, departures_follow_rate, excess, have_weight, terms_are_zero, traffic_from,
-  traffic_to, value_at, weight_out,
+  arrivals, departures, departures_follow_rate, excess, have_weight, terms_are_zero, total_in,
+  traffic_from, traffic_to, value_at, weight_out,
 }
 import ./elimination { Solver }
 import ./fraction {
@@ -17,6 +17,7 @@ import ./routes {
   Route, arrows_until, leading_to, leads_on, leads_to, leads_to_any, might_never_arrive,
   one_more_step, route_leads, stays_among, stopping_at,
 }
+import ./tally { Tally, every_walk_stops }
 
 // If this many walks start in a state, then on average this many of them arrive, and those take
 // this many steps in all.

@@ -23,7 +23,7 @@ import ./groups {
 }
 import ./outcomes {
   AverageOutcomes, Outcomes, all_arrive_unless_lost, at_most_all_arrive, average_outcomes,
-  outcomes_agree, some_arrive_if_they_can,
+  outcomes_agree, some_arrive_if_they_can, sure_steps_are_tallied,
 }
 import ./routes {
   Route, arrows_until, can_get_lost, leads_on, leads_to, leads_to_any, leads_with_more,

@@ -201,3 +201,43 @@ proof fn mix_follows_starts(arrivals: Arrivals, starts: [Start], mixed: Arrival)
     weighted(starts, counts.steps),
   )
 }
+
+proof fn sure_mean_is_expected(
+  chain: Chain,
+  start: Int,
+  goals: [Int],
+  counts: Outcomes,
+  arrival: Arrival,
+  steps: Fraction,
+) {
+  require chain.has_state(start), counts.are_right(chain.state_count, chain.arrows, goals)
+  require arrival.is_read_from(counts, start),
+    arrival.is_sure(),
+    chain.are_expected_steps(start, goals, steps)
+  claim arrival.mean_steps == steps
+
+  chance_is_share(
+    arrival,
+    counts.walks,
+    value_at(counts.arrived, start),
+    value_at(counts.steps, start),
+  )
+  if arrival.mean_steps is some(mean) {
+    prove every tally: Tally {
+      if tally.is_right(chain.state_count, stopping_at(chain.arrows, goals), start)
+          and steps.is_ratio(steps_in(tally), tally.walks) {
+        mean == steps
+      }
+    } by {
+      sure_steps_are_tallied(counts, tally, chain.state_count, chain.arrows, goals, start)
+      equal_ratios(
+        mean,
+        steps,
+        value_at(counts.steps, start),
+        counts.walks,
+        steps_in(tally),
+        tally.walks,
+      )
+    }
+  }
+}
