@@ -3,8 +3,7 @@ part proofs/fraction
 
 import big { Nat }
 import ./divisor {
-  coprime_factors, coprime_products, coprime_sum, divides, gcd, gcd_is_symmetric, gcd_scales,
-  greatest_common_divisor,
+  coprime_factors, coprime_products, coprime_sum, divides, gcd, gcd_scales, greatest_common_divisor,
 }
 
 // A number needed more bits than the limit allows.
@@ -155,7 +154,6 @@ pub fn reciprocal(fraction: Fraction) -> Fraction {
   require not fraction.numerator.is_zero()
   claim result.numerator == fraction.denominator and result.denominator == fraction.numerator
 
-  proof gcd_is_symmetric(fraction.numerator.value(), fraction.denominator.value())
   Fraction { numerator: copy fraction.denominator, denominator: copy fraction.numerator }
 }
 

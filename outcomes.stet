@@ -10,8 +10,7 @@ import ./balance {
 import ./elimination { Solver }
 import ./fraction {
   Fraction, Overflow, all_over_common_denominator, are_ratios, common_numerators,
-  denominator_of_sum, has_outgrown, ratio_has_sign, ratio_scales, ratios_add,
-  tops_are_in_proportion,
+  denominator_of_sum, has_outgrown, ratio_scales, ratios_add, tops_are_in_proportion,
 }
 import ./routes {
   Route, arrows_until, leading_to, leads_on, leads_to, leads_to_any, might_never_arrive,

@@ -27,9 +27,6 @@ proof fn arrival_at_scale(
     steps.is_ratio(steps_top, scale)
   claim arrival.is_average_of(walk_count * scale, arrived_top, steps_top)
 
-  ratio_has_sign(arrived, arrived_top, scale)
-  ratio_has_sign(walks, walk_count, 1)
-  ratio_scales(walks, walk_count, 1, scale)
   ratios_divide(arrival.chance, arrived, walks, arrived_top, walk_count * scale, scale)
   if arrival.mean_steps is some(mean) {
     ratios_divide(mean, steps, arrived, steps_top, arrived_top, scale)
@@ -41,7 +38,6 @@ proof fn chance_is_share(arrival: Arrival, walks: Int, arrived: Int, steps: Int)
   claim arrival.is_possible() == (arrived > 0) and arrival.is_sure() == (arrived == walks)
   claim arrival.is_sound() == (arrived <= walks)
 
-  ratio_has_sign(arrival.chance, arrived, walks)
   (top, bottom) = (arrival.chance.numerator.value(), arrival.chance.denominator.value())
   prove (bottom - top) * walks == (walks - arrived) * bottom
 }
@@ -61,16 +57,9 @@ proof fn arrival_follows_routes(
 
   claim chain.follows_routes(start, goals, avoid, arrival)
 
-  prove counts.solve(chain.state_count, allowed, goals)
   some_arrive_if_they_can(counts, chain.state_count, allowed, goals, start)
   all_arrive_unless_lost(counts, chain.state_count, allowed, goals, start)
   at_most_all_arrive(counts, chain.state_count, allowed, goals)
-  chance_is_share(
-    arrival,
-    counts.walks,
-    value_at(counts.arrived, start),
-    value_at(counts.steps, start),
-  )
 }
 
 spec fn is_weighted_sum(total: Fraction, starts: [Start], values: [Fraction]) -> Bool {
@@ -99,23 +88,13 @@ proof fn weighted_at_scale(
 
   (whole, scale) = (common_numerators(values), denominator_of_sum(values))
   all_over_common_denominator(values)
-  prove every start in starts { excess(whole, bottom, tops, scale, start.state) == 0 } by {
-    if values.get(start.state) is some(value) {
-      tops_are_in_proportion(value, whole[start.state], scale, tops[start.state], bottom)
-    }
-  }
+  prove every start in starts { excess(whole, bottom, tops, scale, start.state) == 0 }
 
   weighted_in_proportion(starts, whole, bottom, tops, scale)
-  ratio_rescales(total, weighted(starts, whole), scale, weighted(starts, tops), bottom)
 }
 
 spec fn has_weight(starts: [Start]) -> Bool {
   every start in starts { start.weight >= 0 } and any start in starts { start.weight > 0 }
-}
-
-proof fn weight_is_positive(starts: [Start]) {
-  require has_weight(starts)
-  claim weight_of(starts) > 0
 }
 
 proof fn sums_give_mix(
@@ -135,9 +114,8 @@ proof fn sums_give_mix(
 
   claim arrival.is_mix_of(counts, starts)
 
-  weight_is_positive(starts)
   weighted_at_scale(arrived, starts, averages.chances, counts.arrived, counts.walks)
-  weighted_at_scale(steps, starts, averages.steps, counts.steps, counts.walks)
+  weighted_at_scale(steps, starts, averages.steps, counts.steps, counts.walks)  // The same scale.
   arrival_at_scale(
     arrival,
     walks,
@@ -161,11 +139,6 @@ proof fn weighted_bounds(starts: [Start], values: [Int], most: Int) {
   if starts.last() is some(last) {
     rest = starts[..starts.size - 1]
     weighted_bounds(rest, values, most)
-    value = value_at(values, last.state)
-    prove starts == rest + [last]
-    prove value * last.weight >= 0 and (value * last.weight > 0) == (last.weight > 0 and value > 0)
-    prove (most - value) * last.weight >= 0
-      and ((most - value) * last.weight == 0) == (last.weight == 0 or value == most)
   }
 }
 
@@ -183,16 +156,8 @@ proof fn mix_follows_starts(arrivals: Arrivals, starts: [Start], mixed: Arrival)
         == (value_at(counts.arrived, start.state) > 0)
       and arrivals.by_state[start.state].is_sure()
         == (value_at(counts.arrived, start.state) == counts.walks)
-  } by {
-    chance_is_share(
-      arrivals.by_state[start.state],
-      counts.walks,
-      value_at(counts.arrived, start.state),
-      value_at(counts.steps, start.state),
-    )
   }
 
-  weight_is_positive(starts)
   weighted_bounds(starts, counts.arrived, counts.walks)
   chance_is_share(
     mixed,

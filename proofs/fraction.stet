@@ -111,7 +111,6 @@ pub proof fn ratios_divide(ratio: Fraction, x: Fraction, y: Fraction, a: Int, b:
 
   (top, under) =
     (x.numerator.value() * y.denominator.value(), x.denominator.value() * y.numerator.value())
-  prove (b * top) * bottom == (under * a) * bottom
   ratio_rescales(ratio, top, under, a, b)
 }
 

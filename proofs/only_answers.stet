@@ -195,8 +195,6 @@ proof fn only_arrival(
   require times_a * arrived_a == times_b * arrived_b, times_a * steps_a == times_b * steps_b
   claim a == b
 
-  ratio_scales(a.chance, arrived_a, walks_a, times_a)
-  ratio_scales(b.chance, arrived_b, walks_b, times_b)
   equal_ratios(
     a.chance,
     b.chance,
@@ -206,8 +204,6 @@ proof fn only_arrival(
     times_a * walks_a,
   )
   if a.mean_steps is some(one) and b.mean_steps is some(other) {
-    ratio_scales(one, steps_a, arrived_a, times_a)
-    ratio_scales(other, steps_b, arrived_b, times_b)
     equal_ratios(
       one,
       other,
@@ -259,7 +255,6 @@ proof fn only_mix(
 
   (x, y) = (a.outcomes(), b.outcomes())
   outcomes_agree(x, y, chain.state_count, stopping_at(chain.arrows, avoid), goals)
-  weight_is_positive(starts)
   weighted_in_proportion(starts, x.arrived, y.walks, y.arrived, x.walks)
   weighted_in_proportion(starts, x.steps, y.walks, y.steps, x.walks)
   only_arrival(

@@ -62,11 +62,6 @@ proof fn scaled_ratios(fractions: [Fraction], times: Int) {
   )
 
   all_over_common_denominator(fractions)
-  prove every at, each in fractions {
-    each.is_ratio(common_numerators(fractions)[at] * times, denominator_of_sum(fractions) * times)
-  } by {
-    ratio_scales(each, common_numerators(fractions)[at], denominator_of_sum(fractions), times)
-  }
 }
 
 // The chances and the steps, over one denominator.
@@ -85,7 +80,7 @@ proof fn outcomes_at_are_exact(chances: [Fraction], steps: [Fraction]) {
     and are_ratios(steps, counts.steps, counts.walks)
 
   scaled_ratios(chances, denominator_of_sum(steps))
-  scaled_ratios(steps, denominator_of_sum(chances))
+  scaled_ratios(steps, denominator_of_sum(chances))  // Each is scaled by the other's denominator.
 }
 
 proof fn checked_stop_is_right(
@@ -100,12 +95,6 @@ proof fn checked_stop_is_right(
   claim if chances[state].is_ratio(1, 1) { value_at(counts.arrived, state) == counts.walks }
   claim if chances[state].numerator.value() == 0 { value_at(counts.arrived, state) == 0 }
   claim if steps[state].numerator.value() == 0 { value_at(counts.steps, state) == 0 }
-
-  ratio_has_sign(chances[state], counts.arrived[state], counts.walks)
-  ratio_has_sign(steps[state], counts.steps[state], counts.walks)
-  if chances[state].is_ratio(1, 1) {
-    tops_are_in_proportion(chances[state], counts.arrived[state], counts.walks, 1, 1)
-  }
 }
 
 proof fn checked_step_is_right(
@@ -166,16 +155,7 @@ proof fn sum_over_two_denominators(
   claim top * under_x == top_x * under + top_y * under_x
 
   ratio_scales(sum, top, under, under_x)
-  ratio_scales(x, top_x, under_x, under)
-  ratio_scales(y, top_y, under, under_x)
   ratios_add(sum, x, y, top_x * under, top_y * under_x, under * under_x)
-  tops_are_in_proportion(
-    sum,
-    top * under_x,
-    under * under_x,
-    top_x * under + top_y * under_x,
-    under * under_x,
-  )
 }
 
 proof fn taken_arrows_are_enough(

@@ -54,7 +54,6 @@ proof fn peak_goes_on(
 
   drops_add_up(step.from, arrows, a, times_a, b, times_b)
   terms_are_zero(arrows, arrow => drop_along(arrow, step.from, a, times_a, b, times_b))
-  prove drop_along(step, step.from, a, times_a, b, times_b) == 0
 }
 
 // If every state at the peak is level, then so is all that it leads to.
@@ -171,8 +170,6 @@ proof fn arrived_are_level(
         leads_on(arrows, state, arrow.to, goal)
       }
     }
-
-    same_values_are_level(state, arrows, counts.arrived)
   }
 }
 
@@ -185,7 +182,6 @@ pub proof fn at_most_all_arrive(counts: Outcomes, state_count: Int, arrows: [Arr
   claim every state in 0..state_count { value_at(counts.arrived, state) <= counts.walks }
 
   ones = range_list(0, state_count).map(_ => 1)
-  prove every state in 0..state_count { value_at(ones, state) == 1 }
   prove every state in 0..state_count {
     if excess(counts.arrived, 1, ones, counts.walks, state) > 0 {
       is_level(state, arrows, counts.arrived, 1, ones, counts.walks)
@@ -195,9 +191,6 @@ pub proof fn at_most_all_arrive(counts: Outcomes, state_count: Int, arrows: [Arr
   }
 
   none_is_in_excess(state_count, arrows, goals, counts.arrived, 1, ones, counts.walks)
-  prove every state in 0..state_count { value_at(counts.arrived, state) <= counts.walks } by {
-    prove excess(counts.arrived, 1, ones, counts.walks, state) <= 0
-  }
 }
 
 pub proof fn some_arrive_if_they_can(
@@ -243,6 +236,8 @@ proof fn sure_walks_stay_sure(
 
   until = stopping_at(arrows, goals)
   at_most_all_arrive(counts, state_count, arrows, goals)
+
+  // With the goals' own arrows gone, every state is level.
   prove every state in 0..state_count {
     is_level(state, until, counts.arrived, 1, counts.arrived, 0)
   } by {
@@ -270,9 +265,6 @@ proof fn all_arrive_if_none_is_lost(
 
   until = stopping_at(arrows, goals)
   met = range_list(0, state_count).map(state => if leads_to(until, start, state) { 1 } else { 0 })
-  prove every state in 0..state_count {
-    value_at(met, state) == if leads_to(until, start, state) { 1 } else { 0 }
-  }
 
   prove every state in 0..state_count {
     if excess(met, counts.walks, counts.arrived, 1, state) > 0 {
@@ -285,17 +277,14 @@ proof fn all_arrive_if_none_is_lost(
     prove every arrow in arrows {
       if arrow.from == state { value_at(met, arrow.to) == 1 }
     } by {
-      prove until.has(arrow)
       one_more_step(until, start, state, arrow.to)
     }
 
     same_values_are_level(state, arrows, met)
-    arrived_are_level(counts, state_count, arrows, goals, state)
   }
 
   none_is_in_excess(state_count, arrows, goals, met, counts.walks, counts.arrived, 1)
   route_leads(until, Route { states: [start] }, start, start)
-  prove excess(met, counts.walks, counts.arrived, 1, start) <= 0
 }
 
 pub proof fn all_arrive_unless_lost(
@@ -356,10 +345,8 @@ proof fn no_steps_are_above(
   } by {
     departures_follow_rate(state, arrows, a.arrived)
     departures_follow_rate(state, arrows, b.arrived)
-    prove excess(a.arrived, b.walks, b.arrived, a.walks, state) * weight_out(state, arrows) == 0
     prove b.walks * traffic_from(state, arrows, a.arrived)
       == a.walks * traffic_from(state, arrows, b.arrived)
-    prove a.follow_arrows(state, arrows) and b.follow_arrows(state, arrows)
   }
 
   none_is_in_excess(state_count, arrows, goals, a.steps, b.walks, b.steps, a.walks)

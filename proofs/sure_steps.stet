@@ -57,15 +57,11 @@ proof fn steps_to_come(
   departures_follow_rate(state, until, counts.arrived)
   departures_follow_rate(state, until, counts.steps)
   if not has_exit(until, state) {
-    same_values_are_level(state, until, counts.steps)
     if not goals.has(state) {
-      prove every arrow in arrows { arrow.from != state } by {
-        prove arrow.from != state or until.has(arrow)
-      }
-
-      stays_among(arrows, [state], state)
+      prove every arrow in arrows { arrow.from != state }
     }
 
+    // It's a goal, or it leads to none.
     prove value_at(counts.steps, state) == 0
   } else if leads_to(until, start, state) {
     prove not goals.has(state)
@@ -73,9 +69,6 @@ proof fn steps_to_come(
     other_arrows_add_nothing(state, arrows, each => not goals.has(each.from), counts.steps)
     prove traffic_ahead(state, until, counts.steps)
       == (value_at(counts.steps, state) - counts.walks) * weight_out(state, until)
-    prove value_at(tally.visits, state) == value_at(tally.rates, state) * weight_out(state, until)
-  } else {
-    prove value_at(tally.visits, state) == 0 and value_at(tally.rates, state) == 0
   }
 }
 
