@@ -65,7 +65,7 @@ The limit is on the size of the numbers, and not on time. That depends on how ta
 For all starts together, `arrivals` takes two or three times as long as one of those calls, or about twelve times on a line whose fractions have many thousands of bits. Finding that a chain overflows can take as long as solving it.
 
 ## What's proved and what's tested
-The claims are in walks.stet and fraction.stet, and meaning.stet defines their terms. `stet prove --list-claims` prints them. They're about calls that return, and they assume the claims of Stet's `big` and `std`.
+The claims are in walks.stet, arrivals.stet and fraction.stet, and meaning.stet defines their terms. `stet prove --list-claims` prints them. They're about calls that return, and they assume the claims of Stet's `big` and `std`.
 
 **Proved:**
 - **Groups.** A walker can never leave a closed group, and can get from each of its states to every other. No such group is missed or listed twice, they and their states are in order, and `group_of` agrees with them.
@@ -73,17 +73,19 @@ The claims are in walks.stet and fraction.stet, and meaning.stet defines their t
 - **Ending chances** sum to exactly one, and a group has a chance exactly when it can be reached. If only one can, that's the answer under any limit of 1 bit or more.
 - **Long-run shares** sum to exactly one, and a state has a share exactly when it's in a closed group that can be reached. Those are also exactly the states whose **expected visits** are infinite.
 - **Expected steps** are infinite exactly when the walk can get, before it meets a target, to a state from which no route leads to one. Overflow is never reported in place of that answer.
+- **A chance of arriving** is 0, and its mean absent, exactly when no route leads to a goal without meeting an avoided state. It's 1 exactly when the walk can't get, before it meets a goal, to a state with no such route, and it's never more. With nothing avoided, it's 1 exactly where the expected steps are finite, and then the mean equals them.
+- **A mix's** chance is the average of its starts' chances, by their weights. Its mean is the average of their means, each by its weight times its chance. So its chance is 0 or 1 exactly when that's so of every start that has weight.
 - **Nothing is rounded.** Any two limits that give an answer give the same one, and no answer has a fraction that's over its limit. `Overflow` names the caller's limit, and only comes when the call has worked out a number that's over it, though the answer may not have needed that number.
-- **Refusals.** A question fails with `NoSuchState` exactly when its start or a target isn't a state. A chain is refused exactly for the three reasons above, with one that applies, and otherwise keeps exactly the arrows that have weight.
+- **Refusals.** A question fails with `NoSuchState` exactly when its start, a target, a goal or an avoided state isn't a state. Otherwise, `arrivals` fails with `AvoidedGoal` exactly when a state is in both lists. A mix is refused exactly for its three reasons, with one that applies. Those two calls name a state that's really at fault. A chain is refused exactly for the three reasons above, with one that applies, and otherwise keeps exactly the arrows that have weight.
 - **Fractions** are in lowest terms, so `==` compares values. `add`, `mul` and `compare` are exact. `to_ints` gives the exact numbers, and fails exactly when one doesn't fit.
 
 **Checked on every call,** with a panic if it's ever false:
-- Elimination isn't proved. What it proposes is checked against the balance equations of the caller's own arrows, start and targets. It's proved that the check is right, that each chance, number of visits, share and number of steps is read correctly from what passed it, and that the equations allow only that answer. So a mistake in elimination can't give a wrong number. The proofs of the sums, and of which numbers are zero, rest on this check too.
+- Elimination isn't proved. What it proposes is checked against the balance equations of the caller's own arrows, start and targets. For `arrivals`, it's checked against equations that look one step ahead from every state. It's proved that each check is right, that each chance, mean, number of visits, share and number of steps is read correctly from what passed it, and that the equations allow only that answer. So a mistake in elimination can't give a wrong number. The proofs of the sums, of which numbers are 0 or 1, and that a mean equals the expected steps, rest on these checks too.
 - No division drops a remainder, and no step in finding a common divisor loses a carry. The proofs about fractions rest on those two checks.
 
 **Only tested:**
-- That the balance equations are the right ones. The proofs stop at those and at routes, and have no theory of probability. All the answers are compared with a model that solves other equations by Gauss-Jordan elimination, on every pattern of arrows among three states and on random chains. Large chains are compared with answers known from theory.
+- That those equations are the right ones. The proofs stop at those and at routes, and have no theory of probability. All the answers are compared with a model that solves other equations by Gauss-Jordan elimination, on every pattern of arrows among three states and on random chains. Large chains are compared with answers known from theory.
 - That a call ends, and that none of the checks above panics.
-- How large a limit is enough. In the tests, twice the sum of the bit lengths of the states' total weights always is. Multiplying each state's weights by its own factor costs only the bits of the largest factor, and a branching funnel needs bits for its depth and not its width.
-- That a state with thousands of arrows doesn't make a chain slow.
-- Which state a question's `NoSuchState` names, the text of fractions and failures, and `nearest_float`.
+- How large a limit is enough. In the tests, the limits above always are, and arrows out of a goal or a state whose chance is 0 need no bits. Multiplying each state's weights by its own factor costs only the bits of the largest factor, and a branching funnel needs bits for its depth and not its width.
+- That a state with thousands of arrows doesn't make a chain slow, and that on a site of 100 pages, `arrivals` takes at most 20 times as long as one other question, and a mix less than one.
+- Which state `NoSuchState` names in the four calls that take a `start`, the text of fractions and failures, and `nearest_float`.
