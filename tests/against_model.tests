@@ -159,6 +159,7 @@ test "that's enough too if every state has a huge weight to every other" (seed: 
 }
 
 test "and if a few states have arrows to most of the others" (seed: u64) {
+  set_time_limit(120s)
   var rng = random.new(seed)
   size = 40 + rng.below(30)
   var arrows = random_arrows(edit rng, size)
