@@ -1,20 +1,22 @@
 # Notes
 
 ## Open questions about the spec
-None.
+- **Should a list of percentages add up to exactly 100%?** The ticket only asks for figures as close as can be, but rounding each by itself would break rules 1 and 7: three equal chances would come to 99.9%. So the sum is kept, and they're 33.4%, 33.3% and 33.3%. The price is that equal answers can get different figures, and that a figure can be more than half a unit off. With 1 decimal, a ring of 100,000 equal states shows 0.1% for the first 1,000 and 0.0% for the rest. Wherever the nearest figures do add up to 100%, they're the ones given.
 
 ## Rules that must always hold
-1. The chances of ending in the closed groups sum to exactly one.
+1. The chances of ending in the closed groups sum to exactly one. As percentages, they sum to exactly 100%.
 2. An expected time is called infinite exactly when the walk might never arrive.
 3. A fraction too large to hold is reported as overflow, and is never silently rounded.
 4. A walker can never leave a closed group, and can get from each of its states to every other. No such group is missed.
 5. A group's period is the greatest common divisor of the lengths of its round trips.
-6. Every chance, number of visits, number of steps and share is the exact answer for the weights that were given.
-7. The long-run shares sum to exactly one, and are zero outside the closed groups that can be reached.
+6. Every chance, number of visits, number of steps and share is the exact answer for the weights that were given. Only a percentage is rounded, and the caller asks for that.
+7. The long-run shares sum to exactly one, and are zero outside the closed groups that can be reached. As percentages, they sum to exactly 100%.
 8. A fraction is always in lowest terms, so `==` compares values.
 9. A chance of arriving is 0, and its mean steps are absent, exactly when no route leads to a goal without meeting an avoided state. It's 1 exactly when the walk can't fail to arrive, and it's never more.
 10. With nothing avoided, a chance of arriving is 1 exactly where the expected steps to those goals are finite, and then the mean steps equal them.
 11. Every chance of arriving and every mean, for a state or a mix, is exact or reported as overflow.
+12. A percentage is less than one unit of its last place from the exact answer. So an answer that fits in the decimals is shown as it is.
+13. The same question always gives the same percentages, under any limit that answers it.
 
 ## Other rules
 - The limit on bits covers the numbers along the way, so a question can overflow even though its answer would have fit. On a circular board of 20,000 squares with one die, every share is 1/20,000, and the default limit gives Overflow.
@@ -35,3 +37,6 @@ None.
 - Arrows out of a goal, or out of a state whose chance of arriving is 0, never cause overflow.
 - A mix has its own limit, and doesn't inherit the one that its question was given.
 - The arrivals from all starts cost about as much as a few of the other questions, and a mix doesn't solve the chain again.
+- A chance or a share that's very small can show as 0.0%, and one that's nearly 1 as 100.0%. Only the exact answer says whether something is impossible or sure.
+- A number of decimals outside 0 to 30 is refused, whatever the limit. If the start doesn't exist either, either may be reported.
+- A question in percentages overflows exactly when the exact question does, whatever the decimals, and takes about as long.
