@@ -2,7 +2,7 @@
 
 pub module
 
-part arrivals, meaning, proofs/arrivals, proofs/only_answers, proofs/walks
+part arrivals, in_percent, meaning, proofs/arrivals, proofs/only_answers, proofs/walks
 
 import big { Nat }
 import ./arrow { are_within, by_state, exits, has_exit, is_by_state }
@@ -24,6 +24,7 @@ import ./outcomes {
   AverageOutcomes, Outcomes, all_arrive_unless_lost, at_most_all_arrive, average_outcomes,
   outcomes_agree, some_arrive_if_they_can, sure_steps_are_tallied,
 }
+import ./percentage { Decimals, percentages }
 import ./routes {
   Route, arrows_until, can_get_lost, leads_on, leads_to, leads_to_any, leads_with_more,
   might_never_arrive, one_more_step, reached_from, route_leads, stays_among, stopping_at,
@@ -36,6 +37,7 @@ pub type Arrow = arrow.Arrow
 pub type ClosedGroup = groups.ClosedGroup
 pub type Fraction = fraction.Fraction
 pub type Overflow = fraction.Overflow
+pub type Percentage = percentage.Percentage
 
 // A question fails with Overflow if a fraction in its answer, or one that it keeps along the way,
 // needs more than `max_bits` bits above or below the line. This default is about 4,900 digits.

@@ -3,9 +3,9 @@ import big { Integer }
 import random
 import walks {
   Arrow, AvoidedGoal, Chain, Fraction, NegativeStartWeight, NoPositiveWeight, NoSuchState, Overflow,
-  Start, default_max_bits,
+  Percentage, Start, default_max_bits,
 }
-import ./model { Model }
+import ./model { Model, in_percent }
 import ./ratio { Ratio }
 
 fn expect_agreement(size: Size, arrows: [Arrow], target_lists: [List<Int>]) {
@@ -17,10 +17,21 @@ fn expect_agreement(size: Size, arrows: [Arrow], target_lists: [List<Int>]) {
   visits = model.states().map(state => model.visits_to(state))
   shares = model.states().map(state => model.shares_of(state))
   for start in 0..size {
+    decimals = (start + arrows.count(arrow => arrow.weight > 0)) * 7 % 31
     expect chain.expected_visits(start).map(count => "{count}")
       == visits.map(counts => text_of(counts[start]))
     expect "{chain.long_run_shares(start)}" == "{shares.map(each => each[start])}"
     expect "{chain.ending_chances(start)}" == "{endings.map(chances => chances[start])}"
+    expect_same_percentages(
+      chain.ending_percentages(start, decimals),
+      endings.map(chances => chances[start]),
+      decimals,
+    )
+    expect_same_percentages(
+      chain.long_run_percentages(start, decimals),
+      shares.map(each => each[start]),
+      decimals,
+    )
     expect chain.group_of(start) == groups.find_where(group => group.states.has(start))
   }
 
@@ -35,6 +46,10 @@ fn expect_agreement(size: Size, arrows: [Arrow], target_lists: [List<Int>]) {
 
     expect_arrivals_match_expected_steps(chain, targets)
   }
+}
+
+fn expect_same_percentages(figures: [Percentage], exact: [Ratio], decimals: Int) {
+  expect "{figures.map(figure => figure.value())}" == "{in_percent(exact, decimals)}"
 }
 
 fn expect_same_arrivals(chain: Chain, model: Model, goals: [Int], avoid: [Int]) {
@@ -112,6 +127,28 @@ test "a tight limit gives overflow or the very same answer" (seed: u64) {
     expect_never_rounded(limit, bits => "{chain.expected_steps(start, [target], bits)}")
     expect_never_rounded(limit, bits => "{chain.arrivals(goals, avoid, bits).by_state}")
     expect_never_rounded(limit, bits => "{arrivals.of_mix(starts, bits)}")
+  }
+}
+
+test "percentages overflow just when the exact answer does, and no limit changes them" (seed: u64) {
+  var rng = random.new(seed)
+  size = 1 + rng.below(16)
+  chain = Chain(size, random_arrows(edit rng, size))
+  (start, decimals) = (rng.below(size), rng.below(31))
+  endings = chain.ending_percentages(start, decimals)
+  shares = chain.long_run_percentages(start, decimals)
+  for limit in [0, 1, 2, 3, 4, 6, 8, 12, 16, 32, 64, 128] {
+    if chain.ending_chances(start, limit) succeeds {
+      expect chain.ending_percentages(start, decimals, limit) == endings
+    } else {
+      expect chain.ending_percentages(start, decimals, limit) fails Overflow { max_bits: limit }
+    }
+
+    if chain.long_run_shares(start, limit) succeeds {
+      expect chain.long_run_percentages(start, decimals, limit) == shares
+    } else {
+      expect chain.long_run_percentages(start, decimals, limit) fails Overflow { max_bits: limit }
+    }
   }
 }
 

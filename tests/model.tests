@@ -133,3 +133,28 @@ pub fn Model.arrivals(self, goals: [Int], avoid: [Int]) -> List<(Ratio, Ratio?)>
     (chances[start], if chances[start] == Ratio(0) { none } else { some(steps[start]) })
   })
 }
+
+// The values of the closest figures that add up to 100%. It rounds each to the nearest, and then
+// mends the sum a unit at a time, wherever that does the least harm. The package only ever adds to
+// figures that it has rounded down.
+pub fn in_percent(exact: [Ratio], decimals: Int) -> List<Ratio> {
+  var unit = Ratio(1, 100)
+  for _ in 0..decimals { unit = unit.div(Ratio(10)) }
+  var figures = exact.map(each => each.div(unit).add(Ratio(1, 2)).floor().mul(unit))
+  loop {
+    var excess = Ratio(-1), most_over = 0, most_under = 0
+    errors = List.filled_by(exact.size, at => figures[at].sub(exact[at]))
+    for at, error in errors {
+      excess = excess.add(figures[at])
+      if error.sub(errors[most_over]).top.sign() >= 0 { most_over = at }
+      if error.sub(errors[most_under]).top.sign() < 0 { most_under = at }
+    }
+
+    if excess.top.is_zero() { return figures }
+    if excess.top.sign() > 0 {
+      figures[most_over] = figures[most_over].sub(unit)
+    } else {
+      figures[most_under] = figures[most_under].add(unit)
+    }
+  }
+}

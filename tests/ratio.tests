@@ -31,6 +31,8 @@ pub fn Ratio.div(self, other: Ratio) -> Ratio {
   reduced(@top.mul(other.bottom), @bottom.mul(other.top))
 }
 
+pub fn Ratio.floor(self) -> Ratio { Ratio { ..Ratio(1), top: quotient(@top, @bottom) } }
+
 fn reduced(top: Integer, bottom: Integer) -> Ratio {
   common = top.magnitude.gcd(bottom.magnitude).to_integer().mul_int(bottom.sign())
   Ratio { top: quotient(top, common), bottom: quotient(bottom, common) }
