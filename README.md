@@ -1,5 +1,5 @@
 # walks
-Where random walks end: a Stet package that analyzes a Markov chain in exact fractions. Give it numbered states and arrows with integer weights. It finds the closed groups that a walker can never leave, their periods, the chance of ending in each, the expected visits, the long-run shares, the expected steps to a target, and the chance and the time to reach a goal from every state.
+Where random walks end: a Stet package that analyzes a Markov chain in exact fractions. Give it numbered states and arrows with integer weights. It finds the closed groups that a walker can never leave, their periods, the chance of ending in each, the expected visits, the long-run shares, the expected steps to a target, and the chance and the time to reach a goal from every state. For a report, it gives the ending chances and the shares as percentages too.
 
 Add it to your project with `stet add DIR local/walks`, where DIR is this folder.
 
@@ -17,6 +17,10 @@ fn main() {
   Console.print("{game.long_run_shares(1)}")  // [3/7, 0, 0, 4/7]
   Console.print("{game.expected_steps(1, [0, 3])}")  // 15/7
   Console.print("{game.expected_steps(1, [3])}")  // infinite
+
+  // For a report, as percentages that add up to 100%.
+  Console.print("{game.ending_percentages(1)}")  // [42.9%, 57.1%]
+  Console.print("{game.long_run_percentages(1, decimals: 0)}")  // [43%, 0%, 0%, 57%]
 
   // From each state, her chance of getting to 3 coins, and the mean steps of the games that do.
   wins = game.arrivals([3])
@@ -38,17 +42,25 @@ demo/main.stet has a shop's funnel, Snakes and Ladders and a repair cycle. Build
 | `ending_chances(start)` | The chance of ending in each closed group. |
 | `expected_visits(start)` | The expected visits to each state, counting the start. They're infinite in a closed group that the walk may enter. |
 | `long_run_shares(start)` | The expected share of time in each state. For a group's own steady state, start in that group. |
+| `ending_percentages(start, decimals)`, `long_run_percentages(start, decimals)` | The ending chances or the long-run shares, each as a `Percentage`. `decimals` is 1 unless you give it, and outside 0 to 30 they fail with `DecimalsOutOfRange`. |
 | `expected_steps(start, targets)` | The expected steps until the walk is first in a target. That's 0 if it starts in one. |
 | `arrivals(goals, avoid)` | An `Arrival` for each start, in `by_state`. A walk stops when it's first in a state of either list, and arrives if that's a goal. `avoid` is empty unless you give it. It fails with `NoSuchState`, or `AvoidedGoal` for a state that's in both lists. |
 | `of_mix(starts)`, on that answer | The `Arrival` of a walk whose start is drawn in proportion to the weights, without solving the chain again. It fails with `NoSuchState`, `NegativeStartWeight` or `NoPositiveWeight`. |
 
 An `Arrival` has the `chance` of arriving, and the `mean_steps` of just the walks that arrive, which is none if the chance is 0. Visits and steps are an `Expectation`, which is `:finite(fraction)` or `:infinite`. A `Fraction` is in lowest terms, and has a `numerator` and a `denominator` (each a `big.Nat`), `add`, `mul`, `compare`, `to_ints` and `nearest_float`. Only the last of those rounds, and it rounds a very small chance to 0.
 
+## Percentages
+A `Percentage` prints with exactly its decimals, as in 42.9%, 0.500% or 43%. Its `value()` is a `Fraction`, such as 429/1000 for 42.9%.
+
+A list of figures always adds up to exactly 100%, and is as close to the exact answers as such a list can be. Each answer is rounded down, and the units of the last place that are then missing go to the largest remainders. **Of equal remainders, the one that's earlier in the list is rounded up first.** So three equal chances are 33.4%, 33.3% and 33.3%.
+
+A figure is less than one unit of its last place from the exact answer, so one that fits in the decimals is shown as it is. A very small chance can show as 0.0%, so ask the exact question to learn whether something is impossible.
+
 ## Overflow and size
-The four calls that take a `start`, `arrivals` and `of_mix` each take `max_bits`, which is 16,384 unless you pass another, as in `game.ending_chances(1, max_bits: 100_000)`. They fail with `Overflow` if a numerator or a denominator needs more bits than that, either in the answer or along the way. So a larger limit may succeed even where the answer is small. `to_ints` fails the same way if a fraction doesn't fit in two Ints.
+The six calls that take a `start`, `arrivals` and `of_mix` each take `max_bits`, which is 16,384 unless you pass another, as in `game.ending_chances(1, max_bits: 100_000)`. They fail with `Overflow` if a numerator or a denominator needs more bits than that, either in the answer or along the way. So a larger limit may succeed even where the answer is small. `to_ints` fails the same way if a fraction doesn't fit in two Ints. For percentages, the limit is on the exact answer and not on the figures, so they overflow exactly when the exact question does.
 
 These limits are enough:
-- **For the four calls that take a `start`,** twice the sum of the bit lengths of the states' total weights, where a state with no arrow out counts as one bit.
+- **For the six calls that take a `start`,** twice the sum of the bit lengths of the states' total weights, where a state with no arrow out counts as one bit.
 - **For `arrivals`,** that plus the bit length of the number of states. Goals and states whose chance is 0 can be left out of the sum, since their arrows never cause overflow. A mean often needs twice the bits of its chance.
 - **For `of_mix`,** what's enough for its `arrivals`, plus the bit length of the mix's total weight.
 
@@ -62,7 +74,7 @@ The limit is on the size of the numbers, and not on time. That depends on how ta
 | 100 states that all have arrows to each other, or 200 | 0.5 s, or 6 s |
 | 500 states with three random arrows each, or 1,000 | 0.7 s, or 9 s |
 
-For all starts together, `arrivals` takes two or three times as long as one of those calls, or about twelve times on a line whose fractions have many thousands of bits. Finding that a chain overflows can take as long as solving it.
+Percentages take about as long as the exact answer. Rounding adds about 0.3 s for a million short fractions, which only shows where there was nothing to solve. For all starts together, `arrivals` takes two or three times as long as one of those calls, or about twelve times on a line whose fractions have many thousands of bits. Finding that a chain overflows can take as long as solving it.
 
 ## What's proved and what's tested
 The claims are in walks.stet, arrivals.stet and fraction.stet, and meaning.stet defines their terms. `stet prove --list-claims` prints them. They're about calls that return, and they assume the claims of Stet's `big` and `std`.
@@ -88,4 +100,4 @@ The claims are in walks.stet, arrivals.stet and fraction.stet, and meaning.stet 
 - That a call ends, and that none of the checks above panics.
 - How large a limit is enough. In the tests, the limits above always are, and arrows out of a goal or a state whose chance is 0 need no bits. Multiplying each state's weights by its own factor costs only the bits of the largest factor, and a branching funnel needs bits for its depth and not its width.
 - That a state with thousands of arrows doesn't make a chain slow, and that on a site of 100 pages, `arrivals` takes at most 20 times as long as one other question, and a mix less than one.
-- Which state `NoSuchState` names in the four calls that take a `start`, the text of fractions and failures, and `nearest_float`.
+- Which state `NoSuchState` names in the six calls that take a `start`, the text of fractions and failures, and `nearest_float`.

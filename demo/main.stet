@@ -94,8 +94,9 @@ fn repair_cycle() {
     Arrow(3, 0),
   ])
   Console.print("A repair cycle, with a period of {machine.closed_groups[0].period}")
+  figures = machine.long_run_percentages(0, decimals: 2)
   for state, share in machine.long_run_shares(0) {
-    Console.print("  {names[state]}: {share} of the time")
+    Console.print("  {names[state]}: {share} of the time, or {figures[state]}")
   }
 }
 

@@ -15,10 +15,10 @@ const expected = """
     exactly: 225837582538403273407117496273279920181931269186581786048583/5757472998140039232950575874628786131130999406013041613400
     in 64 bits: overflow: a fraction needs more than 64 bits
   A repair cycle, with a period of 2
-    running well: 39/86 of the time
-    running worn: 2/43 of the time
-    parked: 20/43 of the time
-    being repaired: 3/86 of the time
+    running well: 39/86 of the time, or 45.35%
+    running worn: 2/43 of the time, or 4.65%
+    parked: 20/43 of the time, or 46.51%
+    being repaired: 3/86 of the time, or 3.49%
   """
 
 test "the demo prints its three chains" {
