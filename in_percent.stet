@@ -19,6 +19,15 @@ pub fn Chain.ending_percentages(
   decimals: Int = default_decimals,
   max_bits: Size = default_max_bits,
 ) -> List<Percentage> fails DecimalsOutOfRange | NoSuchState | Overflow {
+  claim (fails DecimalsOutOfRange) == not 0 <= decimals <= 30
+  claim (fails NoSuchState) == (0 <= decimals <= 30 and not @has_state(start))
+  claim (fails Overflow)
+    == (0 <= decimals <= 30 and @ending_chances(start, max_bits) fails Overflow)
+  claim if fails Overflow(overflow) { overflow.max_bits == max_bits }
+  claim if succeeds {
+    @ending_chances(start, max_bits) returns exact and are_percentages_of(result, exact, decimals)
+  }
+
   places = checked_decimals(decimals)
   percentages(@ending_chances(start, max_bits), places)
 }
@@ -30,6 +39,15 @@ pub fn Chain.long_run_percentages(
   decimals: Int = default_decimals,
   max_bits: Size = default_max_bits,
 ) -> List<Percentage> fails DecimalsOutOfRange | NoSuchState | Overflow {
+  claim (fails DecimalsOutOfRange) == not 0 <= decimals <= 30
+  claim (fails NoSuchState) == (0 <= decimals <= 30 and not @has_state(start))
+  claim (fails Overflow)
+    == (0 <= decimals <= 30 and @long_run_shares(start, max_bits) fails Overflow)
+  claim if fails Overflow(overflow) { overflow.max_bits == max_bits }
+  claim if succeeds {
+    @long_run_shares(start, max_bits) returns exact and are_percentages_of(result, exact, decimals)
+  }
+
   places = checked_decimals(decimals)
   percentages(@long_run_shares(start, max_bits), places)
 }

@@ -1,4 +1,5 @@
 // Rounds fractions that sum to one, to percentages that sum to exactly 100%.
+part proofs/percentage
 
 import big { Nat }
 import sorted
@@ -23,31 +24,47 @@ pub Percentage is Shown {
 }
 
 // Returns 429/1000 for 42.9%.
-pub fn Percentage.value(self) -> Fraction { Fraction.of(@units, units_in_whole(@decimals)) }
+pub fn Percentage.value(self) -> Fraction {
+  claim result.is_ratio(@unit_count(), @scale())
 
-fn units_in_whole(decimals: Decimals) -> Nat { Nat.from_u64(10).pow(decimals + 2) }
+  Fraction.of(@units, units_in_whole(@decimals))
+}
+
+fn units_in_whole(decimals: Decimals) -> Nat {
+  claim result.value() == scale_of(decimals)
+
+  Nat.from_u64(10).pow(decimals + 2)
+}
 
 // Rounding each fraction by itself would show three thirds as 99.9% in all. So each is rounded
 // down, and the units that are then missing go to those with the largest remainders.
 pub fn percentages(fractions: [Fraction], decimals: Decimals) -> List<Percentage> {
+  claim are_percentages_of(result, fractions, decimals)
+
   whole = units_in_whole(decimals)
   cuts = fractions.map(fraction => cut(fraction, whole))
   last = propose_last_raised(cuts, whole)
   one = Nat.from_u64(1)
   figures = List.filled_by(cuts.size, at => {
-    is_raised = last is some(edge) and not comes_before(cuts, edge, at)
+    is_raised =
+      not cuts[at].remainder.is_zero() and last is some(edge) and not comes_before(cuts, edge, at)
     Percentage { units: if is_raised { cuts[at].units.add(one) } else { cuts[at].units }, decimals }
   })
 
   if total(figures, figure => figure.units) != whole { panic("the figures add up to 100%") }
+  proof raised_cuts_are_percentages(figures, fractions, decimals, cuts, last)
   figures
 }
 
 // A fraction as some whole units, and `remainder / denominator` of one more. That isn't reduced,
 // which would take as long as finding the fraction did. `leading` is its first 64 binary places.
 type Cut { units: Nat, remainder: Nat, denominator: Nat, leading: u64 }
+  claim @remainder.value() < @denominator.value()
+  claim 0 <= @remainder.value() * (1 << 64) - @leading * @denominator.value() < @denominator.value()
 
 fn cut(fraction: Fraction, whole: Nat) -> Cut {
+  claim result.is_cut_of(fraction, whole.value())
+
   denominator = fraction.denominator
   division =
     fraction.numerator.mul(whole).div_rem(denominator) else panic("a denominator isn't zero")
@@ -58,12 +75,18 @@ fn cut(fraction: Fraction, whole: Nat) -> Cut {
 
 // The larger remainder is raised first, or the earlier of two that are equal.
 fn comes_before(cuts: [Cut], one: Int, other: Int) -> Bool {
+  claim result == is_before(cuts, one, other)
+
   order = cuts[one].compare_remainder(cuts[other])
   order > 0 or (order == 0 and one < other)
 }
 
 // The first two cases save multiplying long numbers.
 fn Cut.compare_remainder(self, other: Cut) -> Int {
+  claim (result > 0) == (@lead_over(other) > 0) and (result == 0) == (@lead_over(other) == 0)
+
+  proof leading_places_keep_order(self, other)
+  proof leading_places_keep_order(other, self)
   if @leading != other.leading {
     return if @leading < other.leading { -1 } else { 1 }
   }
@@ -88,7 +111,54 @@ fn propose_last_raised(cuts: [Cut], whole: Nat) -> Int? {
 }
 
 fn total<T>(items: [T], units_of: fn(T) -> Nat) -> Nat {
+  claim result.value() == items.sum(item => units_of(item).value())
+
   var sum = Nat.zero()
   for item in items { sum = sum.add(units_of(item)) }
   sum
+}
+
+// The number of units in 100%.
+pub spec fn scale_of(decimals: Int) -> Int {
+  claim result > 0
+
+  100 * big.power(10, decimals)
+}
+
+pub spec fn Percentage.scale(self) -> Int { scale_of(@decimals) }
+
+pub spec fn Percentage.unit_count(self) -> Int { @units.value() }
+
+// The figure is above the exact answer by this many units, over that answer's denominator.
+pub spec fn Percentage.error(self, exact: Fraction) -> Int {
+  @unit_count() * exact.denominator.value() - exact.numerator.value() * @scale()
+}
+
+// The figures add up to 100%, and each is less than a unit from its answer. No figure has a unit
+// that would do more good in another, or as much good in an earlier one.
+pub spec fn are_percentages_of(figures: [Percentage], exact: [Fraction], decimals: Int) -> Bool {
+  figures.size == exact.size
+    and figures.sum(figure => figure.unit_count()) == scale_of(decimals)
+    and every at, figure in figures {
+      figure.decimals == decimals and figure.error(exact[at]).abs() < exact[at].denominator.value()
+    }
+    and every from in 0..figures.size {
+      every to in 0..figures.size {
+        keeps_unit(figures[from], exact[from], figures[to], exact[to], from < to)
+      }
+    }
+}
+
+// Moving a unit from one figure to the other brings them closer just if the first one's error is
+// more than a unit above the other's.
+pub spec fn keeps_unit(
+  figure: Percentage,
+  exact: Fraction,
+  other: Percentage,
+  other_exact: Fraction,
+  is_earlier: Bool,
+) -> Bool {
+  (bottom, other_bottom) = (exact.denominator.value(), other_exact.denominator.value())
+  gap = figure.error(exact) * other_bottom - other.error(other_exact) * bottom
+  gap < bottom * other_bottom or (gap == bottom * other_bottom and is_earlier)
 }
