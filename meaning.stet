@@ -279,6 +279,38 @@ pub proof fn limit_changes_no_arrival(
   }
 }
 
+// And it holds for the percentages.
+pub proof fn limit_changes_no_percentage(
+  chain: Chain,
+  start: Int,
+  decimals: Int,
+  one: Size,
+  other: Size,
+) {
+  claim if chain.ending_percentages(start, decimals, one) returns a
+      and chain.ending_percentages(start, decimals, other) returns b {
+    a == b
+  }
+
+  claim if chain.long_run_percentages(start, decimals, one) returns a
+      and chain.long_run_percentages(start, decimals, other) returns b {
+    a == b
+  }
+
+  limit_changes_no_answer(chain, start, [], one, other)
+  if chain.ending_percentages(start, decimals, one) returns a
+      and chain.ending_percentages(start, decimals, other) returns b
+      and chain.ending_chances(start, one) returns exact {
+    only_percentages(a, b, exact, decimals)
+  }
+
+  if chain.long_run_percentages(start, decimals, one) returns a
+      and chain.long_run_percentages(start, decimals, other) returns b
+      and chain.long_run_shares(start, one) returns exact {
+    only_percentages(a, b, exact, decimals)
+  }
+}
+
 // With nothing avoided, a chance is 1 exactly where the expected steps are finite, and then the
 // mean equals them.
 pub proof fn arrivals_match_expected_steps(

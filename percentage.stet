@@ -3,7 +3,7 @@ part proofs/percentage
 
 import big { Nat }
 import sorted
-import ./fraction { Fraction }
+import ./fraction { Fraction, common_numerator, denominator_of_sum, over_common_denominator }
 
 pub const max_decimals = 30
 
@@ -161,4 +161,54 @@ pub spec fn keeps_unit(
   (bottom, other_bottom) = (exact.denominator.value(), other_exact.denominator.value())
   gap = figure.error(exact) * other_bottom - other.error(other_exact) * bottom
   gap < bottom * other_bottom or (gap == bottom * other_bottom and is_earlier)
+}
+
+// How far some figures are from the exact answers in all, in units over one denominator.
+pub spec fn distance(units: [Int], exact: [Fraction], decimals: Int) -> Int {
+  range_list(0, units.size).sum(at => common_error(units[at], exact, at, decimals).abs())
+}
+
+pub spec fn common_error(units: Int, exact: [Fraction], at: Int, decimals: Int) -> Int {
+  units * denominator_of_sum(exact) - common_numerator(exact, at) * scale_of(decimals)
+}
+
+pub spec fn unit_counts(figures: [Percentage]) -> [Int] {
+  figures.map(figure => figure.unit_count())
+}
+
+// Whatever other figures add up to 100%, they're no closer.
+pub proof fn no_figures_are_closer(
+  figures: [Percentage],
+  exact: [Fraction],
+  decimals: Int,
+  others: [Int],
+) {
+  require are_percentages_of(figures, exact, decimals)
+  require others.size == exact.size, others.sum() == scale_of(decimals)
+  claim distance(unit_counts(figures), exact, decimals) <= distance(others, exact, decimals)
+
+  units = unit_counts(figures)
+  most = highest_error(units, exact, decimals, units.size)
+  top = max(common_error(units[most], exact, most, decimals), 0)
+  errors_are_near(figures, exact, decimals, most, most)
+  prove every at in 0..units.size {
+    top - denominator_of_sum(exact) <= common_error(units[at], exact, at, decimals) <= top
+  } by {
+    errors_are_near(figures, exact, decimals, most, at)
+    errors_are_near(figures, exact, decimals, at, most)
+  }
+
+  moves_cost_enough(units, others, exact, decimals, top, units.size)
+  prove units.sum() == others.sum()
+  prove units[..units.size] == units and others[..units.size] == others
+}
+
+// Only one list of figures follows the rule, even where there are ties.
+pub proof fn only_percentages(a: [Percentage], b: [Percentage], exact: [Fraction], decimals: Int) {
+  require are_percentages_of(a, exact, decimals), are_percentages_of(b, exact, decimals)
+  claim a == b
+
+  none_is_larger(a, b, exact, decimals)
+  none_is_larger(b, a, exact, decimals)
+  prove every at in 0..a.size { a[at] == b[at] } by { a[at].units.equals_by_value(b[at].units) }
 }

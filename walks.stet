@@ -24,7 +24,7 @@ import ./outcomes {
   AverageOutcomes, Outcomes, all_arrive_unless_lost, at_most_all_arrive, average_outcomes,
   outcomes_agree, some_arrive_if_they_can, sure_steps_are_tallied,
 }
-import ./percentage { Decimals, are_percentages_of, percentages }
+import ./percentage { Decimals, are_percentages_of, only_percentages, percentages }
 import ./routes {
   Route, arrows_until, can_get_lost, leads_on, leads_to, leads_to_any, leads_with_more,
   might_never_arrive, one_more_step, reached_from, route_leads, stays_among, stopping_at,
