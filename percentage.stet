@@ -85,7 +85,6 @@ fn comes_before(cuts: [Cut], one: Int, other: Int) -> Bool {
 fn Cut.compare_remainder(self, other: Cut) -> Int {
   claim (result > 0) == (@lead_over(other) > 0) and (result == 0) == (@lead_over(other) == 0)
 
-  proof leading_places_keep_order(self, other)
   proof leading_places_keep_order(other, self)
   if @leading != other.leading {
     return if @leading < other.leading { -1 } else { 1 }
@@ -199,8 +198,6 @@ pub proof fn no_figures_are_closer(
   }
 
   moves_cost_enough(units, others, exact, decimals, top, units.size)
-  prove units.sum() == others.sum()
-  prove units[..units.size] == units and others[..units.size] == others
 }
 
 // Only one list of figures follows the rule, even where there are ties.
@@ -208,6 +205,7 @@ pub proof fn only_percentages(a: [Percentage], b: [Percentage], exact: [Fraction
   require are_percentages_of(a, exact, decimals), are_percentages_of(b, exact, decimals)
   claim a == b
 
+  // Neither list has a larger figure than the other, so they're the same.
   none_is_larger(a, b, exact, decimals)
   none_is_larger(b, a, exact, decimals)
   prove every at in 0..a.size { a[at] == b[at] } by { a[at].units.equals_by_value(b[at].units) }

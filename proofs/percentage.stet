@@ -33,7 +33,6 @@ proof fn leading_places_keep_order(a: Cut, b: Cut) {
   (bottom, other_bottom) = (a.denominator.value(), b.denominator.value())
   scaling_keeps_order(a.leading * bottom, a.remainder.value() * (1 << 64), other_bottom)
   scaling_keeps_order(b.remainder.value() * (1 << 64), (b.leading + 1) * other_bottom, bottom)
-  scaling_keeps_order(b.leading, a.leading, bottom * other_bottom)
 }
 
 proof fn leads_add_up(a: Cut, b: Cut, c: Cut) {
@@ -68,13 +67,7 @@ proof fn larger_remainder_keeps_unit(
 
   claim keeps_unit(a, a_exact, b, b_exact, is_earlier)
 
-  prove a.error(a_exact)
-    == (if is_a_raised { a_cut.denominator.value() } else { 0 }) - a_cut.remainder.value()
-  prove b.error(b_exact)
-    == (if is_b_raised { b_cut.denominator.value() } else { 0 }) - b_cut.remainder.value()
-
   (bottom, other_bottom) = (a_cut.denominator.value(), b_cut.denominator.value())
-  scaling_keeps_order(a_cut.remainder.value(), bottom, other_bottom)
   scaling_keeps_order(b_cut.remainder.value(), other_bottom, bottom)
   prove a.error(a_exact) * other_bottom - b.error(b_exact) * bottom
     == (Int(is_a_raised) - Int(is_b_raised)) * (bottom * other_bottom) - a_cut.lead_over(b_cut)
@@ -94,10 +87,6 @@ proof fn raised_cuts_are_percentages(
   }
 
   claim are_percentages_of(figures, exact, decimals)
-
-  prove every at, figure in figures {
-    figure.error(exact[at]).abs() < exact[at].denominator.value()
-  }
 
   prove every from in 0..figures.size {
     every to in 0..figures.size {
@@ -141,9 +130,6 @@ proof fn gap_rescales(x: Int, x_bottom: Int, y: Int, y_bottom: Int, a: Int, b: I
   claim a.abs() < bottom and a - b <= bottom
 
   prove (a - b) * (x_bottom * y_bottom) == (x * y_bottom - y * x_bottom) * bottom
-
-  scaling_keeps_order(x * y_bottom - y * x_bottom, x_bottom * y_bottom, bottom)
-  scaling_keeps_order(a - b, bottom, x_bottom * y_bottom)
 }
 
 proof fn errors_are_near(
@@ -254,16 +240,6 @@ proof fn no_unit_moves(
   scaling_keeps_order(other_a.unit_count(), other_b.unit_count(), both)
 }
 
-proof fn larger_sum(a: [Percentage], b: [Percentage]) {
-  spec excess = a.sum(figure => figure.unit_count()) - b.sum(figure => figure.unit_count())
-
-  require a.size == b.size, every at in 0..a.size { a[at].unit_count() >= b[at].unit_count() }
-
-  claim excess >= 0 and every at in 0..a.size { a[at].unit_count() - b[at].unit_count() <= excess }
-
-  if a.size > 0 { larger_sum(a[..a.size - 1], b[..b.size - 1]) }
-}
-
 proof fn none_is_larger(a: [Percentage], b: [Percentage], exact: [Fraction], decimals: Int) {
   require are_percentages_of(a, exact, decimals), are_percentages_of(b, exact, decimals)
   claim every at in 0..a.size { a[at].unit_count() <= b[at].unit_count() }
@@ -275,8 +251,6 @@ proof fn none_is_larger(a: [Percentage], b: [Percentage], exact: [Fraction], dec
           no_unit_moves(a[at], b[at], exact[at], a[to], b[to], exact[to], at < to)
         }
       }
-
-      larger_sum(a, b)
     }
   }
 }
