@@ -74,10 +74,10 @@ The limit is on the size of the numbers, and not on time. That depends on how ta
 | 100 states that all have arrows to each other, or 200 | 0.5 s, or 6 s |
 | 500 states with three random arrows each, or 1,000 | 0.7 s, or 9 s |
 
-Percentages take about as long as the exact answer. Rounding adds about 0.3 s for a million short fractions, which only shows where there was nothing to solve. For all starts together, `arrivals` takes two or three times as long as one of those calls, or about twelve times on a line whose fractions have many thousands of bits. Finding that a chain overflows can take as long as solving it.
+Percentages take about as long as the exact answer. Rounding adds about 0.3 s for a million short fractions. That only shows where there's nothing to solve, as with a sure ending among a million groups, which takes three times as long. For all starts together, `arrivals` takes two or three times as long as one of those calls, or about twelve times on a line whose fractions have many thousands of bits. Finding that a chain overflows can take as long as solving it.
 
 ## What's proved and what's tested
-The claims are in walks.stet, arrivals.stet and fraction.stet, and meaning.stet defines their terms. `stet prove --list-claims` prints them. They're about calls that return, and they assume the claims of Stet's `big` and `std`.
+The claims are in walks.stet, arrivals.stet, in_percent.stet, percentage.stet and fraction.stet, and meaning.stet defines their terms. `stet prove --list-claims` prints them. They're about calls that return, and they assume the claims of Stet's `big` and `std`.
 
 **Proved:**
 - **Groups.** A walker can never leave a closed group, and can get from each of its states to every other. No such group is missed or listed twice, they and their states are in order, and `group_of` agrees with them.
@@ -87,17 +87,19 @@ The claims are in walks.stet, arrivals.stet and fraction.stet, and meaning.stet 
 - **Expected steps** are infinite exactly when the walk can get, before it meets a target, to a state from which no route leads to one. Overflow is never reported in place of that answer.
 - **A chance of arriving** is 0, and its mean absent, exactly when no route leads to a goal without meeting an avoided state. It's 1 exactly when the walk can't get, before it meets a goal, to a state with no such route, and it's never more. With nothing avoided, it's 1 exactly where the expected steps are finite, and then the mean equals them.
 - **A mix's** chance is the average of its starts' chances, by their weights. Its mean is the average of their means, each by its weight times its chance. So its chance is 0 or 1 exactly when that's so of every start that has weight.
-- **Nothing is rounded.** Any two limits that give an answer give the same one, and no answer has a fraction that's over its limit. `Overflow` names the caller's limit, and only comes when the call has worked out a number that's over it, though the answer may not have needed that number.
-- **Refusals.** A question fails with `NoSuchState` exactly when its start, a target, a goal or an avoided state isn't a state. Otherwise, `arrivals` fails with `AvoidedGoal` exactly when a state is in both lists. A mix is refused exactly for its three reasons, with one that applies. Those two calls name a state that's really at fault. A chain is refused exactly for the three reasons above, with one that applies, and otherwise keeps exactly the arrows that have weight.
+- **Percentages** have the decimals that were asked for, and each is less than one unit of its last place from the exact question's answer. No list of figures that adds up to 100% has a smaller total error, a tie goes to the earlier figure, and only one list meets those rules. So no limit changes a figure. `value` is exact. These two questions overflow exactly when the exact ones do, unless they refuse the decimals, which they do exactly outside 0 to 30.
+- **Nothing else is rounded.** Any two limits that give an answer give the same one, and no answer has a fraction that's over its limit. `Overflow` names the caller's limit, and only comes when the call has worked out a number that's over it, though the answer may not have needed that number.
+- **Refusals.** A question fails with `NoSuchState` exactly when its start, a target, a goal or an avoided state isn't a state, unless it has refused the decimals. Otherwise, `arrivals` fails with `AvoidedGoal` exactly when a state is in both lists. A mix is refused exactly for its three reasons, with one that applies. Those two calls name a state that's really at fault. A chain is refused exactly for the three reasons above, with one that applies, and otherwise keeps exactly the arrows that have weight.
 - **Fractions** are in lowest terms, so `==` compares values. `add`, `mul` and `compare` are exact. `to_ints` gives the exact numbers, and fails exactly when one doesn't fit.
 
 **Checked on every call,** with a panic if it's ever false:
 - Elimination isn't proved. What it proposes is checked against the balance equations of the caller's own arrows, start and targets. For `arrivals`, it's checked against equations that look one step ahead from every state. It's proved that each check is right, that each chance, mean, number of visits, share and number of steps is read correctly from what passed it, and that the equations allow only that answer. So a mistake in elimination can't give a wrong number. The proofs of the sums, of which numbers are 0 or 1, and that a mean equals the expected steps, rest on these checks too.
-- No division drops a remainder, and no step in finding a common divisor loses a carry. The proofs about fractions rest on those two checks.
+- A list of percentages adds up to exactly 100%. The search for the last figure to round up isn't proved, so the proofs about percentages rest on this check.
+- Reducing a fraction drops no remainder, and no step in finding a common divisor loses a carry. The proofs about fractions rest on those two checks.
 
 **Only tested:**
 - That those equations are the right ones. The proofs stop at those and at routes, and have no theory of probability. All the answers are compared with a model that solves other equations by Gauss-Jordan elimination, on every pattern of arrows among three states and on random chains. Large chains are compared with answers known from theory.
 - That a call ends, and that none of the checks above panics.
 - How large a limit is enough. In the tests, the limits above always are, and arrows out of a goal or a state whose chance is 0 need no bits. Multiplying each state's weights by its own factor costs only the bits of the largest factor, and a branching funnel needs bits for its depth and not its width.
-- That a state with thousands of arrows doesn't make a chain slow, and that on a site of 100 pages, `arrivals` takes at most 20 times as long as one other question, and a mix less than one.
-- Which state `NoSuchState` names in the six calls that take a `start`, the text of fractions and failures, and `nearest_float`.
+- That a state with thousands of arrows doesn't make a chain slow, and that on a site of 100 pages, `arrivals` takes at most 20 times as long as one other question, and a mix less than one. On rings and lines, long-run percentages take at most three times as long as the exact shares.
+- Which state `NoSuchState` names in the six calls that take a `start`, the text of fractions, percentages and failures, and `nearest_float`.

@@ -181,7 +181,7 @@ pub fn part_of(whole: Fraction, part: Fraction, total: Fraction, max_bits: Size)
   limited(product, max_bits)
 }
 
-// This is the package's only division. It panics before it would drop a remainder.
+// This is how a fraction is reduced. It panics before it would drop a remainder.
 pub fn divide_exactly(number: Nat, divisor: Nat) -> Nat {
   claim divisor.value() > 0 and result.value() * divisor.value() == number.value()
 
