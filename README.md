@@ -88,7 +88,7 @@ The claims are in walks.stet, arrivals.stet, in_percent.stet, percentage.stet an
 - **A chance of arriving** is 0, and its mean absent, exactly when no route leads to a goal without meeting an avoided state. It's 1 exactly when the walk can't get, before it meets a goal, to a state with no such route, and it's never more. With nothing avoided, it's 1 exactly where the expected steps are finite, and then the mean equals them.
 - **A mix's** chance is the average of its starts' chances, by their weights. Its mean is the average of their means, each by its weight times its chance. So its chance is 0 or 1 exactly when that's so of every start that has weight.
 - **Percentages** have the decimals that were asked for, and each is less than one unit of its last place from the exact question's answer. No list of figures that adds up to 100% has a smaller total error, a tie goes to the earlier figure, and only one list meets those rules. So no limit changes a figure. `value` is exact. These two questions overflow exactly when the exact ones do, unless they refuse the decimals, which they do exactly outside 0 to 30.
-- **Nothing else is rounded.** Any two limits that give an answer give the same one, and no answer has a fraction that's over its limit. `Overflow` names the caller's limit, and only comes when the call has worked out a number that's over it, though the answer may not have needed that number.
+- **Nothing else is rounded.** Any two limits that give an answer give the same one, and no exact answer has a fraction that's over its limit. `Overflow` names the caller's limit, and only comes when the call has worked out a number that's over it, though the answer may not have needed that number.
 - **Refusals.** A question fails with `NoSuchState` exactly when its start, a target, a goal or an avoided state isn't a state, unless it has refused the decimals. Otherwise, `arrivals` fails with `AvoidedGoal` exactly when a state is in both lists. A mix is refused exactly for its three reasons, with one that applies. Those two calls name a state that's really at fault. A chain is refused exactly for the three reasons above, with one that applies, and otherwise keeps exactly the arrows that have weight.
 - **Fractions** are in lowest terms, so `==` compares values. `add`, `mul` and `compare` are exact. `to_ints` gives the exact numbers, and fails exactly when one doesn't fit.
 

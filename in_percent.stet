@@ -23,7 +23,7 @@ pub fn Chain.ending_percentages(
   claim (fails NoSuchState) == (0 <= decimals <= 30 and not @has_state(start))
   claim (fails Overflow)
     == (0 <= decimals <= 30 and @ending_chances(start, max_bits) fails Overflow)
-  claim if fails Overflow(overflow) { overflow.max_bits == max_bits }
+  claim if fails Overflow(overflow) { overflow.max_bits == max_bits and has_outgrown(max_bits) }
   claim if succeeds {
     @ending_chances(start, max_bits) returns exact and are_percentages_of(result, exact, decimals)
   }
@@ -43,7 +43,7 @@ pub fn Chain.long_run_percentages(
   claim (fails NoSuchState) == (0 <= decimals <= 30 and not @has_state(start))
   claim (fails Overflow)
     == (0 <= decimals <= 30 and @long_run_shares(start, max_bits) fails Overflow)
-  claim if fails Overflow(overflow) { overflow.max_bits == max_bits }
+  claim if fails Overflow(overflow) { overflow.max_bits == max_bits and has_outgrown(max_bits) }
   claim if succeeds {
     @long_run_shares(start, max_bits) returns exact and are_percentages_of(result, exact, decimals)
   }
