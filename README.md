@@ -77,19 +77,22 @@ The limit is on the size of the numbers, and not on time. That depends on how ta
 Percentages take about as long as the exact answer. Rounding adds about 0.3 s for a million short fractions. That only shows where there's nothing to solve, as with a sure ending among a million groups, which takes three times as long. For all starts together, `arrivals` takes two or three times as long as one of those calls, or about twelve times on a line whose fractions have many thousands of bits. Finding that a chain overflows can take as long as solving it.
 
 ## What's proved and what's tested
-The claims are in walks.stet, arrivals.stet, in_percent.stet, percentage.stet and fraction.stet, and meaning.stet defines their terms. `stet prove --list-claims` prints them. They're about calls that return, and they assume the claims of Stet's `big` and `std`.
+The claims are in walks.stet, arrivals.stet, in_percent.stet, percentage.stet and fraction.stet, and meaning.stet defines their terms. `stet prove --list-claims` prints them. They're about calls that return, and they assume the claims of Stet's `big` and `std`. An answer is proved right when it's given, but a question may give `Overflow` in its place, except where a rule below says that it can't.
 
 **Proved:**
-- **Groups.** A walker can never leave a closed group, and can get from each of its states to every other. No such group is missed or listed twice, they and their states are in order, and `group_of` agrees with them.
+- **Groups.** A walker can never leave a closed group, and can get from each of its states to every other. No such group is missed or listed twice. The groups and their states are in order, and `group_of` agrees with them.
 - **Periods.** A period is the greatest common divisor of the lengths of its group's round trips, or 1 for a state with no arrow out.
-- **Ending chances** sum to exactly one, and a group has a chance exactly when it can be reached. If only one can, that's the answer under any limit of 1 bit or more.
+- **Ending chances** sum to exactly one, and a group has a chance exactly when it can be reached. If only one group can be reached, they never overflow under a limit of 1 bit or more.
 - **Long-run shares** sum to exactly one, and a state has a share exactly when it's in a closed group that can be reached. Those are also exactly the states whose **expected visits** are infinite.
 - **Expected steps** are infinite exactly when the walk can get, before it meets a target, to a state from which no route leads to one. Overflow is never reported in place of that answer.
-- **A chance of arriving** is 0, and its mean absent, exactly when no route leads to a goal without meeting an avoided state. It's 1 exactly when the walk can't get, before it meets a goal, to a state with no such route, and it's never more. With nothing avoided, it's 1 exactly where the expected steps are finite, and then the mean equals them.
-- **A mix's** chance is the average of its starts' chances, by their weights. Its mean is the average of their means, each by its weight times its chance. So its chance is 0 or 1 exactly when that's so of every start that has weight.
-- **Percentages** have the decimals that were asked for, and each is less than one unit of its last place from the exact question's answer. No list of figures that adds up to 100% has a smaller total error, a tie goes to the earlier figure, and only one list meets those rules. So no limit changes a figure. `value` is exact. These two questions overflow exactly when the exact ones do, unless they refuse the decimals, which they do exactly outside 0 to 30.
+- **A chance of arriving** is 0, and its mean absent, exactly when no route leads to a goal without meeting an avoided state. It's 1 exactly when the walk can't fail to arrive, and it's never more. With nothing avoided, it's 1 exactly where the expected steps are finite, and then the mean equals them.
+- **A mix's** chance is the average of its starts' chances, by their weights. Its mean is the average of their means, where each start counts for its weight times its chance. Its chance is 0 exactly when every start that has weight has a chance of 0, and likewise for 1.
+- **Percentages** have the decimals that were asked for, and each is less than one unit of its last place from the exact answer. No other list that adds up to 100% has a smaller total error, and in a tie the earlier figure is rounded up. No limit changes a figure, and `value` is exact. With 0 to 30 decimals, these two questions overflow exactly when the exact ones do.
 - **Nothing else is rounded.** Any two limits that give an answer give the same one, and no exact answer has a fraction that's over its limit. `Overflow` names the caller's limit, and only comes when the call has worked out a number that's over it, though the answer may not have needed that number.
-- **Refusals.** A question fails with `NoSuchState` exactly when its start, a target, a goal or an avoided state isn't a state, unless it has refused the decimals. Otherwise, `arrivals` fails with `AvoidedGoal` exactly when a state is in both lists. A mix is refused exactly for its three reasons, with one that applies. Those two calls name a state that's really at fault. A chain is refused exactly for the three reasons above, with one that applies, and otherwise keeps exactly the arrows that have weight.
+- **Refusals.** A call is refused exactly when its input has one of these faults, and the failure is for a fault that's really there. `Chain`, `arrivals` and `of_mix` also name the right state or arrow.
+  - For a question: a start, a target, a goal or an avoided state that isn't a state, a goal that's also avoided, or decimals outside 0 to 30.
+  - For a mix: a start that isn't a state, a negative weight, or no positive weight.
+  - For a chain: an arrow whose end isn't a state, a negative weight, or more than 2^30 states and arrows. A chain that's accepted keeps exactly the arrows that have weight.
 - **Fractions** are in lowest terms, so `==` compares values. `add`, `mul` and `compare` are exact. `to_ints` gives the exact numbers, and fails exactly when one doesn't fit.
 
 **Checked on every call,** with a panic if it's ever false:
@@ -101,5 +104,5 @@ The claims are in walks.stet, arrivals.stet, in_percent.stet, percentage.stet an
 - That those equations are the right ones. The proofs stop at those and at routes, and have no theory of probability. All the answers are compared with a model that solves other equations by Gauss-Jordan elimination, on every pattern of arrows among three states and on random chains. Large chains are compared with answers known from theory.
 - That a call ends, and that none of the checks above panics.
 - How large a limit is enough. In the tests, the limits above always are, and arrows out of a goal or a state whose chance is 0 need no bits. Multiplying each state's weights by its own factor costs only the bits of the largest factor, and a branching funnel needs bits for its depth and not its width.
-- That a state with thousands of arrows doesn't make a chain slow, and that on a site of 100 pages, `arrivals` takes at most 20 times as long as one other question, and a mix less than one. On rings and lines, long-run percentages take at most three times as long as the exact shares.
+- That a state with thousands of arrows doesn't make a chain slow, and that on a site of 100 pages, `arrivals` takes at most 20 times as long as one other question, and a mix less than one. On the two rings and the line that are tested, long-run percentages take at most three times as long as the exact shares. REVIEWS.md has a chain on which they take longer.
 - Which state `NoSuchState` names in the six calls that take a `start`, the text of fractions, percentages and failures, and `nearest_float`.
