@@ -81,6 +81,13 @@ test "weights may add up to more than an Int holds" {
   expect chain.long_run_shares(0, max_bits: 64) fails Overflow { max_bits: 64 }
 }
 
+test "so may the repeats of one arrow or one start" {
+  most = Int.max_value()
+  chain = Chain(3, List.filled(3, Arrow(0, 1, most)) + [Arrow(0, 2, most)])
+  expect chain.ending_chances(0) == [Fraction(3, 4), Fraction(1, 4)]
+  expect "{chain.arrivals([1]).of_mix([1, 1, 2].map(state => Start(state, most)))}" == "(2/3, 0)"
+}
+
 test "a state that keeps its walker has the whole share under any limit, however heavy its arrow" {
   expect Chain(1, [Arrow(0, 0, Int.max_value())]).long_run_shares(0, max_bits: 1) == [Fraction(1)]
 }

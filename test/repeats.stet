@@ -1,0 +1,98 @@
+// Repeated arrows or starts should cost only the time to go through them. A log is timed against
+// the same question with its repeats added up, plus a few times as long as `Chain` takes to read a
+// log of that length, so that the speed of the machine doesn't matter.
+import random
+import walks { Arrow, Chain, Fraction, Start }
+import ./timing { WrongAnswer, check_time, time_of }
+
+const most_times_slower = 3
+const most_readings = 10
+
+table Question | title: Str {
+  endings      | "ending chances"
+  visits       | "visits"
+  shares       | "shares"
+  steps        | "steps"
+  arrivals     | "arrivals"
+}
+
+const bought = 100
+const left = 101
+
+fn main() {
+  site = Chain(102, site_arrows())
+  var clicks = site.arrows.flat_map(arrow => List.filled(arrow.weight, Arrow(arrow.from, arrow.to)))
+  is_right = clicks.size == 2_209_630
+    and "{Chain(102, clicks).ending_percentages(0, decimals: 4)}" == "[2.6079%, 97.3921%]"
+  if not is_right { fail WrongAnswer {} }
+  check_log("clicks in order", site, clicks, [bought, left])
+  var rng = random.new(1)
+  rng.shuffle(edit clicks)
+  check_log("shuffled clicks", site, clicks, [bought, left])
+
+  visitors = List.filled_by(1_000_000, at => Start(at % 100))
+  pages = List.filled_by(100, page => Start(page, 10_000))
+  mixed = site.arrivals([bought]).of_mix(pages)
+  mean = mixed.mean_steps else fail WrongAnswer {}
+  if "{rounded(mixed.chance, 8)}, {rounded(mean, 6)}" != "0.02639227, 9.364798" {
+    fail WrongAnswer {}
+  }
+
+  check_mix("a million visitors", site, bought, pages, visitors)
+}
+
+fn site_arrows() -> List<Arrow> {
+  var arrows = List<Arrow>()
+  for page in 0..100 {
+    for link in 1..=8 {
+      to = (page * (6 * link + 1) + page / 7 + link * link) % 100
+      arrows.push(Arrow(page, to, 1 + (7919 * page * link + 4729 * link) % 50_000))
+    }
+
+    arrows += [Arrow(page, bought, 500 + page), Arrow(page, left, 20_000 + page)]
+  }
+
+  arrows.map(arrow => Arrow(arrow.from, arrow.to, max(1, arrow.weight / 10)))
+}
+
+fn check_log(title: Str, added_up: Chain, log: [Arrow], targets: [Int]) {
+  reading = time_of(() => { _ = Chain(added_up.state_count, log) })
+  logged = Chain(added_up.state_count, log)
+  if logged.closed_groups != added_up.closed_groups { fail WrongAnswer {} }
+  for question in Question.all {
+    var expected = ""
+    plain = time_of(() => { expected = answer(added_up, question, targets) })
+    check_time("{title}, {question.title}", allowed_time(plain, reading), () => {
+      if answer(logged, question, targets) != expected { fail WrongAnswer {} }
+    })
+  }
+}
+
+fn answer(chain: Chain, question: Question, targets: [Int]) -> Text {
+  match question {
+    :endings => "{chain.ending_chances(0)}"
+    :visits => "{chain.expected_visits(0)}"
+    :shares => "{chain.long_run_shares(0)}"
+    :steps => "{chain.expected_steps(0, targets)}"
+    :arrivals => "{chain.arrivals([targets[0]]).by_state}"
+  }
+}
+
+fn check_mix(title: Str, chain: Chain, goal: Int, added_up: [Start], log: [Start]) {
+  as_arrows = log.map(start => Arrow(start.state, goal, start.weight))
+  reading = time_of(() => { _ = Chain(chain.state_count, as_arrows) })
+  found = chain.arrivals([goal])
+  expected = found.of_mix(added_up)
+  plain = time_of(() => { _ = found.of_mix(added_up) })
+  check_time(title, allowed_time(plain, reading), () => {
+    if found.of_mix(log) != expected { fail WrongAnswer {} }
+  })
+}
+
+fn allowed_time(plain: Duration, reading: Duration) -> Duration {
+  plain * most_times_slower + reading * most_readings
+}
+
+fn rounded(fraction: Fraction, decimals: Int) -> Text {
+  (fraction.nearest_float() else fail WrongAnswer {}).to_fixed(decimals)
+}
