@@ -7,6 +7,7 @@ import ./timing { WrongAnswer, check_time, time_of }
 
 const most_times_slower = 3
 const most_readings = 10
+const most_in_piece = 3
 
 table Question | title: Str {
   endings      | "ending chances"
@@ -20,6 +21,59 @@ const bought = 100
 const left = 101
 
 fn main() {
+  for seed in 0..6 { check_drawn_logs(u64(seed)) }
+  check_site()
+}
+
+// Any chain whose fractions are long will do. With a heavy unit, an arrow's repeats add up to more
+// than an Int holds, and every chance is still the same.
+fn check_drawn_logs(seed: u64) {
+  var rng = random.new(seed), arrows = List<Arrow>()
+  (size, first_end) = (40 + rng.below(20), 30 + rng.below(5))
+  unit = if seed % 2 == 0 { 1 } else { Int.max_value() / most_in_piece }
+
+  // The states from `first_end` on are in two closed groups, or in one.
+  groups = if seed % 3 == 0 { 1 } else { 2 }
+  for from in 0..size {
+    for _ in 0..6 {
+      to = rng.below(size)
+      if from < first_end or (to >= first_end and (to - from) % groups == 0) {
+        arrows.push(Arrow(from, to, 1 + rng.below(5000)))
+      }
+    }
+  }
+
+  var log = arrows.flat_map(arrow => {
+    pieces(edit rng, arrow.weight).map(piece => Arrow(arrow.from, arrow.to, piece * unit))
+  })
+
+  rng.shuffle(edit log)
+  chain = Chain(size, arrows)
+  targets = chain.closed_groups.map(group => group.states[0])
+  check_log("drawn log {seed}", chain, log, targets)
+
+  starts = List.filled_by(size, state => Start(state, 1 + rng.below(20_000)))
+  var visitors = starts.flat_map(start => {
+    pieces(edit rng, start.weight).map(piece => Start(start.state, piece * unit))
+  })
+
+  rng.shuffle(edit visitors)
+  check_mix("drawn mix {seed}", chain, targets[0], starts, visitors)
+}
+
+// Splits a weight unevenly. Some of the pieces are 0.
+fn pieces(edit rng: random.Rng, weight: Int) -> List<Int> {
+  var found = List<Int>(), rest = weight
+  while rest > 0 {
+    piece = min(rest, rng.below(most_in_piece + 1))
+    found.push(piece)
+    rest -= piece
+  }
+
+  found
+}
+
+fn check_site() {
   site = Chain(102, site_arrows())
   var clicks = site.arrows.flat_map(arrow => List.filled(arrow.weight, Arrow(arrow.from, arrow.to)))
   is_right = clicks.size == 2_209_630
