@@ -17,6 +17,7 @@
 11. Every chance of arriving and every mean, for a state or a mix, is exact or reported as overflow.
 12. A percentage is less than one unit of its last place from the exact answer. So an answer that fits in the decimals is shown as it is.
 13. The same question always gives the same percentages, under any limit that answers it.
+14. Splitting an arrow or a start into repeats, in any order, changes no answer, and adds only the time to go through them.
 
 ## Other rules
 - The limit on bits covers the numbers along the way, so a question can overflow even though its answer would have fit. On a circular board of 20,000 squares with one die, every share is 1/20,000, and the default limit gives Overflow.
@@ -24,7 +25,7 @@
 - A state with no arrow out keeps its walker forever, so it's a closed group with a period of 1.
 - A group's states are listed in ascending order.
 - An arrow whose weight is 0 is never taken, but its states still have to exist.
-- The weights out of a state may add up to more than an Int holds.
+- The weights out of a state, or the repeats of one arrow, may add up to more than an Int holds. A chain's `arrows` and its refusals give each arrow as the caller did, and not added up.
 - A start or a target that isn't a state fails with `NoSuchState`, whatever the limit. Targets may repeat, and with no targets the expected steps are infinite.
 - A long-run share is an average over time, so a periodic group has shares too.
 - If a walk can end in only one closed group, its ending chances don't overflow under any limit of 1 bit or more.

@@ -161,27 +161,9 @@ fn total_weight(starts: [Start]) -> Nat {
 fn weighted_sum(starts: [Start], values: [Fraction], max_bits: Size) -> Fraction fails Overflow {
   claim if succeeds { is_weighted_sum(result, starts, values) }
 
-  var total = Fraction(0)
-  for at, start in starts {
-    invariant is_weighted_sum(total, starts[..at], values)
-
-    weight = Fraction(u64(start.weight))
-    carried = values[start.state].mul(weight)
-    next = total.add(carried)
-    proof rate_carries(carried, values, start.state, weight, start.weight)
-    proof ratios_add(
-      next,
-      total,
-      carried,
-      weighted(starts[..at], common_numerators(values)),
-      value_at(common_numerators(values), start.state) * start.weight,
-      denominator_of_sum(values),
-    )
-    check_sum(next, max_bits)
-    total = next
-  }
-
-  total
+  // A start counts for as much as an arrow of its weight would carry out of its state.
+  arrows = starts.map(start => Arrow(start.state, start.state, start.weight))
+  total_traffic(arrows, values, max_bits)
 }
 
 // Of so many walks, so many arrive on average, and those take so many steps in all.

@@ -6,7 +6,7 @@
 // The code never does that, since that denominator grows with every different weight in the chain.
 part proofs/balance
 
-import big { Nat }
+import big { Integer }
 import ./arrow { Arrow, are_within, exits, has_exit }
 import ./elimination { balancing_rates }
 import ./fraction {
@@ -119,13 +119,11 @@ pub fn departures(arrows: [Arrow], rates: [Fraction]) -> List<Fraction> {
     each.is_ratio(traffic_from(state, arrows, common_numerators(rates)), denominator_of_sum(rates))
   }
 
-  var weights = List.filled(rates.size, Nat.zero())
+  var weights = List.filled(rates.size, i128(0))
   for at, arrow in arrows {
-    invariant every state in 0..rates.size {
-      weights[state].value() == weight_out(state, arrows[..at])
-    }
+    invariant every state in 0..rates.size { weights[state] == weight_out(state, arrows[..at]) }
 
-    weights[arrow.from] = weights[arrow.from].add(Nat.from_u64(u64(arrow.weight)))
+    weights[arrow.from] += arrow.weight
   }
 
   var totals = List<Fraction>()
@@ -134,7 +132,7 @@ pub fn departures(arrows: [Arrow], rates: [Fraction]) -> List<Fraction> {
       each.is_ratio(traffic_from(done, arrows, common_numerators(rates)), denominator_of_sum(rates))
     }
 
-    weight = Fraction.whole(weights[state])
+    weight = whole_weight(weights[state])
     total = rate.mul(weight)
     proof rate_carries(total, rates, state, weight, weight_out(state, arrows))
     proof departures_are_weighted(state, arrows, common_numerators(rates))
@@ -153,32 +151,78 @@ pub fn arrivals(arrows: [Arrow], rates: [Fraction], max_bits: Size) -> List<Frac
     }
   }
 
-  var totals = List.filled(rates.size, Fraction(0))
+  var incoming = List.filled(rates.size, List<Arrow>())
   for at, arrow in arrows {
-    invariant totals.size == rates.size and every state, each in totals {
-      each.is_ratio(
-        traffic_to(state, arrows[..at], common_numerators(rates)),
-        denominator_of_sum(rates),
-      )
+    invariant incoming.size == rates.size and every state, each in incoming {
+      traffic_on_all(each, common_numerators(rates))
+        == traffic_to(state, arrows[..at], common_numerators(rates))
     }
 
-    weight = Fraction(u64(arrow.weight))
-    carried = rates[arrow.from].mul(weight)
-    total = totals[arrow.to].add(carried)
-    proof rate_carries(carried, rates, arrow.from, weight, arrow.weight)
-    proof ratios_add(
-      total,
-      totals[arrow.to],
-      carried,
-      traffic_to(arrow.to, arrows[..at], common_numerators(rates)),
-      traffic_on(arrow, common_numerators(rates)),
-      denominator_of_sum(rates),
-    )
-    check_sum(total, max_bits)
-    totals[arrow.to] = total
+    incoming[arrow.to].push(arrow)
   }
 
-  totals
+  incoming.map(each => total_traffic(each, rates, max_bits))
+}
+
+// Returns what these arrows carry in all. The weights that leave one state are added up first, so
+// that a repeat costs no arithmetic on fractions, which may be long.
+pub fn total_traffic(arrows: [Arrow], rates: [Fraction], max_bits: Size) -> Fraction
+    fails Overflow {
+  spec whole = common_numerators(rates)
+
+  claim if succeeds {
+    result.is_ratio(traffic_on_all(arrows, whole), denominator_of_sum(rates))
+  }
+
+  sources = weights_by_source(arrows, proof_only(rates))
+  var total = Fraction(0)
+  for at, source in sources {
+    invariant total.is_ratio(traffic_of(sources[..at], whole), denominator_of_sum(rates))
+
+    weight = whole_weight(source.value)
+    carried = rates[source.key].mul(weight)
+    next = total.add(carried)
+    proof rate_carries(carried, rates, source.key, weight, source.value)
+    proof ratios_add(
+      next,
+      total,
+      carried,
+      traffic_of(sources[..at], whole),
+      value_at(whole, source.key) * source.value,
+      denominator_of_sum(rates),
+    )
+    check_sum(next, max_bits)
+    total = next
+  }
+
+  total
+}
+
+// Returns each state that these arrows leave, with their total weight, in the order of first use.
+fn weights_by_source(
+  arrows: [Arrow],
+  rates: ProofOnly<List<Fraction>>,
+) -> List<MapEntry<Int, i128>> {
+  spec whole = common_numerators(rates)
+
+  claim traffic_of(result, whole) == traffic_on_all(arrows, whole)
+
+  var weights = Map<Int, i128>()
+  for at, arrow in arrows {
+    invariant traffic_of(weights.entry_list(), whole) == traffic_on_all(arrows[..at], whole)
+
+    weights[arrow.from] = (weights.get(arrow.from) else 0) + arrow.weight
+  }
+
+  weights.entry_list()
+}
+
+// An i128 holds the total of any list of weights.
+fn whole_weight(total: i128) -> Fraction {
+  require total >= 0
+  claim result.is_ratio(total, 1)
+
+  Fraction.whole(Integer.from_i128(total).magnitude)
 }
 
 pub fn sum_in(states: [Int], visits: [Fraction], max_bits: Size) -> Fraction fails Overflow {
@@ -200,7 +244,7 @@ pub fn sum_in(states: [Int], visits: [Fraction], max_bits: Size) -> Fraction fai
 
 // A long sum's denominator can grow with every term, so it's limited. Its numerator only follows,
 // and limiting that would refuse a simple answer just because its weights are large.
-pub fn check_sum(total: Fraction, max_bits: Size) fails Overflow {
+fn check_sum(total: Fraction, max_bits: Size) fails Overflow {
   check_size(total.denominator, max_bits)
 }
 
@@ -225,6 +269,15 @@ pub spec fn traffic_from(state: Int, arrows: [Arrow], rates: [Int]) -> Int {
 
 pub spec fn traffic_to(state: Int, arrows: [Arrow], rates: [Int]) -> Int {
   arrows.sum(arrow => if arrow.to == state { traffic_on(arrow, rates) } else { 0 })
+}
+
+pub spec fn traffic_on_all(arrows: [Arrow], rates: [Int]) -> Int {
+  arrows.sum(arrow => traffic_on(arrow, rates))
+}
+
+// Each entry is a state, and the total weight of some arrows that leave it.
+spec fn traffic_of(weights: [MapEntry<Int, i128>], rates: [Int]) -> Int {
+  weights.sum(entry => value_at(rates, entry.key) * entry.value)
 }
 
 pub spec fn traffic_on(arrow: Arrow, rates: [Int]) -> Int {

@@ -7,8 +7,8 @@ part arrivals, in_percent, meaning, proofs/arrivals, proofs/only_answers, proofs
 import big { Nat }
 import ./arrow { are_within, by_state, exits, has_exit, is_by_state }
 import ./balance {
-  RelativeVisits, SteadyState, check_sum, excess, is_sum_in, rate_carries, sum_at_scale,
-  steady_state, steady_states_agree, sum_in, total_excess, total_in, value_at,
+  RelativeVisits, SteadyState, excess, is_sum_in, sum_at_scale, steady_state, steady_states_agree,
+  sum_in, total_excess, total_in, total_traffic, value_at,
 }
 import ./fraction {
   all_over_common_denominator, alone_is_one, are_ratios, common_numerator, common_numerators,

@@ -283,7 +283,7 @@ pub proof fn steady_states_agree(
   no_share_is_above(b, a, state_count, arrows, group, state)
 }
 
-pub proof fn rate_carries(
+proof fn rate_carries(
   carried: Fraction,
   rates: [Fraction],
   state: Int,
