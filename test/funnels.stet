@@ -1,0 +1,88 @@
+// Where no arrow goes back, a question from one start should take about as long as the arrivals
+// from all of them, or less. It's timed against those, so that the speed of the machine doesn't
+// matter.
+import random
+import walks { Arrow, Chain, Fraction }
+import ./timing { WrongAnswer, check_time, time_of }
+
+const most_times_slower = 3
+
+type Funnel { chain: Chain, start: Int, bought: Int, left: Int }
+
+fn main() {
+  short = by_formula(2000, 20)
+  check_times("2,000 segments and 20 weeks", short)
+  check_answers(short, "99615136174670536596019/2{"0".repeat(23)}", 21)
+
+  long = by_formula(2000, 52)
+  check_times("2,000 segments and 52 weeks", long)
+  chance = "9961512662725799003880082906190785218761453946419048687/2{"0".repeat(55)}"
+  check_answers(long, chance, 53)
+
+  var rng = random.new(1)
+  linked = weekly(500, 52, (_, _) => rng.below(500))
+  buying = "{linked.chain.arrivals([linked.bought]).by_state[0].chance}"
+  check_times("random links", linked)
+  check_answers(linked, buying, 53)
+  scattered = renumbered(linked, edit rng)
+  check_times("random links and numbers", scattered)
+  check_answers(scattered, buying, 53)
+}
+
+fn by_formula(width: Size, weeks: Size) -> Funnel {
+  weekly(width, weeks, (segment, link) => {
+    (segment * (6 * link + 1) + segment / 7 + link * link) % width
+  })
+}
+
+// Each segment has four links to the next week's, and in the last week it buys or leaves.
+fn weekly(width: Size, weeks: Size, next_segment: fn(Int, Int) -> Int) -> Funnel {
+  (bought, left) = (1 + weeks * width, 2 + weeks * width)
+  var arrows = List.filled_by(width, segment => Arrow(0, 1 + segment))
+  for week in 0..weeks {
+    for segment in 0..width {
+      from = 1 + week * width + segment
+      if week == weeks - 1 {
+        arrows += [Arrow(from, bought, 1 + segment % 9), Arrow(from, left, 9 - segment % 9)]
+        continue
+      }
+
+      for link in 1..=4 {
+        arrows.push(Arrow(from, 1 + (week + 1) * width + next_segment(segment, link), link))
+      }
+    }
+  }
+
+  Funnel { chain: Chain(left + 1, arrows), start: 0, bought, left }
+}
+
+fn renumbered(funnel: Funnel, edit rng: random.Rng) -> Funnel {
+  var numbers = List.filled_by(funnel.chain.state_count, state => state)
+  rng.shuffle(edit numbers)
+  var arrows =
+    funnel.chain.arrows.map(arrow => Arrow(numbers[arrow.from], numbers[arrow.to], arrow.weight))
+  rng.shuffle(edit arrows)
+  Funnel {
+    chain: Chain(numbers.size, arrows),
+    start: numbers[funnel.start],
+    bought: numbers[funnel.bought],
+    left: numbers[funnel.left],
+  }
+}
+
+fn check_times(title: Str, funnel: Funnel) {
+  Funnel { chain, start, bought, left } = funnel
+  allowed = time_of(() => { _ = chain.arrivals([bought]) }) * most_times_slower
+  check_time("{title}, ending chances", allowed, () => { _ = chain.ending_chances(start) })
+  check_time("{title}, visits", allowed, () => { _ = chain.expected_visits(start) })
+  check_time("{title}, shares", allowed, () => { _ = chain.long_run_shares(start) })
+  check_time("{title}, steps", allowed, () => { _ = chain.expected_steps(start, [bought, left]) })
+}
+
+fn check_answers(funnel: Funnel, chance_of_buying: Str, steps: u64) {
+  Funnel { chain, start, bought, left } = funnel
+  group = chain.group_of(bought) else fail WrongAnswer {}
+  is_right = "{chain.ending_chances(start)[group]}" == chance_of_buying
+    and chain.expected_steps(start, [bought, left]) == :finite(Fraction(steps))
+  if not is_right { fail WrongAnswer {} }
+}
