@@ -10,23 +10,56 @@ const most_times_slower = 3
 type Funnel { chain: Chain, start: Int, bought: Int, left: Int }
 
 fn main() {
+  for seed in 0..8 { check_drawn_funnel(u64(seed)) }
+
   short = by_formula(2000, 20)
   check_times("2,000 segments and 20 weeks", short)
-  check_answers(short, "99615136174670536596019/2{"0".repeat(23)}", 21)
+  check_answers(short, "99615136174670536596019/2{"0".repeat(23)}", Fraction(21))
 
   long = by_formula(2000, 52)
   check_times("2,000 segments and 52 weeks", long)
   chance = "9961512662725799003880082906190785218761453946419048687/2{"0".repeat(55)}"
-  check_answers(long, chance, 53)
+  check_answers(long, chance, Fraction(53))
 
   var rng = random.new(1)
   linked = weekly(500, 52, (_, _) => rng.below(500))
   buying = "{linked.chain.arrivals([linked.bought]).by_state[0].chance}"
   check_times("random links", linked)
-  check_answers(linked, buying, 53)
+  check_answers(linked, buying, Fraction(53))
   scattered = renumbered(linked, edit rng)
   check_times("random links and numbers", scattered)
-  check_answers(scattered, buying, 53)
+  check_answers(scattered, buying, Fraction(53))
+}
+
+// Each week has its own width. A segment may keep its walker, lose it or skip some weeks.
+fn check_drawn_funnel(seed: u64) {
+  var rng = random.new(seed), firsts: List<Int> = [0, 1], arrows = List<Arrow>()
+  (weeks, most_links, most_ahead) = (12 + rng.below(12), 3 + rng.below(20), 1 + rng.below(3))
+  for week in 1..=weeks { firsts.push(firsts[week] + 100 + rng.below(600)) }
+  (bought, left) = (firsts[weeks + 1], firsts[weeks + 1] + 1)
+  for to in 1..firsts[2] { arrows.push(Arrow(0, to, 1 + rng.below(9))) }
+  for week in 1..=weeks {
+    for from in firsts[week]..firsts[week + 1] {
+      arrows += [Arrow(from, from, rng.below(2)), Arrow(from, left, rng.below(2))]
+      for _ in 0..=rng.below(most_links) {
+        next = week + 1 + rng.below(most_ahead)
+        to = if next > weeks {
+          bought
+        } else {
+          firsts[next] + rng.below(firsts[next + 1] - firsts[next])
+        }
+
+        arrows.push(Arrow(from, to))
+      }
+    }
+  }
+
+  funnel = renumbered(Funnel { chain: Chain(left + 1, arrows), start: 0, bought, left }, edit rng)
+  check_times("drawn funnel {seed}", funnel)
+  (chain, start) = (funnel.chain, funnel.start)
+  ended = chain.arrivals([funnel.bought, funnel.left]).by_state[start]
+  steps = ended.mean_steps else fail WrongAnswer {}
+  check_answers(funnel, "{chain.arrivals([funnel.bought]).by_state[start].chance}", steps)
 }
 
 fn by_formula(width: Size, weeks: Size) -> Funnel {
@@ -79,10 +112,10 @@ fn check_times(title: Str, funnel: Funnel) {
   check_time("{title}, steps", allowed, () => { _ = chain.expected_steps(start, [bought, left]) })
 }
 
-fn check_answers(funnel: Funnel, chance_of_buying: Str, steps: u64) {
+fn check_answers(funnel: Funnel, chance_of_buying: Str, steps: Fraction) {
   Funnel { chain, start, bought, left } = funnel
   group = chain.group_of(bought) else fail WrongAnswer {}
   is_right = "{chain.ending_chances(start)[group]}" == chance_of_buying
-    and chain.expected_steps(start, [bought, left]) == :finite(Fraction(steps))
+    and chain.expected_steps(start, [bought, left]) == :finite(steps)
   if not is_right { fail WrongAnswer {} }
 }
