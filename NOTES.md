@@ -38,6 +38,7 @@
 - Arrows out of a goal, or out of a state whose chance of arriving is 0, never cause overflow.
 - A mix has its own limit, and doesn't inherit the one that its question was given.
 - The arrivals from all starts cost about as much as a few of the other questions, and a mix doesn't solve the chain again.
+- On a funnel where no arrow goes back, a question from one start takes about as long as the arrivals from all of them, or less, however the states are linked or numbered. README.md says when longer fractions make it slower.
 - A chance or a share that's very small can show as 0.0%, and one that's nearly 1 as 100.0%. Only the exact answer says whether something is impossible or sure.
 - A number of decimals outside 0 to 30 is refused, whatever the limit. If the start doesn't exist either, either may be reported.
 - A question in percentages overflows exactly when the exact question does, whatever the decimals, and takes about as long.

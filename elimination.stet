@@ -37,7 +37,7 @@ type Remainder {
   max_bits: Size,
   keeps_rows: Bool = false,
 }
-  claim every method except [add_weight, cost] {
+  claim every method except [add_weight, cost, redirect] {
     @max_bits == old @max_bits
       and if fails Overflow(overflow) { overflow.max_bits == @max_bits and has_outgrown(@max_bits) }
   }
@@ -152,7 +152,17 @@ fn Remainder.eliminate_all_but_last(edit self) -> List<Eliminated> {
 }
 
 // How many arrows it would add or change to eliminate the state.
-fn Remainder.cost(self, state: Int) -> Int { @sources[state].size * @rows[state].size() }
+//
+// Where no arrow goes back, the states have to go from one end, since those in the middle would tie
+// more and more of the others together. A Solver's go from the front, where they have no sources.
+// In balancing every state has a source, so they go from the back: a state that only leads to the
+// last is free. That adds no arrow, and changes none twice, since the last state is never
+// eliminated.
+fn Remainder.cost(self, state: Int) -> Int {
+  exits = @rows[state].size()
+  if not @keeps_rows and exits == 1 and @sources[@rows.size - 1].has(state) { return 0 }
+  @sources[state].size * exits
+}
 
 fn is_cheaper(a: (Int, Int), b: (Int, Int)) -> Bool { a < b }
 
@@ -166,7 +176,9 @@ fn Remainder.eliminate(edit self, state: Int) -> Eliminated {
 
   var factors = List<(Int, Fraction)>()
   for source in replace(edit @sources[state], Set()) {
-    weight = if @rows[source].size() > long_row_factor * exits.size() {
+    weight = if exits.size() == 1 and @rows[source].separate.is_empty() {
+      @redirect(source, state, exits)
+    } else if @rows[source].size() > long_row_factor * exits.size() {
       @reroute_separately(source, state, exits, total)
     } else {
       @reroute_together(source, state, exits, total)
@@ -218,6 +230,14 @@ fn Remainder.reroute_separately(
   }
 
   weight
+}
+
+// Does the same for a state with one exit, where there's nothing to divide. The source mustn't have
+// any separate arrows.
+fn Remainder.redirect(edit self, source: Int, state: Int, exits: Row) -> Fraction {
+  number = @rows[source].weights.swap_remove(state) else panic("a source has an arrow")
+  for to, _ in exits.weights { @add_weight(source, to, number) }
+  @rows[source].unit.mul(Fraction.whole(number))
 }
 
 fn Row.size(self) -> Int { @weights.size + @separate.size }

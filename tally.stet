@@ -49,18 +49,21 @@ pub fn tally_walks(state_count: Size, arrows: [Arrow], start: Int, max_bits: Siz
   claim if succeeds { result.are_right(state_count, arrows, start) }
 
   is_reached = reached_from(state_count, arrows, [start])
-  states = List.filled_by(state_count, state => state).filter(state => is_reached[state])
-  taken = arrows.filter(arrow => is_reached[arrow.from])
-
-  // One more state leads from each stop back to the start, so every state leads to every other.
-  // Each walk goes through it once, and its rate is 1, so the other rates are those of one walk.
-  restart = state_count
   can_leave = exits(state_count, arrows)
-  restarts = states.filter(state => not can_leave[state]).map(stop => Arrow(stop, restart))
-    + [Arrow(restart, start)]
+  states = List
+    .filled_by(state_count, state => state)
+    .filter(state => is_reached[state] and can_leave[state])
+
+  // One more state stands for all the stops, which need no rates. It leads back to the start, so
+  // every state leads to every other. Each walk goes through it once, and its rate is 1, so the
+  // other rates are those of one walk.
+  restart = state_count
+  taken = arrows.filter(arrow => is_reached[arrow.from]) + [Arrow(restart, start)]
+  looped =
+    taken.map(arrow => if can_leave[arrow.to] { arrow } else { Arrow { ..arrow, to: restart } })
 
   var rates = List.filled(state_count + 1, Fraction(0))
-  propose_rates(edit rates, states + [restart], taken + restarts, max_bits)
+  propose_rates(edit rates, states + [restart], looped, max_bits)
   tally_if_right(arrows, start, is_reached, rates[..state_count], max_bits)
     else panic("elimination balances every state")
 }
