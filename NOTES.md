@@ -18,6 +18,7 @@
 12. A percentage is less than one unit of its last place from the exact answer. So an answer that fits in the decimals is shown as it is.
 13. The same question always gives the same percentages, under any limit that answers it.
 14. Splitting an arrow or a start into repeats, in any order, changes no answer, and adds only the time to go through them.
+15. Percentages take about as long as the exact answer, whatever the decimals.
 
 ## Other rules
 - The limit on bits covers the numbers along the way, so a question can overflow even though its answer would have fit. On a circular board of 20,000 squares with one die, every share is 1/20,000, and the default limit gives Overflow.
@@ -41,4 +42,4 @@
 - On a funnel where no arrow goes back, a question from one start takes about as long as the arrivals from all of them, or less, however the states are linked or numbered. README.md says when longer fractions make it slower.
 - A chance or a share that's very small can show as 0.0%, and one that's nearly 1 as 100.0%. Only the exact answer says whether something is impossible or sure.
 - A number of decimals outside 0 to 30 is refused, whatever the limit. If the start doesn't exist either, either may be reported.
-- A question in percentages overflows exactly when the exact question does, whatever the decimals, and takes about as long.
+- A question in percentages overflows exactly when the exact question does, whatever the decimals.

@@ -1,7 +1,7 @@
 // Rounds fractions that sum to one, to percentages that sum to exactly 100%.
-part proofs/percentage
+part proofs/percentage, proofs/ranking, ranking
 
-import big { Nat }
+import big { Nat, NatDivision }
 import sorted
 import ./fraction { Fraction, common_numerator, denominator_of_sum, over_common_denominator }
 
@@ -43,16 +43,19 @@ pub fn percentages(fractions: [Fraction], decimals: Decimals) -> List<Percentage
 
   whole = units_in_whole(decimals)
   cuts = fractions.map(fraction => cut(fraction, whole))
-  last = propose_last_raised(cuts, whole)
+  missing = whole.checked_sub(total(cuts, each => each.units))?.to_u64()
+    else panic("each figure is short by less than a unit")
+  is_raised = largest_remainders(cuts, Int(missing))
   one = Nat.from_u64(1)
   figures = List.filled_by(cuts.size, at => {
-    is_raised =
-      not cuts[at].remainder.is_zero() and last is some(edge) and not comes_before(cuts, edge, at)
-    Percentage { units: if is_raised { cuts[at].units.add(one) } else { cuts[at].units }, decimals }
+    Percentage {
+      units: if is_raised[at] { cuts[at].units.add(one) } else { cuts[at].units },
+      decimals,
+    }
   })
 
   if total(figures, figure => figure.units) != whole { panic("the figures add up to 100%") }
-  proof raised_cuts_are_percentages(figures, fractions, decimals, cuts, last)
+  proof raised_cuts_are_percentages(figures, fractions, decimals, cuts, is_raised)
   figures
 }
 
@@ -66,47 +69,14 @@ fn cut(fraction: Fraction, whole: Nat) -> Cut {
   claim result.is_cut_of(fraction, whole.value())
 
   denominator = fraction.denominator
-  division =
-    fraction.numerator.mul(whole).div_rem(denominator) else panic("a denominator isn't zero")
-  places = division.remainder.shl(64).div_rem(denominator) else panic("a denominator isn't zero")
+  division = divided(fraction.numerator.mul(whole), denominator)
+  places = divided(division.remainder.shl(64), denominator)
   leading = places.quotient.to_u64() else panic("a remainder is less than a unit")
   Cut { units: division.quotient, remainder: division.remainder, denominator, leading }
 }
 
-// The larger remainder is raised first, or the earlier of two that are equal.
-fn comes_before(cuts: [Cut], one: Int, other: Int) -> Bool {
-  claim result == is_before(cuts, one, other)
-
-  order = cuts[one].compare_remainder(cuts[other])
-  order > 0 or (order == 0 and one < other)
-}
-
-// The first two cases save multiplying long numbers.
-fn Cut.compare_remainder(self, other: Cut) -> Int {
-  claim (result > 0) == (@lead_over(other) > 0) and (result == 0) == (@lead_over(other) == 0)
-
-  proof leading_places_keep_order(other, self)
-  if @leading != other.leading {
-    return if @leading < other.leading { -1 } else { 1 }
-  }
-
-  if @denominator == other.denominator { return @remainder.compare(other.remainder) }
-  @remainder.mul(other.denominator).compare(other.remainder.mul(@denominator))
-}
-
-// Returns the position of the last figure to be raised, or none if no unit is missing. Nothing is
-// proved about it, so the sum has to be checked.
-fn propose_last_raised(cuts: [Cut], whole: Nat) -> Int? {
-  missing = whole.checked_sub(total(cuts, each => each.units))?.to_u64()
-    else panic("each figure is short by less than a unit")
-  if missing == 0 { return none }
-
-  // The remainders add up to the missing units, so one that's under 1/size is never raised. Tiny
-  // ones are left out, since their leading places can't tell them apart.
-  var places = List.filled_by(cuts.size, at => at).filter(at => cuts[at].leading > 0)
-  rank = Int(missing) - 1
-  sorted.select_nth(edit places, rank, (one, other) => comes_before(cuts, one, other))
-  places[rank]
+fn divided(number: Nat, denominator: Nat) -> NatDivision {
+  number.div_rem(denominator) else panic("a denominator isn't zero")
 }
 
 fn total<T>(items: [T], units_of: fn(T) -> Nat) -> Nat {

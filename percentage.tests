@@ -67,3 +67,40 @@ test "no figures that add up to 100% are closer" (seed: u64) {
   figures = percentages(weights.map(weight => Fraction(u64(weight), u64(all))), decimals)
   expect figures.map(each => each.value()) == closest.map(units => Fraction(u64(units), u64(whole)))
 }
+
+// The weights are near a few round numbers, above or below and by amounts of any size. So many
+// remainders are equal or nearly so, and their denominators differ.
+test "the largest remainders are raised, however nearly they tie" (seed: u64) {
+  var rng = random.new(seed)
+  (decimals, length) = (rng.below(4), 8 + rng.below(1500))
+  unit = random_number(edit rng, length).add(Nat.from_u64(1).shl(length))
+  offset = random_number(edit rng, rng.below(2) * (length - 4))
+  nudges = List.filled_by(1 + rng.below(6), _ => random_number(edit rng, rng.below(length - 4)))
+  var weights = List.filled_by(1 + rng.below(24), _ => {
+    round = unit.mul(Nat.from_u64(u64(1 + rng.below(4)))).add(offset)
+    nudge = nudges[rng.below(nudges.size)].mul(Nat.from_u64(u64(rng.below(3))))
+    if rng.below(2) == 0 {
+      round.add(nudge)
+    } else {
+      round.checked_sub(nudge) else panic("it's small")
+    }
+  })
+
+  (all, whole) = (unit.mul(Nat.from_u64(u64(200 * (1 + rng.below(7))))), units_in_whole(decimals))
+  weights.push(all.checked_sub(total(weights, weight => weight)) else panic("they're under half"))
+
+  // Over one denominator, the remainders can just be sorted.
+  parts = weights.map(weight => divided(weight.mul(whole), all))
+  var places = List.filled_by(parts.size, at => at), units = parts.map(part => part.quotient)
+  places.sort_with((one, other) => parts[one].remainder.compare(parts[other].remainder) > 0)
+  for at in places {
+    if total(units, count => count) != whole { units[at] = units[at].add(Nat.from_u64(1)) }
+  }
+
+  figures = percentages(weights.map(weight => Fraction.of(weight, all)), decimals)
+  expect figures.map(figure => figure.units) == units
+}
+
+fn random_number(edit rng: random.Rng, bits: Size) -> Nat {
+  Nat.from_bytes(List.filled_by(bits / 8 + 1, _ => u8(rng.below(256)))).low_bits(bits)
+}

@@ -19,14 +19,6 @@ spec fn is_before(cuts: [Cut], one: Int, other: Int) -> Bool {
       or (cuts[one].lead_over(cuts[other]) == 0 and one < other))
 }
 
-spec fn is_raised(cuts: [Cut], last: Int?, at: Int) -> Bool {
-  0 <= at < cuts.size
-    and cuts[at].remainder.value() > 0
-    and last is some(edge)
-    and 0 <= edge < cuts.size
-    and not is_before(cuts, edge, at)
-}
-
 proof fn leading_places_keep_order(a: Cut, b: Cut) {
   claim if a.leading > b.leading { a.lead_over(b) > 0 }
 
@@ -78,12 +70,12 @@ proof fn raised_cuts_are_percentages(
   exact: [Fraction],
   decimals: Int,
   cuts: [Cut],
-  last: Int?,
+  is_raised: [Bool],
 ) {
-  require figures.size == exact.size, cuts.size == exact.size
+  require figures.size == exact.size, cuts.size == exact.size, are_largest(is_raised, cuts)
   require figures.sum(figure => figure.unit_count()) == scale_of(decimals)
   require every at, figure in figures {
-    figure.decimals == decimals and figure.is_from(cuts[at], exact[at], is_raised(cuts, last, at))
+    figure.decimals == decimals and figure.is_from(cuts[at], exact[at], is_raised[at])
   }
 
   claim are_percentages_of(figures, exact, decimals)
@@ -93,19 +85,15 @@ proof fn raised_cuts_are_percentages(
       keeps_unit(figures[from], exact[from], figures[to], exact[to], from < to)
     }
   } by {
-    if last is some(edge) and 0 <= edge < cuts.size {
-      leads_add_up(cuts[from], cuts[edge], cuts[to])
-    }
-
     larger_remainder_keeps_unit(
       figures[from],
       cuts[from],
       exact[from],
-      is_raised(cuts, last, from),
+      is_raised[from],
       figures[to],
       cuts[to],
       exact[to],
-      is_raised(cuts, last, to),
+      is_raised[to],
       from < to,
     )
   }

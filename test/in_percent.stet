@@ -5,19 +5,17 @@ import ./timing { TooSlow, WrongAnswer, time_of }
 
 const most_times_slower = 3
 
-type Question = endings | shares
+pub type Question = endings | shares
 
 fn main() {
   check_rings()
   check_retries(:shares, 1600, default_max_bits)
-  check_retries(:shares, 10_000, 110_000)
   check_retries(:endings, 1600, default_max_bits)
-  check_retries(:endings, 6000, 100_000)
 }
 
 // A job is tried many times, and nearly always works. Then come 40,000 states, in a ring or as
 // endings, whose long fractions are each just under 0.001%, 0.002%, 0.003% or 0.004%.
-fn check_retries(question: Question, tries: Size, max_bits: Size) {
+pub fn check_retries(question: Question, tries: Size, max_bits: Size) {
   (worked, count) = (tries + 1, 40_000)
   var arrows = List<Arrow>()
   for at in 0..tries { arrows += [Arrow(at, at + 1), Arrow(at, worked, 999)] }

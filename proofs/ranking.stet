@@ -1,0 +1,218 @@
+// The terms of ranking.stet's claims, and lemmas about estimates.
+part of percentage
+
+// Each cut that's flagged has a remainder, and comes before each that isn't.
+spec fn are_largest(flags: [Bool], cuts: [Cut]) -> Bool {
+  flags.size == cuts.size and every one in 0..cuts.size {
+    if flags[one] {
+      cuts[one].remainder.value() > 0
+        and every other in 0..cuts.size { flags[other] or is_before(cuts, one, other) }
+    }
+  }
+}
+
+spec fn are_standings(standings: [Int], cuts: [Cut]) -> Bool {
+  standings.size == cuts.size and every one in 0..cuts.size {
+    -1 <= standings[one] <= 1 and every other in 0..cuts.size {
+      if standings[one] > standings[other] { cuts[one].lead_over(cuts[other]) > 0 }
+    }
+  }
+}
+
+spec fn are_ties_equal(standings: [Int], cuts: [Cut]) -> Bool {
+  standings.size == cuts.size and every one in 0..cuts.size {
+    every other in 0..cuts.size {
+      if standings[one] == 0 and standings[other] == 0 { cuts[one].lead_over(cuts[other]) == 0 }
+    }
+  }
+}
+
+spec fn are_copies(firsts: [Int], cuts: [Cut]) -> Bool {
+  firsts.size == cuts.size and every at, first in firsts {
+    0 <= first < cuts.size
+      and cuts[first].remainder.value() == cuts[at].remainder.value()
+      and cuts[first].denominator.value() == cuts[at].denominator.value()
+  }
+}
+
+// The remainder is this far above the anchor, over both of their denominators.
+spec fn Cut.offset_from(self, anchor: Anchor) -> Int {
+  @remainder.value() * anchor.bottom.value() - @denominator.value() * anchor.top.value()
+}
+
+spec fn Estimate.is_for(self, cut: Cut, anchor: Anchor, digit_count: Int) -> Bool {
+  offset = cut.offset_from(anchor)
+  @sign == offset.sign()
+    and (offset == 0
+      or are_digits_of(@digits.value(), @shift, offset.abs(), cut.denominator.value(), digit_count))
+}
+
+spec fn are_estimates(
+  estimates: Map<Int, Estimate>,
+  cuts: [Cut],
+  anchor: Anchor,
+  count: Int,
+) -> Bool {
+  every at, each in estimates { 0 <= at < cuts.size and each.is_for(cuts[at], anchor, count) }
+}
+
+spec fn are_digits_of(digits: Int, shift: Int, top: Int, bottom: Int, count: Int) -> Bool {
+  big.power(2, count - 1) <= digits < big.power(2, count)
+    and digits * bottom <= top * big.power(2, shift) < (digits + 1) * bottom
+}
+
+spec fn Estimate.order(self, other: Estimate) -> Int {
+  Int(@is_above(other)) - Int(other.is_above(self))
+}
+
+spec fn Estimate.is_above(self, other: Estimate) -> Bool {
+  if @sign != other.sign {
+    @sign > other.sign
+  } else if @sign > 0 {
+    @is_further_than(other)
+  } else {
+    @sign < 0 and other.is_further_than(self)
+  }
+}
+
+spec fn Estimate.is_further_than(self, other: Estimate) -> Bool {
+  @shift < other.shift or (@shift == other.shift and @digits.value() > other.digits.value())
+}
+
+proof fn drop_digits(top: Int, bottom: Int, shift: Int, digits: Int, extra: Int, count: Int) {
+  require top > 0, bottom > 0, count > 0, 0 <= extra <= shift
+  require digits == top * big.power(2, shift) / bottom, big.bit_size(digits) == count + extra
+  claim are_digits_of(digits / big.power(2, extra), shift - extra, top, bottom, count)
+
+  big.bit_size_lower_bound(digits)
+  big.bit_size_upper_bound(digits)
+  big.exponents_add(2, count - 1, extra)
+  big.exponents_add(2, count, extra)
+  big.exponents_add(2, shift - extra, extra)
+  divide_twice(top * big.power(2, shift - extra), bottom, big.power(2, extra), digits)
+}
+
+proof fn divide_twice(top: Int, bottom: Int, factor: Int, digits: Int) {
+  require top > 0, bottom > 0, factor > 0, digits == top * factor / bottom
+  claim digits / factor * bottom <= top < (digits / factor + 1) * bottom
+
+  kept = digits / factor
+  scaling_keeps_order(kept * factor, digits, bottom)
+  scaling_keeps_order(digits + 1, (kept + 1) * factor, bottom)
+  scaling_keeps_order(kept * bottom, top, factor)
+  scaling_keeps_order(top, (kept + 1) * bottom, factor)
+}
+
+// A smaller shift means a larger number, whatever the digits.
+proof fn further_is_larger(
+  a: Estimate,
+  a_top: Int,
+  a_bottom: Int,
+  b: Estimate,
+  b_top: Int,
+  b_bottom: Int,
+  count: Int,
+) {
+  require count > 0, a_top > 0, a_bottom > 0, b_top > 0, b_bottom > 0, a.is_further_than(b)
+  require are_digits_of(a.digits.value(), a.shift, a_top, a_bottom, count)
+  require are_digits_of(b.digits.value(), b.shift, b_top, b_bottom, count)
+  claim a_top * b_bottom > b_top * a_bottom
+
+  (scale, between) = (big.power(2, b.shift), b.digits.value() + 1)
+  if a.shift < b.shift {
+    big.power_of_two_is_monotonic(a.shift + 1, b.shift)
+    scaling_keeps_order(2 * big.power(2, a.shift), scale, a_top)
+    scaling_keeps_order(between, 2 * a.digits.value(), a_bottom)
+  } else {
+    scaling_keeps_order(between, a.digits.value(), a_bottom)
+  }
+
+  prove between * a_bottom <= a_top * scale
+  scaling_keeps_order(between * a_bottom, a_top * scale, b_bottom)
+  scaling_keeps_order(b_top * scale, between * b_bottom, a_bottom)
+  scaling_keeps_order(a_top * b_bottom, b_top * a_bottom, scale)
+}
+
+proof fn estimates_keep_order(
+  a: Estimate,
+  a_cut: Cut,
+  b: Estimate,
+  b_cut: Cut,
+  anchor: Anchor,
+  count: Int,
+) {
+  require count > 0, a.is_for(a_cut, anchor, count), b.is_for(b_cut, anchor, count)
+  claim if a.is_above(b) { a_cut.lead_over(b_cut) > 0 }
+
+  (a_top, a_bottom) = (a_cut.offset_from(anchor), a_cut.denominator.value())
+  (b_top, b_bottom) = (b_cut.offset_from(anchor), b_cut.denominator.value())
+  if a.is_above(b) {
+    if b.sign > 0 {
+      further_is_larger(a, a_top, a_bottom, b, b_top, b_bottom, count)
+    }
+
+    if a.sign < 0 {
+      further_is_larger(b, -b_top, b_bottom, a, -a_top, a_bottom, count)
+    }
+
+    scaling_keeps_order(a_top, 0, b_bottom)
+    scaling_keeps_order(b_top, 0, a_bottom)
+    prove a_top * b_bottom > b_top * a_bottom
+    prove a_top * b_bottom - b_top * a_bottom == a_cut.lead_over(b_cut) * anchor.bottom.value()
+    scaling_keeps_order(a_cut.lead_over(b_cut), 0, anchor.bottom.value())
+  }
+}
+
+proof fn ties_are_equal(standings: [Int], cuts: [Cut], firsts: [Int], sample: Cut) {
+  require standings.size == cuts.size, are_copies(firsts, cuts)
+  require every at, standing in standings {
+    if standing == 0 { cuts[firsts[at]].lead_over(sample) == 0 }
+  }
+
+  claim are_ties_equal(standings, cuts)
+
+  prove every one in 0..cuts.size {
+    every other in 0..cuts.size {
+      if standings[one] == 0 and standings[other] == 0 { cuts[one].lead_over(cuts[other]) == 0 }
+    }
+  } by {
+    leads_add_up(cuts[firsts[one]], sample, cuts[firsts[other]])
+  }
+}
+
+proof fn estimates_break_ties(
+  narrowed: [Int],
+  standings: [Int],
+  cuts: [Cut],
+  firsts: [Int],
+  estimates: Map<Int, Estimate>,
+  edge: Estimate,
+  anchor: Anchor,
+  count: Int,
+) {
+  require narrowed.size == cuts.size,
+    are_standings(standings, cuts),
+    are_copies(firsts, cuts),
+    count > 0
+  require are_estimates(estimates, cuts, anchor, count)
+  require every at, standing in standings {
+    if standing == 0 {
+      estimates.has(firsts[at]) and narrowed[at] == estimates[firsts[at]].order(edge)
+    } else {
+      narrowed[at] == standing
+    }
+  }
+
+  claim are_standings(narrowed, cuts)
+
+  prove every one in 0..cuts.size {
+    every other in 0..cuts.size {
+      if narrowed[one] > narrowed[other] { cuts[one].lead_over(cuts[other]) > 0 }
+    }
+  } by {
+    if standings[one] == 0 and standings[other] == 0 {
+      (a, b) = (firsts[one], firsts[other])
+      estimates_keep_order(estimates[a], cuts[a], estimates[b], cuts[b], anchor, count)
+    }
+  }
+}
