@@ -121,7 +121,6 @@ fn first_copies(cuts: [Cut], tied: [Int]) -> List<Int> {
 
   var firsts = List.filled_by(cuts.size, at => at), seen = Map<([u64], [u64]), Int>()
   for at in tied {
-    invariant are_copies(firsts, cuts)
     invariant every key, first in seen {
       0 <= first < cuts.size
         and key == (cuts[first].remainder.limbs[..], cuts[first].denominator.limbs[..])

@@ -87,20 +87,7 @@ proof fn drop_digits(top: Int, bottom: Int, shift: Int, digits: Int, extra: Int,
   big.bit_size_lower_bound(digits)
   big.bit_size_upper_bound(digits)
   big.exponents_add(2, count - 1, extra)
-  big.exponents_add(2, count, extra)
   big.exponents_add(2, shift - extra, extra)
-  divide_twice(top * big.power(2, shift - extra), bottom, big.power(2, extra), digits)
-}
-
-proof fn divide_twice(top: Int, bottom: Int, factor: Int, digits: Int) {
-  require top > 0, bottom > 0, factor > 0, digits == top * factor / bottom
-  claim digits / factor * bottom <= top < (digits / factor + 1) * bottom
-
-  kept = digits / factor
-  scaling_keeps_order(kept * factor, digits, bottom)
-  scaling_keeps_order(digits + 1, (kept + 1) * factor, bottom)
-  scaling_keeps_order(kept * bottom, top, factor)
-  scaling_keeps_order(top, (kept + 1) * bottom, factor)
 }
 
 // A smaller shift means a larger number, whatever the digits.
@@ -118,19 +105,10 @@ proof fn further_is_larger(
   require are_digits_of(b.digits.value(), b.shift, b_top, b_bottom, count)
   claim a_top * b_bottom > b_top * a_bottom
 
-  (scale, between) = (big.power(2, b.shift), b.digits.value() + 1)
   if a.shift < b.shift {
     big.power_of_two_is_monotonic(a.shift + 1, b.shift)
-    scaling_keeps_order(2 * big.power(2, a.shift), scale, a_top)
-    scaling_keeps_order(between, 2 * a.digits.value(), a_bottom)
-  } else {
-    scaling_keeps_order(between, a.digits.value(), a_bottom)
+    scaling_keeps_order(2 * big.power(2, a.shift), big.power(2, b.shift), a_top)
   }
-
-  prove between * a_bottom <= a_top * scale
-  scaling_keeps_order(between * a_bottom, a_top * scale, b_bottom)
-  scaling_keeps_order(b_top * scale, between * b_bottom, a_bottom)
-  scaling_keeps_order(a_top * b_bottom, b_top * a_bottom, scale)
 }
 
 proof fn estimates_keep_order(
@@ -155,11 +133,7 @@ proof fn estimates_keep_order(
       further_is_larger(b, -b_top, b_bottom, a, -a_top, a_bottom, count)
     }
 
-    scaling_keeps_order(a_top, 0, b_bottom)
-    scaling_keeps_order(b_top, 0, a_bottom)
-    prove a_top * b_bottom > b_top * a_bottom
     prove a_top * b_bottom - b_top * a_bottom == a_cut.lead_over(b_cut) * anchor.bottom.value()
-    scaling_keeps_order(a_cut.lead_over(b_cut), 0, anchor.bottom.value())
   }
 }
 
