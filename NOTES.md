@@ -1,7 +1,7 @@
 # Notes
 
 ## Open questions about the spec
-- **Should a list of percentages add up to exactly 100%?** The ticket only asks for figures as close as can be, but rounding each by itself would break rules 1 and 7: three equal chances would come to 99.9%. So the sum is kept, and they're 33.4%, 33.3% and 33.3%. The price is that equal answers can get different figures, and that a figure can be more than half a unit off. With 1 decimal, a ring of 100,000 equal states shows 0.1% for the first 1,000 and 0.0% for the rest. Wherever the nearest figures do add up to 100%, they're the ones given.
+- **Must one start keep up with the arrivals on a one-way funnel whose visits are much longer fractions than its arrivals?** A question from one start is checked through the visits to every state, and those carry the bits of all the weeks before. So with 500 weeks of 4 segments and then 20 weeks of 2,000, the ending chances take 5 s, against 0.7 s for the arrivals. The visits need those numbers. The other questions could be found from the end, but that would take a second way to solve and prove them, so they aren't.
 
 ## Rules that must always hold
 1. The chances of ending in the closed groups sum to exactly one. As percentages, they sum to exactly 100%.
@@ -38,8 +38,9 @@
 - Whatever the limit, these are refused, each in its own way: a goal, an avoided state or a start that isn't a state; a goal that's also avoided; a negative weight in a mix; and a mix with no positive weight. If several apply, any one may be reported.
 - Arrows out of a goal, or out of a state whose chance of arriving is 0, never cause overflow.
 - A mix has its own limit, and doesn't inherit the one that its question was given.
-- The arrivals from all starts cost about as much as a few of the other questions, and a mix doesn't solve the chain again.
-- On a funnel where no arrow goes back, a question from one start takes about as long as the arrivals from all of them, or less, however the states are linked or numbered. README.md says when longer fractions make it slower.
+- The arrivals from all starts don't cost a question for each, and a mix doesn't solve the chain again.
+- On a funnel where no arrow goes back, a question from one start takes about as long as the arrivals from all of them, or less, however the states are linked or numbered. The open question above is the exception.
+- To add up to exactly 100%, equal answers can get different figures, and a figure can be more than half a unit off. With 1 decimal, a ring of 100,000 equal states shows 0.1% for the first 1,000 and 0.0% for the rest. Wherever the nearest figures do add up to 100%, they're the ones given.
 - A chance or a share that's very small can show as 0.0%, and one that's nearly 1 as 100.0%. Only the exact answer says whether something is impossible or sure.
 - A number of decimals outside 0 to 30 is refused, whatever the limit. If the start doesn't exist either, either may be reported.
 - A question in percentages overflows exactly when the exact question does, whatever the decimals.

@@ -56,7 +56,7 @@ A list of figures always adds up to exactly 100%, and is as close to the exact a
 
 A figure is less than one unit of its last place from the exact answer, so one that fits in the decimals is shown as it is. A very small chance can show as 0.0%, so ask the exact question to learn whether something is impossible.
 
-## Overflow and size
+## Overflow
 The six calls that take a `start`, `arrivals` and `of_mix` each take `max_bits`, which is 16,384 unless you pass another, as in `game.ending_chances(1, max_bits: 100_000)`. They fail with `Overflow` if a numerator or a denominator needs more bits than that, either in the answer or along the way. So a larger limit may succeed even where the answer is small. `to_ints` fails the same way if a fraction doesn't fit in two Ints. For percentages, the limit is on the exact answer and not on the figures, so they overflow exactly when the exact question does.
 
 These limits are enough:
@@ -64,17 +64,37 @@ These limits are enough:
 - **For `arrivals`,** that plus the bit length of the number of states. Goals and states whose chance is 0 can be left out of the sum, since their arrows never cause overflow. A mean often needs twice the bits of its chance.
 - **For `of_mix`,** what's enough for its `arrivals`, plus the bit length of the mix's total weight.
 
-The limit is on the size of the numbers, and not on time. That depends on how tangled the chain is, since exact answers grow with it. Each call but `of_mix` solves the chain anew.
+## Time
+The limit is on the size of the numbers, and not on time. Each call but `of_mix` solves the chain anew, and finding that it overflows can take as long as solving it.
 
-| Chain | One call takes about |
-|-|-|
-| A line, a ring or a hub of 50,000 to 100,000 states | 0.3 s, or 1 s if its fractions have thousands of bits |
-| A ring of 1,000,000 states | 2 s |
-| A 30 by 30 grid, or 60 by 60 | 1 s, or 40 s |
-| 100 states that all have arrows to each other, or 200 | 0.5 s, or 6 s |
-| 500 states with three random arrows each, or 1,000 | 0.7 s, or 9 s |
+These times were measured with `stet build`, on one core. **Each holds for just the chain that's named,** and another of the same shape and size can take a hundred times as long.
 
-Percentages take about as long as the exact answer. Rounding adds about 0.3 s for a million short fractions. That only shows where there's nothing to solve, as with a sure ending among a million groups, which takes three times as long. For all starts together, `arrivals` takes two or three times as long as one of those calls, or about twelve times on a line whose fractions have many thousands of bits. Finding that a chain overflows can take as long as solving it.
+| Chain | Question | About |
+|-|-|-|
+| A line of 100,000 states, with equal weights each way | Ending chances, or arrivals | 0.3 s, or 0.7 s |
+| A line of 5,000 states, with weights of 2 forward and 1 back | Ending chances, or arrivals | 0.2 s, or 2 s |
+| A one-way ring of 100,000 states, or 1,000,000 | Shares | 0.3 s, or 3 s |
+| A two-way ring of 50,000 states, with equal weights | Shares | 0.3 s |
+| That ring, with weights of 2 forward and 3 back, which swap every 2,500 states | Shares | 25 s |
+| A hub of 50,000 spokes, which each lead to the same two ends | Ending chances | 0.2 s |
+| A 30 by 30 grid, or 60 by 60, whose links have one weight from 1 to 9 both ways | Shares | 1 s, or 60 s |
+| 100 states that are all linked, or 200, with one weight from 1 to 1,000 both ways | Shares | 0.5 s, or 7 s |
+| 500 states, or 1,000, that each have three random arrows with weights from 1 to 9 | Shares | 1 s, or 15 s |
+| 1,000 states that each have an arrow of weight 1 to every later one | Steps, or arrivals | 0.6 s, or 7 s |
+| A one-way funnel of 2,000 segments and 52 weeks, where each segment has four arrows with weights from 1 to 4 | Ending chances, or arrivals | 2 s, or 3 s |
+| A site of 100 pages that each have ten arrows, with weights up to 5,000 | Ending chances, or arrivals | 0.2 s, or 0.4 s |
+| That site as a log of 2.2 million clicks, which `Chain` reads in 0.15 s | Ending chances, or arrivals | 0.5 s, or 0.8 s |
+
+**What makes a chain slower:**
+- **Long fractions.** Reducing one takes time in proportion to the square of its length, and a call may do that for every arrow. Fractions grow with each state whose weights differ or don't cancel, and the slow ring above has shares of up to 4,000 bits. A short answer can need long fractions along the way.
+- **Tangles.** Where many routes cross and lead back, solving the chain ties most of its states to each other, as in the grids and the random chains. Doubling the states then takes 8 to 15 times as long.
+- **`arrivals`** finds a chance and a mean for every state. On most of the chains above, that takes up to three times as long as another question. It's ten times or more where its fractions are longer or harder to reduce, as on the line of 5,000 and the 1,000 states with arrows to every later one.
+
+Where no arrow goes back, a question from one start takes about as long as `arrivals` or less, however the states are numbered. The exception is a funnel whose visits are much longer fractions than its arrivals, since such a question works out the visits to every state. With 500 weeks of 4 segments and then 20 weeks of 2,000, the ending chances take 5 s, against 0.7 s.
+
+Repeated arrows and starts only add the time to go through them, which each call does anew. A mix of a million starts on the site takes under 0.1 s.
+
+Percentages take about as long as the exact answer, with any number of decimals. Rounding adds about 0.3 s for a million short fractions. That only shows where there's nothing to solve, as with a sure ending among a million groups, which takes three times as long.
 
 ## What's proved and what's tested
 The claims are in walks.stet, arrivals.stet, in_percent.stet, percentage.stet and fraction.stet, and meaning.stet defines their terms. `stet prove --list-claims` prints them. They're about calls that return, and they assume the claims of Stet's `big` and `std`. An answer is proved right when it's given, but a question may give `Overflow` in its place, except where a rule below says that it can't.
@@ -97,12 +117,15 @@ The claims are in walks.stet, arrivals.stet, in_percent.stet, percentage.stet an
 
 **Checked on every call,** with a panic if it's ever false:
 - Elimination isn't proved. What it proposes is checked against the balance equations of the caller's own arrows, start and targets. For `arrivals`, it's checked against equations that look one step ahead from every state. It's proved that each check is right, that each chance, mean, number of visits, share and number of steps is read correctly from what passed it, and that the equations allow only that answer. So a mistake in elimination can't give a wrong number. The proofs of the sums, of which numbers are 0 or 1, and that a mean equals the expected steps, rest on these checks too.
-- A list of percentages adds up to exactly 100%. The search for the last figure to round up isn't proved, so the proofs about percentages rest on this check.
+- A list of percentages adds up to exactly 100%. It's proved that the largest remainders are rounded up first, but not that the right number of them are, so the proofs about percentages rest on this check.
 - Reducing a fraction drops no remainder, and no step in finding a common divisor loses a carry. The proofs about fractions rest on those two checks.
 
 **Only tested:**
 - That those equations are the right ones. The proofs stop at those and at routes, and have no theory of probability. All the answers are compared with a model that solves other equations by Gauss-Jordan elimination, on every pattern of arrows among three states and on random chains. Large chains are compared with answers known from theory.
 - That a call ends, and that none of the checks above panics.
 - How large a limit is enough. In the tests, the limits above always are, and arrows out of a goal or a state whose chance is 0 need no bits. Multiplying each state's weights by its own factor costs only the bits of the largest factor, and a branching funnel needs bits for its depth and not its width.
-- That a state with thousands of arrows doesn't make a chain slow, and that on a site of 100 pages, `arrivals` takes at most 20 times as long as one other question, and a mix less than one. On the two rings and the line that are tested, long-run percentages take at most three times as long as the exact shares. REVIEWS.md has a chain on which they take longer.
+- That a state with thousands of arrows doesn't make a chain slow, and that on a site of 100 pages, `arrivals` takes at most 20 times as long as one other question, and a mix less than one.
+- That repeats add only the time to go through them, on the site's click log and on drawn logs and mixes. Their answers are compared with those of the same weights added up.
+- That on the one-way funnels that are tested, a question from one start takes at most three times as long as `arrivals`.
+- That percentages take at most three times as long as the exact answer, on rings, on a line, and on chains whose remainders nearly tie after long runs of tries. The longest of those are in slow/, which `stet test` doesn't run.
 - Which state `NoSuchState` names in the six calls that take a `start`, the text of fractions, percentages and failures, and `nearest_float`.
