@@ -127,5 +127,5 @@ The claims are in walks.stet, arrivals.stet, in_percent.stet, percentage.stet an
 - That a state with thousands of arrows doesn't make a chain slow, and that on a site of 100 pages, `arrivals` takes at most 20 times as long as one other question, and a mix less than one.
 - That repeats add only the time to go through them, on the site's click log and on drawn logs and mixes. Their answers are compared with those of the same weights added up.
 - That on the one-way funnels that are tested, a question from one start takes at most three times as long as `arrivals`.
-- That percentages take at most three times as long as the exact answer, on rings, on a line, and on chains whose remainders nearly tie after long runs of tries. The longest of those are in slow/, which `stet test` doesn't run.
+- That percentages take at most three times as long as the exact answer, on rings, on a line, and on chains whose remainders nearly tie after long runs of tries. The longest runs, and the largest funnel, are scripts in slow/, which `stet test` doesn't run.
 - Which state `NoSuchState` names in the six calls that take a `start`, the text of fractions, percentages and failures, and `nearest_float`.

@@ -1,5 +1,5 @@
 // Times the percentages after the longest runs of tries, which takes a few minutes in all.
-import /test/in_percent { check_retries }
+import /test/retries { check_retries }
 
 fn main() {
   check_retries(:shares, 10_000, 110_000)

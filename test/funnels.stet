@@ -7,7 +7,7 @@ import ./timing { WrongAnswer, check_time, time_of }
 
 const most_times_slower = 3
 
-type Funnel { chain: Chain, start: Int, bought: Int, left: Int }
+pub type Funnel { chain: Chain, start: Int, bought: Int, left: Int }
 
 fn main() {
   for seed in 0..8 { check_drawn_funnel(u64(seed)) }
@@ -15,11 +15,6 @@ fn main() {
   short = by_formula(2000, 20)
   check_times("2,000 segments and 20 weeks", short)
   check_answers(short, "99615136174670536596019/2{"0".repeat(23)}", Fraction(21))
-
-  long = by_formula(2000, 52)
-  check_times("2,000 segments and 52 weeks", long)
-  chance = "9961512662725799003880082906190785218761453946419048687/2{"0".repeat(55)}"
-  check_answers(long, chance, Fraction(53))
 
   var rng = random.new(1)
   linked = weekly(500, 52, (_, _) => rng.below(500))
@@ -62,7 +57,7 @@ fn check_drawn_funnel(seed: u64) {
   check_answers(funnel, "{chain.arrivals([funnel.bought]).by_state[start].chance}", steps)
 }
 
-fn by_formula(width: Size, weeks: Size) -> Funnel {
+pub fn by_formula(width: Size, weeks: Size) -> Funnel {
   weekly(width, weeks, (segment, link) => {
     (segment * (6 * link + 1) + segment / 7 + link * link) % width
   })
@@ -103,7 +98,7 @@ fn renumbered(funnel: Funnel, edit rng: random.Rng) -> Funnel {
   }
 }
 
-fn check_times(title: Str, funnel: Funnel) {
+pub fn check_times(title: Str, funnel: Funnel) {
   Funnel { chain, start, bought, left } = funnel
   allowed = time_of(() => { _ = chain.arrivals([bought]) }) * most_times_slower
   check_time("{title}, ending chances", allowed, () => { _ = chain.ending_chances(start) })
@@ -112,7 +107,7 @@ fn check_times(title: Str, funnel: Funnel) {
   check_time("{title}, steps", allowed, () => { _ = chain.expected_steps(start, [bought, left]) })
 }
 
-fn check_answers(funnel: Funnel, chance_of_buying: Str, steps: Fraction) {
+pub fn check_answers(funnel: Funnel, chance_of_buying: Str, steps: Fraction) {
   Funnel { chain, start, bought, left } = funnel
   group = chain.group_of(bought) else fail WrongAnswer {}
   is_right = "{chain.ending_chances(start)[group]}" == chance_of_buying

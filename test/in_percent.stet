@@ -8,47 +8,6 @@ const most_times_slower = 3
 pub type Question = endings | shares
 
 fn main() {
-  check_rings()
-  check_retries(:shares, 1600, default_max_bits)
-  check_retries(:endings, 1600, default_max_bits)
-}
-
-// A job is tried many times, and nearly always works. Then come 40,000 states, in a ring or as
-// endings, whose long fractions are each just under 0.001%, 0.002%, 0.003% or 0.004%.
-pub fn check_retries(question: Question, tries: Size, max_bits: Size) {
-  (worked, count) = (tries + 1, 40_000)
-  var arrows = List<Arrow>()
-  for at in 0..tries { arrows += [Arrow(at, at + 1), Arrow(at, worked, 999)] }
-  for at in 0..count {
-    here = worked + at
-    arrows += match question {
-      :endings => [Arrow(worked, here + 1, 1 + at % 4)] + List<Arrow>()
-      :shares => [Arrow(here, worked + (at + 1) % count), Arrow(here, here, at % 4)] + List<Arrow>()
-    }
-  }
-
-  (chain, zeros) = match question {
-    :endings => (Chain(worked + count + 1, arrows), 1)
-    :shares => (Chain(worked + count, arrows), worked)
-  }
-
-  is_right = figures(chain, question, 3, max_bits).map(figure => "{figure}") == List.filled_by(
-    zeros + count,
-    at => "0.00{if at < zeros { 0 } else { 1 + (at - zeros) % 4 }}%",
-  )
-  if not is_right { fail WrongAnswer {} }
-  for decimals in [1, 3, 30] {
-    check_time(
-      "{question} after {tries} tries, to {decimals} decimals",
-      chain,
-      decimals,
-      question,
-      max_bits,
-    )
-  }
-}
-
-fn check_rings() {
   ring = ring_of(100_000, _ => 1)
   fine = ring.long_run_percentages(0, decimals: 3)
   coarse = ring.long_run_percentages(0, decimals: 1)
@@ -93,7 +52,7 @@ fn slope(size: Size) -> Chain {
 fn scattered(at: Int, size: Size) -> Int { at * 7919 % size }
 
 // The best of a few runs, taken in turns, leaves out the noise of a busy machine.
-fn check_time(
+pub fn check_time(
   title: Str,
   chain: Chain,
   decimals: Int,
@@ -117,7 +76,12 @@ fn solve(chain: Chain, question: Question, max_bits: Size) {
   }
 }
 
-fn figures(chain: Chain, question: Question, decimals: Int, max_bits: Size) -> List<Percentage> {
+pub fn figures(
+  chain: Chain,
+  question: Question,
+  decimals: Int,
+  max_bits: Size,
+) -> List<Percentage> {
   match question {
     :endings => chain.ending_percentages(0, decimals, max_bits)
     :shares => chain.long_run_percentages(0, decimals, max_bits)
