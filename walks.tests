@@ -5,6 +5,18 @@ test "a chain refuses a bad arrow" {
   expect Chain(max_chain_size, [Arrow(0, 1)]) fails ChainTooLarge {}
 }
 
+test "a chain keeps its repeated arrows as they were given, and drops those with no weight" {
+  chain = Chain(3, [Arrow(0, 1, 2), Arrow(0, 2, 0), Arrow(0, 1, 2), Arrow(1, 0, 5)])
+  expect chain.arrows == [Arrow(0, 1, 2), Arrow(0, 1, 2), Arrow(1, 0, 5)]
+  expect chain.closed_groups
+    == [ClosedGroup { states: [0, 1], period: 2 }, ClosedGroup { states: [2], period: 1 }]
+  expect "{chain.long_run_shares(0)}" == "[1/2, 1/2, 0]"
+}
+
+test "a chain refuses a negative weight, even if a repeat outweighs it" {
+  expect Chain(3, [Arrow(0, 1, 5), Arrow(0, 1, -2)]) fails NegativeWeight { arrow: Arrow(0, 1, -2) }
+}
+
 test "a failure says what was wrong" {
   expect "{NoSuchState { state: 7 }}" == "the chain has no state 7"
   expect "{NegativeWeight { arrow: Arrow(0, 1, -3) }}"

@@ -47,6 +47,24 @@ test "three equal chances or shares add up to 100%" {
   expect "{fork.long_run_percentages(0)}" == "[0.0%, 33.4%, 33.3%, 33.3%]"
 }
 
+test "of a periodic group's equal shares, the last is the one that's rounded down" {
+  chain = Chain(5, [Arrow(0, 1), Arrow(0, 4), Arrow(1, 2), Arrow(2, 3), Arrow(3, 1)])
+  expect chain.closed_groups[0].period == 3
+  expect "{chain.long_run_shares(0)}" == "[0, 1/6, 1/6, 1/6, 1/2]"
+  expect "{chain.long_run_percentages(0, decimals: 0)}" == "[0%, 17%, 17%, 16%, 50%]"
+  expect "{chain.long_run_percentages(0, decimals: 1)}" == "[0.0%, 16.7%, 16.7%, 16.6%, 50.0%]"
+}
+
+test "a chance that shows as 100.0% needn't be sure" {
+  chain = Chain(3, [Arrow(0, 1, Int.max_value()), Arrow(0, 2, 1)])
+  expect "{chain.ending_percentages(0)}" == "[100.0%, 0.0%]"
+  expect chain.expected_steps(0, [1]) == :infinite
+  expect "{chain.ending_percentages(0, decimals: 30)}"
+    == "[99.999999999999999989157978275145%, 0.000000000000000010842021724855%]"
+  arrival = chain.arrivals([1]).by_state[0]
+  expect arrival.chance == Fraction((1 << 63) - 1, 1 << 63) and arrival.mean_steps == Fraction(1)
+}
+
 test "bad decimals or a bad start are refused, however tight the limit" {
   max_bits = each(0, default_max_bits)
   decimals = each(-1, 31, Int.min_value(), Int.max_value())
