@@ -2,32 +2,20 @@
 // the same size whose numbers stay small, so that the speed of the machine doesn't matter.
 import random
 import walks { Arrow, Chain, Fraction, Overflow }
+import ./common/answers { check_answer }
+import ./common/timing { check_time, time_of }
 
 // This leaves room for longer numbers and for noise.
 const most_times_slower = 20
 
-data WrongAnswer {}
-data TooSlow {}
-
 fn main() {
-  plain = time_of(() => check_hub(1))
+  allowed = time_of(() => check_hub(1)) * most_times_slower
   for seed in 0..12 {
     chain = busy_chain(u64(seed))
-    check_time("busy chain {seed}", time_of(() => solve(chain)), plain)
+    check_time("busy chain {seed}", time_of(() => solve(chain)), allowed)
   }
 
-  check_time("a hub with 10,000 different weights", time_of(() => check_hub(10_000)), plain)
-}
-
-fn time_of<E>(work: fn() fails E) -> Duration {
-  began = Clock.monotonic()
-  work()
-  Clock.monotonic() - began
-}
-
-fn check_time(title: Str, taken: Duration, plain: Duration) {
-  Console.print("{title}: {taken.ms()} ms, against {plain.ms()} ms")
-  if taken > plain * most_times_slower { fail TooSlow {} }
+  check_time("a hub with 10,000 different weights", time_of(() => check_hub(10_000)), allowed)
 }
 
 // Each spoke splits its walkers between the two ends, and the next spoke splits them the other way.
@@ -38,9 +26,8 @@ fn check_hub(different_weights: Int) {
     arrows += [Arrow(2, state), Arrow(state, side, weight), Arrow(state, 1 - side)]
   }
 
-  if Chain(50_003, arrows).ending_chances(2) != [Fraction(1, 2), Fraction(1, 2)] {
-    fail WrongAnswer {}
-  }
+  is_right = Chain(50_003, arrows).ending_chances(2) == [Fraction(1, 2), Fraction(1, 2)]
+  check_answer("a hub with weights up to {different_weights}", is_right)
 }
 
 // The start is one of a few states that have an arrow to every spoke. A spoke leads to some of the

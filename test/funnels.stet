@@ -3,7 +3,8 @@
 // matter.
 import random
 import walks { Arrow, Chain, Fraction }
-import ./timing { WrongAnswer, check_time, time_of }
+import ./common/answers { WrongAnswer, check_answer }
+import ./common/timing { check_any_run, time_of }
 
 const most_times_slower = 3
 
@@ -12,18 +13,14 @@ pub type Funnel { chain: Chain, start: Int, bought: Int, left: Int }
 fn main() {
   for seed in 0..8 { check_drawn_funnel(u64(seed)) }
 
-  short = by_formula(2000, 20)
-  check_times("2,000 segments and 20 weeks", short)
-  check_answers(short, "99615136174670536596019/2{"0".repeat(23)}", Fraction(21))
+  chance = "99615136174670536596019/2{"0".repeat(23)}"
+  check_funnel("2,000 segments and 20 weeks", by_formula(2000, 20), chance, Fraction(21))
 
   var rng = random.new(1)
   linked = weekly(500, 52, (_, _) => rng.below(500))
   buying = "{linked.chain.arrivals([linked.bought]).by_state[0].chance}"
-  check_times("random links", linked)
-  check_answers(linked, buying, Fraction(53))
-  scattered = renumbered(linked, edit rng)
-  check_times("random links and numbers", scattered)
-  check_answers(scattered, buying, Fraction(53))
+  check_funnel("random links", linked, buying, Fraction(53))
+  check_funnel("random links and numbers", renumbered(linked, edit rng), buying, Fraction(53))
 }
 
 // Each week has its own width. A segment may keep its walker, lose it or skip some weeks.
@@ -50,11 +47,10 @@ fn check_drawn_funnel(seed: u64) {
   }
 
   funnel = renumbered(Funnel { chain: Chain(left + 1, arrows), start: 0, bought, left }, edit rng)
-  check_times("drawn funnel {seed}", funnel)
-  (chain, start) = (funnel.chain, funnel.start)
+  (title, chain, start) = ("drawn funnel {seed}", funnel.chain, funnel.start)
   ended = chain.arrivals([funnel.bought, funnel.left]).by_state[start]
-  steps = ended.mean_steps else fail WrongAnswer {}
-  check_answers(funnel, "{chain.arrivals([funnel.bought]).by_state[start].chance}", steps)
+  steps = ended.mean_steps else fail WrongAnswer { title }
+  check_funnel(title, funnel, "{chain.arrivals([funnel.bought]).by_state[start].chance}", steps)
 }
 
 pub fn by_formula(width: Size, weeks: Size) -> Funnel {
@@ -98,19 +94,19 @@ fn renumbered(funnel: Funnel, edit rng: random.Rng) -> Funnel {
   }
 }
 
-pub fn check_times(title: Str, funnel: Funnel) {
+// slow/long_funnel.stet calls this too, on a larger funnel.
+pub fn check_funnel(title: Str, funnel: Funnel, chance_of_buying: Str, steps: Fraction) {
   Funnel { chain, start, bought, left } = funnel
   allowed = time_of(() => { _ = chain.arrivals([bought]) }) * most_times_slower
-  check_time("{title}, ending chances", allowed, () => { _ = chain.ending_chances(start) })
-  check_time("{title}, visits", allowed, () => { _ = chain.expected_visits(start) })
-  check_time("{title}, shares", allowed, () => { _ = chain.long_run_shares(start) })
-  check_time("{title}, steps", allowed, () => { _ = chain.expected_steps(start, [bought, left]) })
-}
+  check_any_run("{title}, ending chances", allowed, () => { _ = chain.ending_chances(start) })
+  check_any_run("{title}, visits", allowed, () => { _ = chain.expected_visits(start) })
+  check_any_run("{title}, shares", allowed, () => { _ = chain.long_run_shares(start) })
+  check_any_run("{title}, steps", allowed, () => {
+    _ = chain.expected_steps(start, [bought, left])
+  })
 
-pub fn check_answers(funnel: Funnel, chance_of_buying: Str, steps: Fraction) {
-  Funnel { chain, start, bought, left } = funnel
-  group = chain.group_of(bought) else fail WrongAnswer {}
+  group = chain.group_of(bought) else fail WrongAnswer { title }
   is_right = "{chain.ending_chances(start)[group]}" == chance_of_buying
     and chain.expected_steps(start, [bought, left]) == :finite(steps)
-  if not is_right { fail WrongAnswer {} }
+  check_answer(title, is_right)
 }

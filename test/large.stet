@@ -1,30 +1,26 @@
 // Runs large chains of several shapes, whose answers are known from theory, and prints their times.
 import random
 import walks { Arrival, Arrow, Chain, ClosedGroup, Fraction, Overflow }
-
-data WrongAnswer {}
+import ./common/answers { check_answer }
+import ./common/timing { time_of }
 
 fn main() {
-  timed("a fair game with 100,000 states", fair_game)
-  timed("arrivals in a fair game to 10,000", () => fair_arrivals(10_000))
-  timed("arrivals in a fair game to 100,000", () => fair_arrivals(100_000))
-  timed("an unfair game that overflows", unfair_game)
-  timed("a ring of 100,000 states", ring)
-  timed("one-way paths of 100,000 states, up and down", paths)
-  timed("a hub with 50,000 spokes", hub)
-  timed("20,000 closed groups", many_groups)
-  timed("a 30 by 30 grid", () => grid(30))
-  timed("100 states that all have arrows to each other", () => dense(100))
+  run_case("a fair game with 100,000 states", fair_game)
+  run_case("arrivals in a fair game to 10,000", () => fair_arrivals(10_000))
+  run_case("arrivals in a fair game to 100,000", () => fair_arrivals(100_000))
+  run_case("an unfair game that overflows", unfair_game)
+  run_case("a ring of 100,000 states", ring)
+  run_case("one-way paths of 100,000 states, up and down", paths)
+  run_case("a hub with 50,000 spokes", hub)
+  run_case("20,000 closed groups", many_groups)
+  run_case("a 30 by 30 grid", () => grid(30))
+  run_case("100 states that all have arrows to each other", () => dense(100))
 }
 
-fn timed<E>(title: Str, is_right: fn() -> Bool fails E) {
-  began = Clock.monotonic()
-  if not is_right() {
-    Log.line("wrong answer for {title}")
-    fail WrongAnswer {}
-  }
-
-  Console.print("{title}: {(Clock.monotonic() - began).ms()} ms")
+// Only the answer is judged.
+fn run_case<E>(title: Str, is_right: fn() -> Bool fails E) {
+  taken = time_of(() => check_answer(title, is_right()))
+  Console.print("{title}: {taken.ms()} ms")
 }
 
 fn line(goal: Size, wins: Int) -> Chain {

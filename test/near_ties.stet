@@ -3,7 +3,7 @@
 // make those, and times it against the exact answer.
 import random
 import walks { Arrow, Chain }
-import ./timing { check_time, time_of }
+import ./common/timing { check_any_run, time_of }
 
 const most_times_slower = 3
 const ending_count = 5000
@@ -31,7 +31,7 @@ fn main() {
         exact = time_of(() => { _ = chain.ending_chances(0, max_bits) })
         for decimals in [rng.below(6), 6 + rng.below(25)] {
           title = "{toll}, {shape}, {weights}, {decimals} decimals"
-          check_time(title, exact * most_times_slower, () => {
+          check_any_run(title, exact * most_times_slower, () => {
             _ = chain.ending_percentages(0, decimals, max_bits)
           })
         }

@@ -2,8 +2,9 @@
 // the same question with its repeats added up, plus a few times as long as `Chain` takes to read a
 // log of that length, so that the speed of the machine doesn't matter.
 import random
-import walks { Arrow, Chain, Fraction, Start }
-import ./timing { WrongAnswer, check_time, time_of }
+import walks { Arrow, Chain, Start }
+import ./common/answers { check_answer, rounded }
+import ./common/timing { check_any_run, time_of }
 
 const most_times_slower = 3
 const most_readings = 10
@@ -78,7 +79,7 @@ fn check_site() {
   var clicks = site.arrows.flat_map(arrow => List.filled(arrow.weight, Arrow(arrow.from, arrow.to)))
   is_right = clicks.size == 2_209_630
     and "{Chain(102, clicks).ending_percentages(0, decimals: 4)}" == "[2.6079%, 97.3921%]"
-  if not is_right { fail WrongAnswer {} }
+  check_answer("the site's clicks", is_right)
   check_log("clicks in order", site, clicks, [bought, left])
   var rng = random.new(1)
   rng.shuffle(edit clicks)
@@ -87,11 +88,8 @@ fn check_site() {
   visitors = List.filled_by(1_000_000, at => Start(at % 100))
   pages = List.filled_by(100, page => Start(page, 10_000))
   mixed = site.arrivals([bought]).of_mix(pages)
-  mean = mixed.mean_steps else fail WrongAnswer {}
-  if "{rounded(mixed.chance, 8)}, {rounded(mean, 6)}" != "0.02639227, 9.364798" {
-    fail WrongAnswer {}
-  }
-
+  shown = "{rounded(mixed.chance, 8)}, {rounded(mixed.mean_steps, 6)}"
+  check_answer("the site's mix", shown == "0.02639227, 9.364798")
   check_mix("a million visitors", site, bought, pages, visitors)
 }
 
@@ -112,12 +110,13 @@ fn site_arrows() -> List<Arrow> {
 fn check_log(title: Str, added_up: Chain, log: [Arrow], targets: [Int]) {
   reading = time_of(() => { _ = Chain(added_up.state_count, log) })
   logged = Chain(added_up.state_count, log)
-  if logged.closed_groups != added_up.closed_groups { fail WrongAnswer {} }
+  check_answer("{title}, groups", logged.closed_groups == added_up.closed_groups)
   for question in Question.all {
     var expected = ""
     plain = time_of(() => { expected = answer(added_up, question, targets) })
-    check_time("{title}, {question.title}", allowed_time(plain, reading), () => {
-      if answer(logged, question, targets) != expected { fail WrongAnswer {} }
+    full_title = "{title}, {question.title}"
+    check_any_run(full_title, allowed_time(plain, reading), () => {
+      check_answer(full_title, answer(logged, question, targets) == expected)
     })
   }
 }
@@ -138,15 +137,11 @@ fn check_mix(title: Str, chain: Chain, goal: Int, added_up: [Start], log: [Start
   found = chain.arrivals([goal])
   expected = found.of_mix(added_up)
   plain = time_of(() => { _ = found.of_mix(added_up) })
-  check_time(title, allowed_time(plain, reading), () => {
-    if found.of_mix(log) != expected { fail WrongAnswer {} }
+  check_any_run(title, allowed_time(plain, reading), () => {
+    check_answer(title, found.of_mix(log) == expected)
   })
 }
 
 fn allowed_time(plain: Duration, reading: Duration) -> Duration {
   plain * most_times_slower + reading * most_readings
-}
-
-fn rounded(fraction: Fraction, decimals: Int) -> Text {
-  (fraction.nearest_float() else fail WrongAnswer {}).to_fixed(decimals)
 }
