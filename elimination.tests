@@ -1,6 +1,5 @@
 import random
-
-fn wholes(numbers: [u64]) -> List<Fraction> { numbers.map(number => Fraction(number)) }
+import ./tests/fraction_lists { wholes }
 
 test "one elimination serves for several rewards" {
   solver = Solver(3, [Arrow(0, 0, 5), Arrow(0, 1, 2), Arrow(1, 0, 1), Arrow(1, 2, 3)], 64)

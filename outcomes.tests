@@ -1,18 +1,21 @@
-fn sevenths(numbers: [u64]) -> List<Fraction> { numbers.map(number => Fraction(number, 7)) }
-
-fn forty_ninths(numbers: [u64]) -> List<Fraction> { numbers.map(number => Fraction(number, 49)) }
-
-const gambler: List<Arrow> = [Arrow(1, 2, 2), Arrow(1, 0, 1), Arrow(2, 3, 2), Arrow(2, 1, 1)]
+import ./test/common/chains { gambler }
+import ./tests/fraction_lists { all_over }
 
 fn is_accepted(chances: [u64], steps: [u64]) -> Bool {
   can_arrive = [false, true, true, true]
-  outcomes_if_right(gambler, [3], can_arrive, sevenths(chances), forty_ninths(steps), 64)
-    is not none
+  outcomes_if_right(
+    gambler().arrows,
+    [3],
+    can_arrive,
+    all_over(7, chances),
+    all_over(49, steps),
+    64,
+  ) is not none
 }
 
 test "the check accepts the right outcomes" {
-  found = average_outcomes(4, gambler, [3], 64)
-  expect found.chances == sevenths([0, 4, 6, 7]) and found.steps == forty_ninths([0, 72, 66, 0])
+  found = average_outcomes(4, gambler().arrows, [3], 64)
+  expect found.chances == all_over(7, [0, 4, 6, 7]) and found.steps == all_over(49, [0, 72, 66, 0])
   expect is_accepted([0, 4, 6, 7], [0, 72, 66, 0])
 }
 

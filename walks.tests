@@ -1,3 +1,5 @@
+import ./test/common/chains { gambler }
+
 test "a chain refuses a bad arrow" {
   expect Chain(2, [Arrow(0, 2)]) fails NoSuchState { state: 2 }
   expect Chain(2, [Arrow(-1, 0, 0)]) fails NoSuchState { state: -1 }
@@ -41,16 +43,6 @@ test "round trips of 6 and 9 steps give a period of 3" {
   ring = List.filled_by(9, state => Arrow(state, (state + 1) % 9))
   expect Chain(9, ring).closed_groups[0].period == 9
   expect Chain(9, ring + [Arrow(5, 0)]).closed_groups[0].period == 3
-}
-
-// A gambler stakes one coin at a time, and stops with none or with `goal`.
-fn gambler(goal: Size, wins: Int, losses: Int) -> Chain {
-  var arrows = List<Arrow>()
-  for coins in 1..goal {
-    arrows += [Arrow(coins, coins + 1, wins), Arrow(coins, coins - 1, losses)]
-  }
-
-  Chain(goal + 1, arrows)
 }
 
 test "a gambler's chance of ruin is the textbook's" {

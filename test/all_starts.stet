@@ -1,27 +1,17 @@
 // Answering for all starts mustn't cost a question for each. It's timed against one question about
 // the same chain, so that the speed of the machine doesn't matter.
-import walks { Arrival, Arrow, Chain, Start }
+import walks { Arrival, Start }
 import ./common/answers { check_answer, rounded }
+import ./common/chains { bought, site }
 import ./common/timing { check_best_runs }
 
 const most_times_slower = 20
 
 fn main() {
-  (bought, left) = (100, 101)
-  var arrows = List<Arrow>()
-  for page in 0..100 {
-    for link in 1..=8 {
-      to = (page * (6 * link + 1) + page / 7 + link * link) % 100
-      arrows.push(Arrow(page, to, 1 + (7919 * page * link + 4729 * link) % 50_000))
-    }
-
-    arrows += [Arrow(page, bought, 500 + page), Arrow(page, left, 20_000 + page)]
-  }
-
-  site = Chain(102, arrows)
-  sales = site.arrivals([bought])
+  chain = site()
+  sales = chain.arrivals([bought])
   every_page = List.filled_by(100, page => Start(page))
-  is_right = sales.by_state[0].chance == site.ending_chances(0)[0]
+  is_right = sales.by_state[0].chance == chain.ending_chances(0)[0]
     and shown(sales.by_state[0]) == "0.026265, 9.543369"
     and shown(sales.by_state[99]) == "0.026645, 9.646468"
     and shown(sales.of_mix(every_page)) == "0.026593, 9.364024"
@@ -30,15 +20,15 @@ fn main() {
   check_best_runs(
     "all starts",
     most_times_slower,
-    () => { _ = site.ending_chances(0) },
-    () => { _ = site.arrivals([bought]) },
+    () => { _ = chain.ending_chances(0) },
+    () => { _ = chain.arrivals([bought]) },
   )
 
   // A mix doesn't solve the chain again, so it gets no longer than the one question.
   check_best_runs(
     "a mix",
     1,
-    () => { _ = site.ending_chances(0) },
+    () => { _ = chain.ending_chances(0) },
     () => { _ = sales.of_mix(every_page) },
   )
 }

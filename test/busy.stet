@@ -3,6 +3,7 @@
 import random
 import walks { Arrow, Chain, Fraction, Overflow }
 import ./common/answers { check_answer }
+import ./common/chains { hub }
 import ./common/timing { check_time, time_of }
 
 // This leaves room for longer numbers and for noise.
@@ -18,15 +19,8 @@ fn main() {
   check_time("a hub with 10,000 different weights", time_of(() => check_hub(10_000)), allowed)
 }
 
-// Each spoke splits its walkers between the two ends, and the next spoke splits them the other way.
 fn check_hub(different_weights: Int) {
-  var arrows = List<Arrow>()
-  for spoke in 0..50_000 {
-    (state, side, weight) = (spoke + 3, spoke % 2, 1 + spoke / 2 % different_weights)
-    arrows += [Arrow(2, state), Arrow(state, side, weight), Arrow(state, 1 - side)]
-  }
-
-  is_right = Chain(50_003, arrows).ending_chances(2) == [Fraction(1, 2), Fraction(1, 2)]
+  is_right = hub(different_weights).ending_chances(2) == [Fraction(1, 2), Fraction(1, 2)]
   check_answer("a hub with weights up to {different_weights}", is_right)
 }
 

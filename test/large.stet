@@ -2,6 +2,7 @@
 import random
 import walks { Arrival, Arrow, Chain, ClosedGroup, Fraction, Overflow }
 import ./common/answers { check_answer }
+import ./common/chains { gambler, hub }
 import ./common/timing { time_of }
 
 fn main() {
@@ -11,7 +12,7 @@ fn main() {
   run_case("an unfair game that overflows", unfair_game)
   run_case("a ring of 100,000 states", ring)
   run_case("one-way paths of 100,000 states, up and down", paths)
-  run_case("a hub with 50,000 spokes", hub)
+  run_case("a hub with 50,000 spokes", even_hub)
   run_case("20,000 closed groups", many_groups)
   run_case("a 30 by 30 grid", () => grid(30))
   run_case("100 states that all have arrows to each other", () => dense(100))
@@ -23,23 +24,14 @@ fn run_case<E>(title: Str, is_right: fn() -> Bool fails E) {
   Console.print("{title}: {taken.ms()} ms")
 }
 
-fn line(goal: Size, wins: Int) -> Chain {
-  var arrows = List<Arrow>()
-  for coins in 1..goal {
-    arrows += [Arrow(coins, coins + 1, wins), Arrow(coins, coins - 1)]
-  }
-
-  Chain(goal + 1, arrows)
-}
-
 fn fair_game() -> Bool {
-  chain = line(100_000, 1)
+  chain = gambler(100_000, 1, 1)
   chain.ending_chances(30_000) == [Fraction(7, 10), Fraction(3, 10)]
     and chain.expected_steps(30_000, [0, 100_000]) == :finite(Fraction(30_000 * 70_000))
 }
 
 fn fair_arrivals(goal: Size) -> Bool {
-  wins = line(goal, 1).arrivals([goal])
+  wins = gambler(goal, 1, 1).arrivals([goal])
   "{wins.by_state[0]}" == "(0, absent)" and goal.all_below(below => {
     coins = below + 1
     wins.by_state[coins] == Arrival {
@@ -50,7 +42,7 @@ fn fair_arrivals(goal: Size) -> Bool {
 }
 
 fn unfair_game() -> Bool {
-  _ = line(100_000, 2).ending_chances(1) catch Overflow(_) { return true }
+  _ = gambler(100_000, 2, 1).ending_chances(1) catch Overflow(_) { return true }
   false
 }
 
@@ -69,16 +61,8 @@ fn paths() -> Bool {
     and down.closed_groups == [ClosedGroup { states: [0], period: 1 }]
 }
 
-// Each spoke splits its walkers between the two ends, and the next spoke splits them the other way.
-fn hub() -> Bool {
-  var arrows = List<Arrow>()
-  for spoke in 0..50_000 {
-    state = spoke + 3
-    side = spoke % 2
-    arrows += [Arrow(2, state), Arrow(state, side, 1 + spoke / 2 % 100), Arrow(state, 1 - side)]
-  }
-
-  Chain(50_003, arrows).ending_chances(2) == [Fraction(1, 2), Fraction(1, 2)]
+fn even_hub() -> Bool {
+  hub(100).ending_chances(2) == [Fraction(1, 2), Fraction(1, 2)]
 }
 
 // The groups' shares have so many different denominators that a common one would overflow.

@@ -4,6 +4,7 @@
 import random
 import walks { Arrow, Chain, Start }
 import ./common/answers { check_answer, rounded }
+import ./common/chains { bought, left, site }
 import ./common/timing { check_any_run, time_of }
 
 const most_times_slower = 3
@@ -17,9 +18,6 @@ table Question | title: Str {
   steps        | "steps"
   arrivals     | "arrivals"
 }
-
-const bought = 100
-const left = 101
 
 fn main() {
   for seed in 0..6 { check_drawn_logs(u64(seed)) }
@@ -74,37 +72,25 @@ fn pieces(edit rng: random.Rng, weight: Int) -> List<Int> {
   found
 }
 
+// The log has a tenth as many clicks on each arrow as its weight in the site.
 fn check_site() {
-  site = Chain(102, site_arrows())
-  var clicks = site.arrows.flat_map(arrow => List.filled(arrow.weight, Arrow(arrow.from, arrow.to)))
+  arrows = site().arrows.map(arrow => Arrow(arrow.from, arrow.to, max(1, arrow.weight / 10)))
+  added_up = Chain(102, arrows)
+  var clicks = arrows.flat_map(arrow => List.filled(arrow.weight, Arrow(arrow.from, arrow.to)))
   is_right = clicks.size == 2_209_630
     and "{Chain(102, clicks).ending_percentages(0, decimals: 4)}" == "[2.6079%, 97.3921%]"
   check_answer("the site's clicks", is_right)
-  check_log("clicks in order", site, clicks, [bought, left])
+  check_log("clicks in order", added_up, clicks, [bought, left])
   var rng = random.new(1)
   rng.shuffle(edit clicks)
-  check_log("shuffled clicks", site, clicks, [bought, left])
+  check_log("shuffled clicks", added_up, clicks, [bought, left])
 
   visitors = List.filled_by(1_000_000, at => Start(at % 100))
   pages = List.filled_by(100, page => Start(page, 10_000))
-  mixed = site.arrivals([bought]).of_mix(pages)
+  mixed = added_up.arrivals([bought]).of_mix(pages)
   shown = "{rounded(mixed.chance, 8)}, {rounded(mixed.mean_steps, 6)}"
   check_answer("the site's mix", shown == "0.02639227, 9.364798")
-  check_mix("a million visitors", site, bought, pages, visitors)
-}
-
-fn site_arrows() -> List<Arrow> {
-  var arrows = List<Arrow>()
-  for page in 0..100 {
-    for link in 1..=8 {
-      to = (page * (6 * link + 1) + page / 7 + link * link) % 100
-      arrows.push(Arrow(page, to, 1 + (7919 * page * link + 4729 * link) % 50_000))
-    }
-
-    arrows += [Arrow(page, bought, 500 + page), Arrow(page, left, 20_000 + page)]
-  }
-
-  arrows.map(arrow => Arrow(arrow.from, arrow.to, max(1, arrow.weight / 10)))
+  check_mix("a million visitors", added_up, bought, pages, visitors)
 }
 
 fn check_log(title: Str, added_up: Chain, log: [Arrow], targets: [Int]) {

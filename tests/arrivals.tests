@@ -3,10 +3,7 @@ import walks {
   Arrow, AvoidedGoal, Chain, NegativeStartWeight, NoPositiveWeight, NoSuchState, Overflow, Start,
   default_max_bits,
 }
-
-fn gambler() -> Chain {
-  Chain(4, [Arrow(1, 2, 2), Arrow(1, 0, 1), Arrow(2, 3, 2), Arrow(2, 1, 1)])
-}
+import ../test/common/chains { gambler }
 
 fn answers(chain: Chain, goals: [Int], avoid: [Int] = []) -> Text {
   "{chain.arrivals(goals, avoid).by_state}"

@@ -2,6 +2,7 @@
 // needs mustn't grow with the number of different weights in it.
 import random
 import walks { Arrow, AvoidedGoal, Chain, NoSuchState, Overflow }
+import ../test/common/chains { gambler }
 
 const count_bits = 20
 
@@ -63,7 +64,7 @@ test "a branching funnel needs bits for its depth, and none for its width" (seed
 
 test "arrows out of a goal, or of a state that can't arrive, need no bits" (seed: u64) {
   var rng = random.new(seed)
-  var arrows = [Arrow(1, 2, 2), Arrow(1, 0, 1), Arrow(2, 3, 2), Arrow(2, 1, 1)] + List<Arrow>()
+  var arrows = gambler().arrows
 
   // The goal 3 and the avoided state 4 lead anywhere, but 0 and the rest only lead to each other
   // and to 4.

@@ -2,10 +2,7 @@
 import walks {
   Arrow, Chain, DecimalsOutOfRange, Fraction, NoSuchState, Overflow, Percentage, default_max_bits,
 }
-
-fn gambler() -> Chain {
-  Chain(4, [Arrow(1, 2, 2), Arrow(1, 0, 1), Arrow(2, 3, 2), Arrow(2, 1, 1)])
-}
+import ../test/common/chains { gambler, site }
 
 fn values(figures: [Percentage]) -> List<Fraction> { figures.map(figure => figure.value()) }
 
@@ -91,15 +88,5 @@ test "the limit covers the exact answer, and not the figures" {
 }
 
 test "a site's ending chances are short enough for a report" {
-  var arrows = List<Arrow>()
-  for page in 0..100 {
-    for link in 1..=8 {
-      to = (page * (6 * link + 1) + page / 7 + link * link) % 100
-      arrows.push(Arrow(page, to, 1 + (7919 * page * link + 4729 * link) % 50_000))
-    }
-
-    arrows += [Arrow(page, 100, 500 + page), Arrow(page, 101, 20_000 + page)]
-  }
-
-  expect "{Chain(102, arrows).ending_percentages(0, decimals: 4)}" == "[2.6265%, 97.3735%]"
+  expect "{site().ending_percentages(0, decimals: 4)}" == "[2.6265%, 97.3735%]"
 }
