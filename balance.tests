@@ -22,7 +22,7 @@ test "a state that holds its walker gets more visits" {
   expect relative_visits(1, [Arrow(0, 0, 4)], 64) == wholes([4])
 }
 
-test "the check refuses rates that are wrong, zero or missing" {
+test "the steady state's check refuses rates that are wrong, zero or missing" {
   expect checked_visits(2, seesaw, wholes([10, 2])) == wholes([30, 10])
   expect checked_visits(2, seesaw, wholes([5, 2])) is none
   expect checked_visits(2, seesaw, wholes([0, 0])) is none
@@ -61,12 +61,12 @@ test "elimination stops when its numbers outgrow the limit" {
   expect relative_visits(100, arrows, 110) succeeds
 }
 
-test "each group has its own scale, and a state with no arrow out is visited too" {
+test "a steady state scales each group by itself, and visits a state with no arrow out" {
   arrows = [Arrow(4, 0, 1), Arrow(0, 4, 3), Arrow(1, 0), Arrow(1, 2), Arrow(3, 3, 7)]
   expect steady_state(arrows, by_state(5, arrows), [[0, 4], [2]], 64).fractions
     == wholes([1, 0, 1, 0, 1])
 }
 
-test "the check refuses a balance of only some of the chain's arrows" {
+test "the steady state's check refuses a balance of only some of the chain's arrows" {
   expect checked_visits(3, seesaw + [Arrow(1, 2)], wholes([10, 2, 1])) is none
 }

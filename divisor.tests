@@ -18,7 +18,7 @@ test "the divisor agrees with the big package's" (seed: u64) {
   }
 }
 
-test "numbers on either side of a word's end agree too" {
+test "the divisor agrees with the big package's on either side of a word's end" {
   one = Nat.from_u64(1)
   numbers = [0, 1, 62, 63, 64, 65, 127, 128, 129].flat_map(bits => {
     power = one.shl(bits)

@@ -8,7 +8,7 @@ test "one elimination serves for several rewards" {
   expect solver.values(wholes([7, 4, 0]), 2) fails Overflow { max_bits: 2 }
 }
 
-test "the values meet their equations, even if a few rows are very long" (seed: u64) {
+test "a solver's values meet their equations, even if a few rows are very long" (seed: u64) {
   var rng = random.new(seed)
   last = 1 + rng.below(60)
   var arrows = List.filled_by(last, state => Arrow(state, state + 1, 1 + rng.below(9)))

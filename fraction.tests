@@ -3,7 +3,7 @@ test "a fraction is in lowest terms" {
   expect Fraction(0, 7) == Fraction(0)
 }
 
-test "arithmetic agrees with small integers" (a: u8, b: u8, c: u8, d: u8) {
+test "arithmetic on fractions agrees with small integers" (a: u8, b: u8, c: u8, d: u8) {
   (top, bottom, other_top, other_bottom) = (Int(a), Int(b) + 1, Int(c), Int(d) + 1)
   left = Fraction(u64(top), u64(bottom))
   right = Fraction(u64(other_top), u64(other_bottom))
@@ -17,7 +17,7 @@ fn reduced(top: Int, bottom: Int) -> (Int, Int) {
   (top / top.gcd(bottom), bottom / top.gcd(bottom))
 }
 
-test "arithmetic is exact beyond 64 bits" {
+test "arithmetic on fractions is exact beyond 64 bits" {
   tiny = Fraction(1, 1 << 62)
   expect "{tiny.mul(tiny).add(Fraction(1))}"
     == "21267647932558653966460912964485513217/21267647932558653966460912964485513216"

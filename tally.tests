@@ -13,7 +13,7 @@ test "the check accepts the right tally" {
   expect checked_visits(retry, 0, 6, [2, 2, 0, 0]) == all_over(6, [8, 2, 6, 0])
 }
 
-test "the check refuses the answer to another question" {
+test "the check refuses the tally of another question" {
   expect checked_visits(retry, 1, 3, [1, 1, 0, 0]) is none
   expect checked_visits(retry + [Arrow(0, 2)], 0, 3, [1, 1, 0, 0]) is none
 }

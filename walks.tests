@@ -78,14 +78,14 @@ test "a group's shares are weighted by the chance of ending there, even if it's 
   expect chain.long_run_shares(-1) fails NoSuchState { state: -1 }
 }
 
-test "weights may add up to more than an Int holds" {
+test "the weights out of a state may add up to more than an Int holds" {
   most = Int.max_value()
   chain = Chain(2, List.filled(3, Arrow(0, 0, most)) + [Arrow(0, 1), Arrow(1, 0)])
   expect "{chain.long_run_shares(0)[1]}" == "1/27670116110564327423"
   expect chain.long_run_shares(0, max_bits: 64) fails Overflow { max_bits: 64 }
 }
 
-test "so may the repeats of one arrow or one start" {
+test "the repeats of one arrow or one start may add up to more than an Int holds" {
   most = Int.max_value()
   chain = Chain(3, List.filled(3, Arrow(0, 1, most)) + [Arrow(0, 2, most)])
   expect chain.ending_chances(0) == [Fraction(3, 4), Fraction(1, 4)]

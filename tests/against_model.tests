@@ -181,13 +181,13 @@ fn expect_arrivals_to_fit(size: Size, arrows: [Arrow], goals: [Int], avoid: [Int
   expect chain.arrivals(goals, avoid, max_bits).of_mix(starts, mix_bits) succeeds
 }
 
-test "twice the bits of the states' total weights is always enough" (seed: u64) {
+test "the documented limits are enough for a random chain" (seed: u64) {
   var rng = random.new(seed)
   size = 1 + rng.below(24)
   expect_no_overflow(size, random_arrows(edit rng, size), rng.below(size), [rng.below(size)])
 }
 
-test "that's enough too if every state has a huge weight to every other" (seed: u64) {
+test "the documented limits are enough if all states are linked by huge weights" (seed: u64) {
   var rng = random.new(seed)
   size = 3 + rng.below(6)
   ends = rng.below(3)
@@ -195,7 +195,7 @@ test "that's enough too if every state has a huge weight to every other" (seed: 
   expect_no_overflow(size, arrows.filter(arrow => arrow.from >= ends), size - 1, [0, 1])
 }
 
-test "and if a few states have arrows to most of the others" (seed: u64) {
+test "the documented limits are enough if a few states have arrows to most others" (seed: u64) {
   set_time_limit(120s)
   var rng = random.new(seed)
   size = 40 + rng.below(30)
@@ -207,14 +207,14 @@ test "and if a few states have arrows to most of the others" (seed: u64) {
   expect_no_overflow(size, arrows, 0, [rng.below(size)])
 }
 
-test "and for every way to draw arrows among three states" {
+test "the documented limits are enough for every way to draw arrows among three states" {
   for drawn in 0..1 << 9 {
     arrows = List.filled_by(9, at => Arrow(at / 3, at % 3, (drawn >> at) & 1))
     for start in 0..3 { expect_no_overflow(3, arrows, start, [2]) }
   }
 }
 
-test "arrivals can need the extra bits for the number of states" {
+test "arrivals can need more than twice the bits of the states' total weights" {
   // A walk nearly always goes straight on, and each state's total weight just fits in 62 bits.
   // With a prime weight, next to nothing cancels.
   prime = (1 << 62) - 57

@@ -14,13 +14,13 @@ test "a gambler's ending chances have one decimal, unless she asks for another n
     == "[42.857142857142857142857142857143%, 57.142857142857142857142857142857%]"
 }
 
-test "what's impossible or sure has its figure too" {
+test "what's impossible shows as 0.0%, and what's sure as 100.0%" {
   expect "{gambler().long_run_percentages(1)}" == "[42.9%, 0.0%, 0.0%, 57.1%]"
   expect "{gambler().ending_percentages(3, decimals: 1)}" == "[0.0%, 100.0%]"
   expect values(gambler().ending_percentages(3, decimals: 1)) == [Fraction(0), Fraction(1)]
 }
 
-test "a repair cycle's shares" {
+test "a repair cycle's shares have the known percentages" {
   machine = Chain(4, [
     Arrow(0, 2, 1),
     Arrow(1, 2, 1),
@@ -77,7 +77,7 @@ test "bad decimals or a bad start are refused, however tight the limit" {
     == "a percentage can have 0 to 30 decimals, and not 31"
 }
 
-test "the limit covers the exact answer, and not the figures" {
+test "the limit for percentages covers the exact answer, and not the figures" {
   decimals = each(0, 30)
   expect gambler().ending_percentages(1, decimals, max_bits: 2) fails Overflow { max_bits: 2 }
   expect gambler().long_run_percentages(1, decimals, max_bits: 2) fails Overflow { max_bits: 2 }
