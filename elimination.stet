@@ -45,6 +45,17 @@ type Remainder {
 // An eliminated state's rate is the sum of its sources' rates, each times its factor.
 type Eliminated { state: Int, factors: List<(Int, Fraction)> }
 
+// Proposes rates for some states that all lead to each other, and leaves the other rates alone. The
+// last of them gets a rate of 1. Nothing is proved about them, so they have to be checked.
+pub fn propose_rates(edit rates: List<Fraction>, states: [Int], arrows: [Arrow], max_bits: Size)
+    fails Overflow {
+  positions = Map.of_pairs(List.filled_by(states.size, at => (states[at], at)))
+  renumbered = arrows.map(arrow => Arrow(positions[arrow.from], positions[arrow.to], arrow.weight))
+  for at, rate in take balancing_rates(states.size, renumbered, max_bits) {
+    rates[states[at]] = rate
+  }
+}
+
 // Returns a rate for each state. If every arrow carries its weight times the rate of the state that
 // it leaves, then as much enters each state as leaves it. Every state has to lead to every other.
 // The last state's rate is 1.

@@ -3,10 +3,6 @@
 part proofs/outcomes, proofs/peaks, proofs/sure_steps
 
 import ./arrow { Arrow, are_within, exits, has_exit }
-import ./balance {
-  arrivals, departures, departures_follow_rate, excess, have_weight, terms_are_zero, total_in,
-  traffic_from, traffic_to, value_at, weight_out,
-}
 import ./elimination { Solver }
 import ./fraction {
   Fraction, Overflow, all_over_common_denominator, are_ratios, common_numerators,
@@ -16,7 +12,12 @@ import ./routes {
   Route, arrows_until, leading_to, leads_on, leads_to, leads_to_any, might_never_arrive,
   one_more_step, route_leads, stays_among, stopping_at,
 }
+import ./sums { excess, total_in, value_at }
 import ./tally { Tally, every_walk_stops }
+import ./traffic {
+  entering_traffic, have_weight, leaving_traffic, terms_are_zero, traffic_follows_rate,
+  traffic_from, traffic_to, weight_out,
+}
 
 // If this many walks start in a state, then on average this many of them arrive, and those take
 // this many steps in all.
@@ -122,7 +123,7 @@ fn propose_outcomes(
   var chances = solver.values(at_goals, max_bits)
 
   // A step counts just as often as the walk that takes it goes on to arrive.
-  var steps = solver.values(departures(taken, chances), max_bits)
+  var steps = solver.values(leaving_traffic(taken, chances), max_bits)
   chances.truncate(state_count)
   steps.truncate(state_count)
   (chances, steps)
@@ -142,8 +143,8 @@ fn outcomes_if_right(
 
   if chances.size != can_arrive.size or steps.size != can_arrive.size { return none }
 
-  (chances_here, chances_ahead) = (departures(taken, chances), ahead(taken, chances, max_bits))
-  (steps_here, steps_ahead) = (departures(taken, steps), ahead(taken, steps, max_bits))
+  (chances_here, chances_ahead) = (leaving_traffic(taken, chances), ahead(taken, chances, max_bits))
+  (steps_here, steps_ahead) = (leaving_traffic(taken, steps), ahead(taken, steps, max_bits))
   goal_set = Set.of(goals)
   spec counts = outcomes_at(chances, steps)
   proof outcomes_at_are_exact(chances, steps)
@@ -197,5 +198,5 @@ fn ahead(arrows: [Arrow], values: [Fraction], max_bits: Size) -> List<Fraction> 
     ahead_is_backward(state, arrows, backward, common_numerators(values))
   }
 
-  arrivals(backward, values, max_bits)
+  entering_traffic(backward, values, max_bits)
 }

@@ -2,16 +2,18 @@
 part proofs/tally
 
 import ./arrow { Arrow, are_within, exits, has_exit }
-import ./balance {
-  arrivals, departures, departures_follow_rate, excess, excess_is_trapped, have_weight,
-  no_excess_arrives, nothing_enters, outflow, outflow_is_what_is_added, propose_rates,
-  traffic_by_arrows, traffic_from, traffic_on, traffic_to, total_in, value_at,
-}
+import ./elimination { propose_rates }
 import ./fraction {
   Fraction, Overflow, are_ratios, common_numerators, denominator_of_sum, ratio_has_sign, ratios_add,
   tops_are_in_proportion,
 }
 import ./routes { leads_to, reached_from, stays_outside }
+import ./sums { excess, total_in, value_at }
+import ./traffic {
+  entering_traffic, excess_is_trapped, have_weight, leaving_traffic, no_excess_arrives,
+  nothing_enters, outflow, outflow_is_what_is_added, traffic_by_arrows, traffic_follows_rate,
+  traffic_from, traffic_on, traffic_to,
+}
 
 // On average, this many walks make this many visits to each state, and take each arrow its weight
 // times the rate of the state that it leaves. A walk visits the state that it starts in, and the
@@ -82,7 +84,7 @@ fn tally_if_right(
   claim if succeeds and result is some(visits) { visits.are_right(is_reached.size, arrows, start) }
 
   if rates.size != is_reached.size { return none }
-  var fractions = arrivals(arrows, rates, max_bits)
+  var fractions = entering_traffic(arrows, rates, max_bits)
   spec arrived = fractions[start]
   one = Fraction(1)
   fractions[start] = fractions[start].add(one)
@@ -94,7 +96,7 @@ fn tally_if_right(
     denominator_of_sum(rates),
     denominator_of_sum(rates),
   )
-  leaving = departures(arrows, rates)
+  leaving = leaving_traffic(arrows, rates)
   can_leave = exits(rates.size, arrows)
   is_right = rates.size.all_below(state => {
     fractions[state].numerator.is_zero() != is_reached[state]

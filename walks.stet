@@ -6,10 +6,6 @@ part arrivals, in_percent, meaning, proofs/arrivals, proofs/only_answers, proofs
 
 import big { Nat }
 import ./arrow { are_within, by_state, exits, has_exit, is_by_state }
-import ./balance {
-  RelativeVisits, SteadyState, excess, is_sum_in, sum_at_scale, steady_state, steady_states_agree,
-  sum_in, total_excess, total_in, total_traffic, value_at,
-}
 import ./fraction {
   all_over_common_denominator, alone_is_one, are_ratios, common_numerator, common_numerators,
   denominator_of_sum, equal_ratios, has_outgrown, limited, over_common_denominator, part_of,
@@ -29,9 +25,12 @@ import ./routes {
   Route, arrows_until, can_get_lost, leads_on, leads_to, leads_to_any, leads_with_more,
   might_never_arrive, one_more_step, reached_from, route_leads, stays_among, stopping_at,
 }
+import ./steady_state { RelativeVisits, SteadyState, steady_state, steady_states_agree }
+import ./sums { excess, is_sum_in, sum_at_scale, sum_in, total_excess, total_in, value_at }
 import ./tally {
   AverageVisits, Tally, every_walk_stops, steps_follow_visits, tallies_agree, tally_walks,
 }
+import ./traffic { total_traffic }
 
 pub type Arrow = arrow.Arrow
 pub type ClosedGroup = groups.ClosedGroup

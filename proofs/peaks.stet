@@ -343,8 +343,8 @@ proof fn no_steps_are_above(
       is_level(state, arrows, a.steps, b.walks, b.steps, a.walks)
     }
   } by {
-    departures_follow_rate(state, arrows, a.arrived)
-    departures_follow_rate(state, arrows, b.arrived)
+    traffic_follows_rate(state, arrows, a.arrived)
+    traffic_follows_rate(state, arrows, b.arrived)
     prove b.walks * traffic_from(state, arrows, a.arrived)
       == a.walks * traffic_from(state, arrows, b.arrived)
   }

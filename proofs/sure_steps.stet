@@ -53,9 +53,9 @@ proof fn steps_to_come(
     == counts.walks * steps_out_of(state, until, tally)
       + value_at(tally.rates, state) * traffic_ahead(state, until, counts.steps)
 
-  departures_follow_rate(state, until, tally.rates)
-  departures_follow_rate(state, until, counts.arrived)
-  departures_follow_rate(state, until, counts.steps)
+  traffic_follows_rate(state, until, tally.rates)
+  traffic_follows_rate(state, until, counts.arrived)
+  traffic_follows_rate(state, until, counts.steps)
   if not has_exit(until, state) {
     if not goals.has(state) {
       prove every arrow in arrows { arrow.from != state }

@@ -66,7 +66,7 @@ proof fn trap_is_not_visited(
   prove every arrow in arrows {
     if leads_to(arrows, start, arrow.from) { value_at(tally.rates, arrow.from) > 0 }
   } by {
-    departures_follow_rate(arrow.from, arrows, tally.rates)
+    traffic_follows_rate(arrow.from, arrows, tally.rates)
   }
 
   stays_outside(state_count, arrows, inside, start, state)
@@ -98,7 +98,7 @@ proof fn no_rate_is_above(
   excess_is_trapped(arrows, a.rates, times_a, b.rates, times_b, above)
   if above.has(state) {
     trap_is_not_visited(a, state_count, arrows, start, above, state)
-    departures_follow_rate(state, arrows, a.rates)
+    traffic_follows_rate(state, arrows, a.rates)
   }
 }
 

@@ -1,5 +1,6 @@
 import random
 import ./arrow { by_state }
+import ./elimination { balancing_rates }
 import ./tests/fraction_lists { wholes }
 
 const seesaw: List<Arrow> = [Arrow(0, 0, 2), Arrow(0, 1, 1), Arrow(1, 0, 5)]

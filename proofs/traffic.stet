@@ -1,5 +1,5 @@
 // Lemmas about sums of traffic.
-part of balance
+part of traffic
 
 // What enters some states is what the arrows into them carry, and likewise for what leaves.
 pub proof fn traffic_by_arrows(
@@ -84,11 +84,6 @@ pub spec fn have_weight(arrows: [Arrow]) -> Bool {
   every arrow in arrows { arrow.weight > 0 }
 }
 
-// How far one list of numbers is above another at a state, once each has been scaled.
-pub spec fn excess(a: [Int], times_a: Int, b: [Int], times_b: Int, state: Int) -> Int {
-  times_a * value_at(a, state) - times_b * value_at(b, state)
-}
-
 proof fn excess_outflow(
   arrows: [Arrow],
   a: [Int],
@@ -161,22 +156,20 @@ pub spec fn weight_out(state: Int, arrows: [Arrow]) -> Int {
   arrows.sum(arrow => if arrow.from == state { arrow.weight } else { 0 })
 }
 
-proof fn departures_are_weighted(state: Int, arrows: [Arrow], rates: [Int]) {
+proof fn traffic_is_weighted(state: Int, arrows: [Arrow], rates: [Int]) {
   claim traffic_from(state, arrows, rates) == value_at(rates, state) * weight_out(state, arrows)
 
-  if arrows.size > 0 {
-    departures_are_weighted(state, arrows[..arrows.size - 1], rates)
-  }
+  if arrows.size > 0 { traffic_is_weighted(state, arrows[..arrows.size - 1], rates) }
 }
 
-pub proof fn departures_follow_rate(state: Int, arrows: [Arrow], rates: [Int]) {
+pub proof fn traffic_follows_rate(state: Int, arrows: [Arrow], rates: [Int]) {
   require have_weight(arrows)
   claim traffic_from(state, arrows, rates) == value_at(rates, state) * weight_out(state, arrows)
   claim weight_out(state, arrows) >= 0
     and (weight_out(state, arrows) > 0) == has_exit(arrows, state)
 
   if arrows.size > 0 {
-    departures_follow_rate(state, arrows[..arrows.size - 1], rates)
+    traffic_follows_rate(state, arrows[..arrows.size - 1], rates)
   }
 }
 
@@ -192,8 +185,8 @@ pub proof fn excess_follows_rate(
   claim (excess(a, times_a, b, times_b, state) > 0)
     == (times_a * traffic_from(state, arrows, a) > times_b * traffic_from(state, arrows, b))
 
-  departures_follow_rate(state, arrows, a)
-  departures_follow_rate(state, arrows, b)
+  traffic_follows_rate(state, arrows, a)
+  traffic_follows_rate(state, arrows, b)
 }
 
 pub proof fn no_excess_arrives(
@@ -212,75 +205,6 @@ pub proof fn no_excess_arrives(
     no_excess_arrives(state, arrows[..arrows.size - 1], a, times_a, b, times_b)
     prove excess(a, times_a, b, times_b, last.from) * last.weight <= 0
   }
-}
-
-// The states where one steady state is above the other can't be left, so they'd be the whole group.
-proof fn no_share_is_above(
-  a: SteadyState,
-  b: SteadyState,
-  state_count: Int,
-  arrows: [Arrow],
-  group: [Int],
-  state: Int,
-) {
-  require are_within(arrows, state_count), have_weight(arrows), is_closed_group(arrows, group)
-  require group.has(state), 0 <= state < state_count
-  require a.is_right(state_count, arrows), b.is_right(state_count, arrows)
-  claim excess(a.visits, total_in(group, b.visits), b.visits, total_in(group, a.visits), state) <= 0
-
-  (times_a, times_b) = (total_in(group, b.visits), total_in(group, a.visits))
-  above = group.filter(each => excess(a.visits, times_a, b.visits, times_b, each) > 0)
-  outflow_is_what_is_added(state_count, arrows, a.rates, group, state, 0)
-  outflow_is_what_is_added(state_count, arrows, a.rates, above, state, 0)
-  outflow_is_what_is_added(state_count, arrows, b.rates, above, state, 0)
-  nothing_enters(arrows, a.rates, group)
-  prove times_b >= 0
-  prove every arrow in arrows {
-    if above.has(arrow.from) or above.has(arrow.to) {
-      above.has(arrow.from) == (excess(a.rates, times_a, b.rates, times_b, arrow.from) > 0)
-    }
-  } by {
-    excess_follows_rate(arrow.from, arrows, a.rates, times_a, b.rates, times_b)
-    prove value_at(a.visits, arrow.from) == traffic_from(arrow.from, arrows, a.rates)
-    prove value_at(b.visits, arrow.from) == traffic_from(arrow.from, arrows, b.rates)
-    cases group.has(arrow.from)
-  }
-
-  excess_is_trapped(arrows, a.rates, times_a, b.rates, times_b, above)
-  if above.has(state) {
-    stays_among(arrows, above, state)
-    prove every each in group { above.has(each) }
-    total_excess(a.visits, times_a, b.visits, times_b, group)
-    sum_bounds(group, each => min(excess(a.visits, times_a, b.visits, times_b, each), 1), 1, 1)
-  }
-}
-
-pub proof fn total_excess(a: [Int], times_a: Int, b: [Int], times_b: Int, states: [Int]) {
-  claim states.sum(state => excess(a, times_a, b, times_b, state))
-    == times_a * total_in(states, a) - times_b * total_in(states, b)
-
-  if states.size > 0 {
-    total_excess(a, times_a, b, times_b, states[..states.size - 1])
-  }
-}
-
-// A closed group has only one steady state, apart from its scale.
-pub proof fn steady_states_agree(
-  a: SteadyState,
-  b: SteadyState,
-  state_count: Int,
-  arrows: [Arrow],
-  group: [Int],
-  state: Int,
-) {
-  require are_within(arrows, state_count), have_weight(arrows), is_closed_group(arrows, group)
-  require group.has(state), 0 <= state < state_count
-  require a.is_right(state_count, arrows), b.is_right(state_count, arrows)
-  claim total_in(group, b.visits) * value_at(a.visits, state)
-    == total_in(group, a.visits) * value_at(b.visits, state)
-
-  no_share_is_above(a, b, state_count, arrows, group, state)
-  no_share_is_above(b, a, state_count, arrows, group, state)
 }
 
 proof fn rate_carries(
@@ -309,71 +233,4 @@ proof fn rate_carries(
     denominator_of_sum(rates),
     times,
   )
-}
-
-proof fn balanced_rates_are_steady(arrows: [Arrow], rates: [Fraction], traffic: [Fraction]) {
-  spec whole = common_numerators(rates)
-  spec scale = denominator_of_sum(rates)
-
-  require traffic.size == rates.size,
-    every state, each in traffic {
-      each.is_ratio(traffic_from(state, arrows, whole), scale)
-        and each.is_ratio(traffic_to(state, arrows, whole), scale)
-    }
-
-  claim steady_at(arrows, rates).is_right(rates.size, arrows)
-
-  prove every state in 0..rates.size {
-    traffic_from(state, arrows, whole) == traffic_to(state, arrows, whole)
-      and traffic_from(state, arrows, whole) >= 0
-  } by {
-    (from, to) = (traffic_from(state, arrows, whole), traffic_to(state, arrows, whole))
-    tops_are_in_proportion(traffic[state], from, scale, to, scale)
-  }
-}
-
-proof fn one_more_in_sum(
-  next: Fraction,
-  total: Fraction,
-  states: [Int],
-  state: Int,
-  visits: [Fraction],
-) {
-  require 0 <= state < visits.size, is_sum_in(total, states, visits)
-  require next.is_ratio(
-    total.numerator.value() * visits[state].denominator.value()
-      + visits[state].numerator.value() * total.denominator.value(),
-    total.denominator.value() * visits[state].denominator.value(),
-  )
-  claim is_sum_in(next, states + [state], visits)
-
-  whole = common_numerators(visits)
-  all_over_common_denominator(visits)
-  ratios_add(
-    next,
-    total,
-    visits[state],
-    total_in(states, whole),
-    value_at(whole, state),
-    denominator_of_sum(visits),
-  )
-}
-
-// A sum is the same over any denominator that the fractions share.
-pub proof fn sum_at_scale(
-  total: Fraction,
-  states: [Int],
-  visits: [Fraction],
-  tops: [Int],
-  bottom: Int,
-) {
-  require is_sum_in(total, states, visits), are_ratios(visits, tops, bottom)
-  claim total.is_ratio(total_in(states, tops), bottom)
-  claim (total.numerator.value() > 0) == (total_in(states, tops) > 0)
-
-  (whole, scale) = (common_numerators(visits), denominator_of_sum(visits))
-  all_over_common_denominator(visits)
-  prove every state in states { excess(whole, bottom, tops, scale, state) == 0 }
-
-  total_excess(whole, bottom, tops, scale, states)
 }
