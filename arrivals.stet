@@ -141,8 +141,8 @@ pub fn Arrivals.of_mix(self, starts: [Start], max_bits: Size = default_max_bits)
   }
 
   if not starts.any(start => start.weight > 0) { fail NoPositiveWeight {} }
-  arrived = weighted_sum(starts, @averages.chances, max_bits)
-  steps = weighted_sum(starts, @averages.steps, max_bits)
+  arrived = sum_over_mix(starts, @averages.chances, max_bits)
+  steps = sum_over_mix(starts, @averages.steps, max_bits)
   walks = Fraction.whole(total_weight(starts))
   arrival = arrival_of(walks, arrived, steps, max_bits)
   proof sums_give_mix(arrival, @averages, starts, walks, arrived, steps)
@@ -158,12 +158,10 @@ fn total_weight(starts: [Start]) -> Nat {
   total
 }
 
-fn weighted_sum(starts: [Start], values: [Fraction], max_bits: Size) -> Fraction fails Overflow {
+fn sum_over_mix(starts: [Start], values: [Fraction], max_bits: Size) -> Fraction fails Overflow {
   claim if succeeds { is_weighted_sum(result, starts, values) }
 
-  // A start counts for as much as an arrow of its weight would carry out of its state.
-  arrows = starts.map(start => Arrow(start.state, start.state, start.weight))
-  total_traffic(arrows, values, max_bits)
+  weighted_sum(starts, start => start.state, start => start.weight, values, max_bits)
 }
 
 // Of so many walks, so many arrive on average, and those take so many steps in all.

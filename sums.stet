@@ -5,9 +5,10 @@
 // grows with every different weight in the chain.
 part proofs/sums
 
+import big { Integer }
 import ./fraction {
   Fraction, Overflow, all_over_common_denominator, are_ratios, check_size, common_numerators,
-  denominator_of_sum, ratios_add,
+  denominator_of_sum, ratio_times_whole, ratios_add,
 }
 
 pub fn sum_in(states: [Int], visits: [Fraction], max_bits: Size) -> Fraction fails Overflow {
@@ -27,9 +28,93 @@ pub fn sum_in(states: [Int], visits: [Fraction], max_bits: Size) -> Fraction fai
   total
 }
 
+// Returns the sum of each item's weight times the value of its state. The weights for one state are
+// added up first, so that a repeat costs no arithmetic on fractions, which may be long.
+pub fn weighted_sum<T>(
+  items: [T],
+  state_of: pure fn(T) -> Int,
+  weight_of: pure fn(T) -> Int,
+  values: [Fraction],
+  max_bits: Size,
+) -> Fraction fails Overflow {
+  spec whole = common_numerators(values)
+
+  claim if succeeds {
+    result.is_ratio(
+      items.sum(item => value_at(whole, state_of(item)) * weight_of(item)),
+      denominator_of_sum(values),
+    )
+  }
+
+  weights = weights_by_state(items, state_of, weight_of, proof_only(values))
+  var total = Fraction(0)
+  for at, entry in weights {
+    invariant total.is_ratio(weighted_total(weights[..at], whole), denominator_of_sum(values))
+
+    term = weighted_value(values, entry.key, entry.value)
+    next = total.add(term)
+    proof ratios_add(
+      next,
+      total,
+      term,
+      weighted_total(weights[..at], whole),
+      value_at(whole, entry.key) * entry.value,
+      denominator_of_sum(values),
+    )
+    check_sum(next, max_bits)
+    total = next
+  }
+
+  total
+}
+
+// Returns each of the items' states with its total weight, in the order of first use.
+fn weights_by_state<T>(
+  items: [T],
+  state_of: pure fn(T) -> Int,
+  weight_of: pure fn(T) -> Int,
+  values: ProofOnly<List<Fraction>>,
+) -> List<MapEntry<Int, i128>> {
+  spec whole = common_numerators(values)
+
+  claim weighted_total(result, whole)
+    == items.sum(item => value_at(whole, state_of(item)) * weight_of(item))
+
+  var weights = Map<Int, i128>()
+  for at, item in items {
+    invariant weighted_total(weights.entry_list(), whole)
+      == items[..at].sum(done => value_at(whole, state_of(done)) * weight_of(done))
+
+    state = state_of(item)
+    weights[state] = (weights.get(state) else 0) + weight_of(item)
+  }
+
+  weights.entry_list()
+}
+
+pub fn weighted_value(values: [Fraction], state: Int, weight: i128) -> Fraction {
+  claim result.is_ratio(
+    value_at(common_numerators(values), state) * weight,
+    denominator_of_sum(values),
+  )
+
+  times = whole_weight(weight)
+  product = values[state].mul(times)
+  proof value_times_whole(product, values, state, times, weight)
+  product
+}
+
+// An i128 holds the total of any list of weights.
+fn whole_weight(total: i128) -> Fraction {
+  require total >= 0
+  claim result.is_ratio(total, 1)
+
+  Fraction.whole(Integer.from_i128(total).magnitude)
+}
+
 // A long sum's denominator can grow with every term, so it's limited. Its numerator only follows,
 // and limiting that would refuse a simple answer just because its weights are large.
-pub fn check_sum(total: Fraction, max_bits: Size) fails Overflow {
+fn check_sum(total: Fraction, max_bits: Size) fails Overflow {
   check_size(total.denominator, max_bits)
 }
 
@@ -46,4 +131,9 @@ pub spec fn value_at(numbers: [Int], state: Int) -> Int {
 
 pub spec fn total_in(states: [Int], visits: [Int]) -> Int {
   states.sum(state => value_at(visits, state))
+}
+
+// Each entry is a state and its weight.
+spec fn weighted_total(weights: [MapEntry<Int, i128>], values: [Int]) -> Int {
+  weights.sum(entry => value_at(values, entry.key) * entry.value)
 }

@@ -26,11 +26,12 @@ import ./routes {
   might_never_arrive, one_more_step, reached_from, route_leads, stays_among, stopping_at,
 }
 import ./steady_state { RelativeVisits, SteadyState, steady_state, steady_states_agree }
-import ./sums { excess, is_sum_in, sum_at_scale, sum_in, total_excess, total_in, value_at }
+import ./sums {
+  excess, is_sum_in, sum_at_scale, sum_in, total_excess, total_in, value_at, weighted_sum,
+}
 import ./tally {
   AverageVisits, Tally, every_walk_stops, steps_follow_visits, tallies_agree, tally_walks,
 }
-import ./traffic { total_traffic }
 
 pub type Arrow = arrow.Arrow
 pub type ClosedGroup = groups.ClosedGroup

@@ -60,3 +60,31 @@ pub proof fn sum_at_scale(
 
   total_excess(whole, bottom, tops, scale, states)
 }
+
+proof fn value_times_whole(
+  product: Fraction,
+  values: [Fraction],
+  state: Int,
+  weight: Fraction,
+  times: Int,
+) {
+  require 0 <= state < values.size, weight.is_ratio(times, 1)
+  require product.is_ratio(
+    values[state].numerator.value() * weight.numerator.value(),
+    values[state].denominator.value() * weight.denominator.value(),
+  )
+  claim product.is_ratio(
+    value_at(common_numerators(values), state) * times,
+    denominator_of_sum(values),
+  )
+
+  all_over_common_denominator(values)
+  ratio_times_whole(
+    product,
+    values[state],
+    weight,
+    value_at(common_numerators(values), state),
+    denominator_of_sum(values),
+    times,
+  )
+}

@@ -206,31 +206,3 @@ pub proof fn no_excess_arrives(
     prove excess(a, times_a, b, times_b, last.from) * last.weight <= 0
   }
 }
-
-proof fn rate_carries(
-  carried: Fraction,
-  rates: [Fraction],
-  state: Int,
-  weight: Fraction,
-  times: Int,
-) {
-  require 0 <= state < rates.size, weight.is_ratio(times, 1)
-  require carried.is_ratio(
-    rates[state].numerator.value() * weight.numerator.value(),
-    rates[state].denominator.value() * weight.denominator.value(),
-  )
-  claim carried.is_ratio(
-    value_at(common_numerators(rates), state) * times,
-    denominator_of_sum(rates),
-  )
-
-  all_over_common_denominator(rates)
-  ratio_times_whole(
-    carried,
-    rates[state],
-    weight,
-    value_at(common_numerators(rates), state),
-    denominator_of_sum(rates),
-    times,
-  )
-}
