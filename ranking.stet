@@ -6,6 +6,18 @@
 // longer ones.
 part of percentage
 
+// This is 1, 0 or -1, as one number is more than, equal to or less than another.
+type Sign = Int where -1 <= it <= 1
+
+// Remainders only get estimates once their 64 leading places have tied, so the doubling of the
+// binary digits goes on from there.
+const first_digit_count = 128
+
+// Finding an anchor takes about one division for each of its bits, and it saves digits in the
+// estimate of each distinct remainder. So where those are few, longer estimates cost less than a
+// long anchor. A word for each is a rough balance, and no answer depends on it.
+const anchor_bits_per_rival = 64
+
 // Returns a flag for each cut, which is set for the `count` largest remainders. Of equal ones, the
 // earlier goes first. The order is proved but the count isn't, so the sum has to be checked.
 fn largest_remainders(cuts: [Cut], count: Int) -> List<Bool> {
@@ -19,48 +31,75 @@ fn largest_remainders(cuts: [Cut], count: Int) -> List<Bool> {
   })
 }
 
-// Returns 1, 0 or -1 for each cut, as its remainder is more than, equal to or less than the one in
-// this place, where the largest is in place 1.
-fn standings_at(cuts: [Cut], place: Int) -> List<Int> {
+// Returns each cut's standing, which compares its remainder with the one in this place. The largest
+// is in place 1.
+//
+// The loop ends because two unequal remainders are at least one over the product of their
+// denominators apart, so enough digits give them different estimates. That isn't proved.
+fn standings_at(cuts: [Cut], place: Int) -> List<Sign> {
   claim are_standings(result, cuts) and are_ties_equal(result, cuts)
 
-  var standings = by_leading_places(cuts, place)
-  firsts = first_copies(cuts, tied_in(standings))
-  var digit_count = 128
+  var ranking = Ranking(cuts, place), digit_count = first_digit_count
   loop {
-    invariant are_standings(standings, cuts) and digit_count > 0
+    invariant ranking.is_right_for(cuts) and digit_count > 0
 
-    tied = firsts_of_tied(standings, firsts)
-    distinct = Set.of(tied).keys()
-    sample = cuts[distinct[distinct.size / 2]]
-    prove every first in tied { distinct.has(first) }
-    if distinct.all(at => cuts[at].has_remainder_of(sample)) {
-      proof ties_are_equal(standings, cuts, firsts, sample)
-      return standings
+    rivals = ranking.rivals()
+    if have_one_remainder(cuts, rivals) {
+      proof ties_are_equal(ranking.standings, cuts, ranking.originals, cuts[sample_of(rivals)])
+      return take ranking.standings
     }
 
-    // A longer anchor would take more time to find than it could save.
-    anchor = anchor_near(sample, min(digit_count / 2, 64 * distinct.size))
-    estimates = estimates_of(cuts, distinct, anchor, digit_count)
-    edge = estimate_in_place(tied, estimates, places_left(standings, place))
-    narrowed = List.filled_by(cuts.size, at => {
-      if standings[at] == 0 { estimates[firsts[at]].compare(edge) } else { standings[at] }
-    })
-
-    proof estimates_break_ties(
-      narrowed, standings, cuts, firsts, estimates, edge, anchor, digit_count,
-    )
-    standings = narrowed
+    ranking.narrow(cuts, rivals, digit_count)
     digit_count *= 2
   }
 }
 
-fn firsts_of_tied(standings: [Int], firsts: [Int]) -> List<Int> {
-  claim every at, standing in standings {
-    if standing == 0 { at < firsts.size and result.has(firsts[at]) }
-  }
+type Ranking {
+  place: Int,
+  // A cut is tied, with a standing of 0, until it's been told apart from the one in that place.
+  standings: List<Sign>,
+  // For each cut, the one whose estimate serves for it, so that copies don't each need their own.
+  originals: List<Int>,
+}
 
-  tied_in(standings).map(at => firsts[at])
+fn Ranking.new(cuts: [Cut], place: Int) -> Ranking {
+  claim result.is_right_for(cuts)
+
+  standings = by_leading_places(cuts, place)
+  originals = find_originals(cuts, tied_in(standings))
+  Ranking { place, standings, originals }
+}
+
+// Returns the original of each tied cut, so one with copies is repeated.
+fn Ranking.originals_of_tied(self) -> List<Int> {
+  claim @are_tied_among(result)
+
+  tied_in(@standings).map(at => @originals[at])
+}
+
+// Returns each of those originals once. There's always one, for the cut that's in the place.
+fn Ranking.rivals(self) -> List<Int> {
+  claim @are_tied_among(result)
+
+  Set.of(@originals_of_tied()).keys()
+}
+
+// Breaks the ties that estimates with this many digits can.
+fn Ranking.narrow(edit self, cuts: [Cut], rivals: [Int], digit_count: Size) {
+  proved require @is_right_for(cuts), digit_count > 0
+  claim @is_right_for(cuts)
+
+  anchor = anchor_for(cuts, rivals, digit_count)
+  estimates = estimates_of(cuts, rivals, anchor, digit_count)
+  edge = estimate_in_place(@originals_of_tied(), estimates, places_left(@standings, @place))
+  narrowed = List<Sign>.filled_by(cuts.size, at => {
+    if @standings[at] == 0 { estimates[@originals[at]].compare(edge) } else { @standings[at] }
+  })
+
+  proof estimates_break_ties(
+    narrowed, @standings, cuts, @originals, estimates, edge, anchor, digit_count,
+  )
+  @standings = narrowed
 }
 
 fn estimates_of(
@@ -77,16 +116,21 @@ fn estimates_of(
   estimates
 }
 
-fn estimate_in_place(take tied: List<Int>, estimates: Map<Int, Estimate>, place: Int) -> Estimate {
+// The largest is in place 1, and a cut takes one place for each time that it's listed.
+fn estimate_in_place(
+  take chosen: List<Int>,
+  estimates: Map<Int, Estimate>,
+  place: Int,
+) -> Estimate {
   sorted.select_nth(
-    edit tied,
+    edit chosen,
     place - 1,
     (one, other) => estimates[one].compare(estimates[other]) > 0,
   )
-  estimates[tied[place - 1]]
+  estimates[chosen[place - 1]]
 }
 
-fn by_leading_places(cuts: [Cut], place: Int) -> List<Int> {
+fn by_leading_places(cuts: [Cut], place: Int) -> List<Sign> {
   claim are_standings(result, cuts)
 
   var leadings = cuts.map(each => each.leading)
@@ -103,7 +147,8 @@ fn by_leading_places(cuts: [Cut], place: Int) -> List<Int> {
   cuts.map(each => Int(each.leading > edge) - Int(each.leading < edge))
 }
 
-fn tied_in(standings: [Int]) -> List<Int> {
+// Returns the positions of the cuts that are tied.
+fn tied_in(standings: [Sign]) -> List<Int> {
   claim every at, standing in standings {
     if standing == 0 { result.has(at) }
   }
@@ -112,24 +157,32 @@ fn tied_in(standings: [Int]) -> List<Int> {
 }
 
 // How many of the first places go to the cuts that are tied.
-fn places_left(standings: [Int], places: Int) -> Int { places - standings.count(each => each > 0) }
+fn places_left(standings: [Sign], places: Int) -> Int { places - standings.count(each => each > 0) }
 
 // Returns, for each of the tied cuts, the first of them with the same remainder and denominator.
 // Any other cut stands for itself.
-fn first_copies(cuts: [Cut], tied: [Int]) -> List<Int> {
+fn find_originals(cuts: [Cut], tied: [Int]) -> List<Int> {
   claim are_copies(result, cuts)
 
-  var firsts = List.filled_by(cuts.size, at => at), seen = Map<([u64], [u64]), Int>()
+  var originals = List.filled_by(cuts.size, at => at), seen = Map<([u64], [u64]), Int>()
   for at in tied {
     invariant every key, first in seen {
       0 <= first < cuts.size
         and key == (cuts[first].remainder.limbs[..], cuts[first].denominator.limbs[..])
     }
 
-    firsts[at] = seen.get_or_insert((cuts[at].remainder.limbs, cuts[at].denominator.limbs), at)
+    originals[at] = seen.get_or_insert((cuts[at].remainder.limbs, cuts[at].denominator.limbs), at)
   }
 
-  firsts
+  originals
+}
+
+// Any rival would give the same standings. Only the time depends on the choice.
+fn sample_of(rivals: [Int]) -> Int { rivals[rivals.size / 2] }
+
+fn have_one_remainder(cuts: [Cut], rivals: [Int]) -> Bool {
+  sample = cuts[sample_of(rivals)]
+  rivals.all(at => cuts[at].has_remainder_of(sample))
 }
 
 fn Cut.has_remainder_of(self, other: Cut) -> Bool {
@@ -145,10 +198,19 @@ fn Cut.has_remainder_of(self, other: Cut) -> Bool {
 // only costs time.
 type Anchor { top: Nat, bottom: Nat } where not bottom.is_zero()
 
+// The rivals have only tied in half of these digits so far, so a longer anchor might be near the
+// sample alone.
+fn anchor_for(cuts: [Cut], rivals: [Int], digit_count: Size) -> Anchor {
+  anchor_near(cuts[sample_of(rivals)], min(digit_count / 2, anchor_bits_per_rival * rivals.size))
+}
+
 // Returns the last of the remainder's convergents whose denominator fits in these bits.
 fn anchor_near(cut: Cut, bits: Size) -> Anchor {
+  // Only the remainder's first places are read, which keeps the numbers short. Two fractions that
+  // fit can agree in 2 * bits places, and the rest are a margin for what's cut off.
+  places = 3 * bits
   one = Nat.from_u64(1)
-  var high = one.shl(3 * bits), low = divided(cut.remainder.shl(3 * bits), cut.denominator).quotient
+  var high = one.shl(places), low = divided(cut.remainder.shl(places), cut.denominator).quotient
   var anchor = Anchor { top: Nat.zero(), bottom: one }, before = (one, Nat.zero())
   while high.div_rem(low) is some(step) {
     top = anchor.top.mul(step.quotient).add(before.0)
@@ -165,8 +227,6 @@ fn anchor_near(cut: Cut, bits: Size) -> Anchor {
 // A remainder's distance from an anchor, times the anchor's denominator, as a float would hold it.
 // That's `digits / 2^shift`, rounded toward 0, on the side of the anchor that `sign` gives.
 type Estimate { sign: Sign, digits: Nat, shift: Size }
-
-type Sign = Int where -1 <= it <= 1
 
 fn estimate(cut: Cut, anchor: Anchor, digit_count: Size) -> Estimate {
   require digit_count > 0
@@ -187,7 +247,7 @@ fn estimate(cut: Cut, anchor: Anchor, digit_count: Size) -> Estimate {
 }
 
 // The two must have the same anchor, and as many digits.
-fn Estimate.compare(self, other: Estimate) -> Int {
+fn Estimate.compare(self, other: Estimate) -> Sign {
   claim result == @order(other)
 
   if @sign != other.sign { return (@sign - other.sign).sign() }

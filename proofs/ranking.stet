@@ -11,15 +11,15 @@ spec fn are_largest(flags: [Bool], cuts: [Cut]) -> Bool {
   }
 }
 
-spec fn are_standings(standings: [Int], cuts: [Cut]) -> Bool {
+spec fn are_standings(standings: [Sign], cuts: [Cut]) -> Bool {
   standings.size == cuts.size and every one in 0..cuts.size {
-    -1 <= standings[one] <= 1 and every other in 0..cuts.size {
+    every other in 0..cuts.size {
       if standings[one] > standings[other] { cuts[one].lead_over(cuts[other]) > 0 }
     }
   }
 }
 
-spec fn are_ties_equal(standings: [Int], cuts: [Cut]) -> Bool {
+spec fn are_ties_equal(standings: [Sign], cuts: [Cut]) -> Bool {
   standings.size == cuts.size and every one in 0..cuts.size {
     every other in 0..cuts.size {
       if standings[one] == 0 and standings[other] == 0 { cuts[one].lead_over(cuts[other]) == 0 }
@@ -27,11 +27,22 @@ spec fn are_ties_equal(standings: [Int], cuts: [Cut]) -> Bool {
   }
 }
 
-spec fn are_copies(firsts: [Int], cuts: [Cut]) -> Bool {
-  firsts.size == cuts.size and every at, first in firsts {
-    0 <= first < cuts.size
-      and cuts[first].remainder.value() == cuts[at].remainder.value()
-      and cuts[first].denominator.value() == cuts[at].denominator.value()
+spec fn are_copies(originals: [Int], cuts: [Cut]) -> Bool {
+  originals.size == cuts.size and every at, original in originals {
+    0 <= original < cuts.size
+      and cuts[original].remainder.value() == cuts[at].remainder.value()
+      and cuts[original].denominator.value() == cuts[at].denominator.value()
+  }
+}
+
+spec fn Ranking.is_right_for(self, cuts: [Cut]) -> Bool {
+  are_standings(@standings, cuts) and are_copies(@originals, cuts)
+}
+
+// The list has the original of each tied cut.
+spec fn Ranking.are_tied_among(self, listed: [Int]) -> Bool {
+  every at, standing in @standings {
+    if standing == 0 { at < @originals.size and listed.has(@originals[at]) }
   }
 }
 
@@ -137,10 +148,10 @@ proof fn estimates_keep_order(
   }
 }
 
-proof fn ties_are_equal(standings: [Int], cuts: [Cut], firsts: [Int], sample: Cut) {
-  require standings.size == cuts.size, are_copies(firsts, cuts)
+proof fn ties_are_equal(standings: [Sign], cuts: [Cut], originals: [Int], sample: Cut) {
+  require standings.size == cuts.size, are_copies(originals, cuts)
   require every at, standing in standings {
-    if standing == 0 { cuts[firsts[at]].lead_over(sample) == 0 }
+    if standing == 0 { cuts[originals[at]].lead_over(sample) == 0 }
   }
 
   claim are_ties_equal(standings, cuts)
@@ -150,15 +161,15 @@ proof fn ties_are_equal(standings: [Int], cuts: [Cut], firsts: [Int], sample: Cu
       if standings[one] == 0 and standings[other] == 0 { cuts[one].lead_over(cuts[other]) == 0 }
     }
   } by {
-    leads_add_up(cuts[firsts[one]], sample, cuts[firsts[other]])
+    leads_add_up(cuts[originals[one]], sample, cuts[originals[other]])
   }
 }
 
 proof fn estimates_break_ties(
-  narrowed: [Int],
-  standings: [Int],
+  narrowed: [Sign],
+  standings: [Sign],
   cuts: [Cut],
-  firsts: [Int],
+  originals: [Int],
   estimates: Map<Int, Estimate>,
   edge: Estimate,
   anchor: Anchor,
@@ -166,12 +177,12 @@ proof fn estimates_break_ties(
 ) {
   require narrowed.size == cuts.size,
     are_standings(standings, cuts),
-    are_copies(firsts, cuts),
+    are_copies(originals, cuts),
     count > 0
   require are_estimates(estimates, cuts, anchor, count)
   require every at, standing in standings {
     if standing == 0 {
-      estimates.has(firsts[at]) and narrowed[at] == estimates[firsts[at]].order(edge)
+      estimates.has(originals[at]) and narrowed[at] == estimates[originals[at]].order(edge)
     } else {
       narrowed[at] == standing
     }
@@ -185,7 +196,7 @@ proof fn estimates_break_ties(
     }
   } by {
     if standings[one] == 0 and standings[other] == 0 {
-      (a, b) = (firsts[one], firsts[other])
+      (a, b) = (originals[one], originals[other])
       estimates_keep_order(estimates[a], cuts[a], estimates[b], cuts[b], anchor, count)
     }
   }
