@@ -2,7 +2,7 @@
 
 pub module
 
-part arrivals, in_percent, meaning, proofs/arrivals, proofs/only_answers, proofs/walks
+part arrivals, percent_questions, meaning, proofs/arrivals, proofs/only_answers, proofs/walks
 
 import big { Nat }
 import ./arrow { are_within, by_state, exits, has_exit, is_by_state }

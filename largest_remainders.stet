@@ -1,4 +1,4 @@
-// Finds the largest remainders, without multiplying many long numbers together.
+// Finds the largest remainders for rounding.stet, without multiplying many long numbers together.
 //
 // Thousands of long fractions can be quick to find, if each is a short multiple of one long one.
 // Comparing any two of them exactly would then take longer than finding both. So the remainders are

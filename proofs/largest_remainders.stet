@@ -1,4 +1,4 @@
-// The terms of ranking.stet's claims, and lemmas about estimates.
+// The terms of largest_remainders.stet's claims, and lemmas about estimates.
 part of percentage
 
 // Each cut that's flagged has a remainder, and comes before each that isn't.
