@@ -25,6 +25,10 @@ pub fn exits(state_count: Size, arrows: [Arrow]) -> List<Bool> {
   flags
 }
 
+pub fn turned_around(arrows: [Arrow]) -> List<Arrow> {
+  arrows.map(arrow => Arrow(arrow.to, arrow.from, arrow.weight))
+}
+
 pub spec fn is_by_state(outgoing: [List<Arrow>], arrows: [Arrow]) -> Bool {
   every arrow in arrows {
     0 <= arrow.from < outgoing.size and outgoing[arrow.from].has(arrow)

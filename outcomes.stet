@@ -2,7 +2,7 @@
 // Elimination proposes the answer, and it's checked against equations that look one step ahead.
 part proofs/outcomes, proofs/peaks, proofs/sure_steps
 
-import ./arrow { Arrow, are_within, exits, has_exit }
+import ./arrow { Arrow, are_within, exits, has_exit, turned_around }
 import ./elimination { Solver }
 import ./fraction {
   Fraction, Overflow, all_over_common_denominator, are_ratios, common_numerators,
@@ -190,7 +190,7 @@ fn ahead(arrows: [Arrow], values: [Fraction], max_bits: Size) -> List<Fraction> 
     }
   }
 
-  backward = arrows.map(arrow => Arrow(arrow.to, arrow.from, arrow.weight))
+  backward = turned_around(arrows)
   prove every state in 0..values.size {
     traffic_to(state, backward, common_numerators(values))
       == traffic_ahead(state, arrows, common_numerators(values))

@@ -2,7 +2,7 @@
 // arithmetic.
 part proofs/routes
 
-import ./arrow { Arrow, are_within, by_state, is_by_state }
+import ./arrow { Arrow, are_within, by_state, is_by_state, turned_around }
 
 // Returns a flag for each state, which says whether one of the starts leads to it.
 pub fn reached_from(state_count: Size, arrows: [Arrow], starts: [Int]) -> List<Bool> {
@@ -67,7 +67,7 @@ pub fn leading_to(state_count: Size, arrows: [Arrow], goals: [Int]) -> List<Bool
   claim result.size == state_count
   claim every state in 0..state_count { result[state] == leads_to_any(arrows, state, goals) }
 
-  backward = arrows.map(each => Arrow(each.to, each.from, each.weight))
+  backward = turned_around(arrows)
   proof leads_both_ways(arrows, backward)
 
   reached_from(state_count, backward, goals)
@@ -82,7 +82,7 @@ pub fn final_states(state_count: Size, arrows: [Arrow]) -> List<Int> {
   claim none_leads_to_earlier(arrows, result) and none_leads_to_later(arrows, result)
 
   // The first pass drops each state that leads to an earlier one, and the second to a later one.
-  backward = arrows.map(each => Arrow(each.to, each.from, each.weight))
+  backward = turned_around(arrows)
   incoming = by_state(state_count, backward)
   states = List.filled_by(state_count, state => state)
   first = not_reached_earlier(incoming, proof_only(backward), states)

@@ -9,8 +9,8 @@ import ./arrow { are_within, by_state, exits, has_exit, is_by_state }
 import ./fraction {
   all_over_common_denominator, alone_is_one, are_ratios, common_numerator, common_numerators,
   denominator_of_sum, equal_ratios, has_outgrown, limited, over_common_denominator, part_of,
-  part_over_one_denominator, parts_make_whole, quotient, ratios_add, ratios_divide, shares_add_up,
-  sums_to_one, zeros_are_equal,
+  part_over_one_denominator, parts_make_whole, quotient, ratios_divide, shares_add_up, sums_to_one,
+  zeros_are_equal,
 }
 import ./groups {
   are_closed_groups, are_group_numbers, closed_groups, group_numbers, has_right_period,
