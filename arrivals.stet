@@ -161,7 +161,8 @@ fn total_weight(starts: [Start]) -> Nat {
 fn sum_over_mix(starts: [Start], values: [Fraction], max_bits: Size) -> Fraction fails Overflow {
   claim if succeeds { is_weighted_sum(result, starts, values) }
 
-  weighted_sum(starts, start => start.state, start => start.weight, values, max_bits)
+  terms = starts.map(start => Term { state: start.state, weight: start.weight })
+  weighted_sum(terms, values, max_bits)
 }
 
 // Of so many walks, so many arrive on average, and those take so many steps in all.

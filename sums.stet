@@ -11,6 +11,9 @@ import ./fraction {
   denominator_of_sum, ratio_times_whole, ratios_add,
 }
 
+// A term of a sum, which is the weight times the value that's listed for the state.
+pub data Term { state: Int, weight: Int }
+
 pub fn sum_in(states: [Int], visits: [Fraction], max_bits: Size) -> Fraction fails Overflow {
   claim if succeeds { is_sum_in(result, states, visits) }
 
@@ -28,36 +31,27 @@ pub fn sum_in(states: [Int], visits: [Fraction], max_bits: Size) -> Fraction fai
   total
 }
 
-// Returns the sum of each item's weight times the value of its state. The weights for one state are
-// added up first, so that a repeat costs no arithmetic on fractions, which may be long.
-pub fn weighted_sum<T>(
-  items: [T],
-  state_of: pure fn(T) -> Int,
-  weight_of: pure fn(T) -> Int,
-  values: [Fraction],
-  max_bits: Size,
-) -> Fraction fails Overflow {
+// The weights for one state are added up first, so that a repeat costs no arithmetic on fractions,
+// which may be long.
+pub fn weighted_sum(terms: [Term], values: [Fraction], max_bits: Size) -> Fraction fails Overflow {
   spec whole = common_numerators(values)
 
   claim if succeeds {
-    result.is_ratio(
-      items.sum(item => value_at(whole, state_of(item)) * weight_of(item)),
-      denominator_of_sum(values),
-    )
+    result.is_ratio(total_of_terms(terms, whole), denominator_of_sum(values))
   }
 
-  weights = weights_by_state(items, state_of, weight_of, proof_only(values))
+  weights = weights_by_state(terms, proof_only(values))
   var total = Fraction(0)
   for at, entry in weights {
-    invariant total.is_ratio(weighted_total(weights[..at], whole), denominator_of_sum(values))
+    invariant total.is_ratio(total_of_entries(weights[..at], whole), denominator_of_sum(values))
 
-    term = weighted_value(values, entry.key, entry.value)
-    next = total.add(term)
+    product = weighted_value(values, entry.key, entry.value)
+    next = total.add(product)
     proof ratios_add(
       next,
       total,
-      term,
-      weighted_total(weights[..at], whole),
+      product,
+      total_of_entries(weights[..at], whole),
       value_at(whole, entry.key) * entry.value,
       denominator_of_sum(values),
     )
@@ -68,25 +62,17 @@ pub fn weighted_sum<T>(
   total
 }
 
-// Returns each of the items' states with its total weight, in the order of first use.
-fn weights_by_state<T>(
-  items: [T],
-  state_of: pure fn(T) -> Int,
-  weight_of: pure fn(T) -> Int,
-  values: ProofOnly<List<Fraction>>,
-) -> List<MapEntry<Int, i128>> {
+// Returns each of the terms' states with its total weight, in the order of first use.
+fn weights_by_state(terms: [Term], values: ProofOnly<List<Fraction>>) -> List<MapEntry<Int, i128>> {
   spec whole = common_numerators(values)
 
-  claim weighted_total(result, whole)
-    == items.sum(item => value_at(whole, state_of(item)) * weight_of(item))
+  claim total_of_entries(result, whole) == total_of_terms(terms, whole)
 
   var weights = Map<Int, i128>()
-  for at, item in items {
-    invariant weighted_total(weights.entry_list(), whole)
-      == items[..at].sum(done => value_at(whole, state_of(done)) * weight_of(done))
+  for at, term in terms {
+    invariant total_of_entries(weights.entry_list(), whole) == total_of_terms(terms[..at], whole)
 
-    state = state_of(item)
-    weights[state] = (weights.get(state) else 0) + weight_of(item)
+    weights[term.state] = (weights.get(term.state) else 0) + term.weight
   }
 
   weights.entry_list()
@@ -133,7 +119,11 @@ pub spec fn total_in(states: [Int], visits: [Int]) -> Int {
   states.sum(state => value_at(visits, state))
 }
 
+pub spec fn total_of_terms(terms: [Term], values: [Int]) -> Int {
+  terms.sum(term => value_at(values, term.state) * term.weight)
+}
+
 // Each entry is a state and its weight.
-spec fn weighted_total(weights: [MapEntry<Int, i128>], values: [Int]) -> Int {
+spec fn total_of_entries(weights: [MapEntry<Int, i128>], values: [Int]) -> Int {
   weights.sum(entry => value_at(values, entry.key) * entry.value)
 }

@@ -5,7 +5,7 @@ part proofs/traffic
 
 import ./arrow { Arrow, are_within, has_exit }
 import ./fraction { Fraction, Overflow, common_numerators, denominator_of_sum }
-import ./sums { excess, value_at, weighted_sum, weighted_value }
+import ./sums { Term, excess, total_of_terms, value_at, weighted_sum, weighted_value }
 
 // Returns what the arrows out of each state carry.
 pub fn leaving_traffic(arrows: [Arrow], rates: [Fraction]) -> List<Fraction> {
@@ -43,19 +43,17 @@ pub fn entering_traffic(arrows: [Arrow], rates: [Fraction], max_bits: Size) -> L
     }
   }
 
-  var incoming = List.filled(rates.size, List<Arrow>())
+  var incoming = List.filled(rates.size, List<Term>())
   for at, arrow in arrows {
     invariant incoming.size == rates.size and every state, each in incoming {
-      each.sum(one => traffic_on(one, common_numerators(rates)))
+      total_of_terms(each, common_numerators(rates))
         == traffic_to(state, arrows[..at], common_numerators(rates))
     }
 
-    incoming[arrow.to].push(arrow)
+    incoming[arrow.to].push(Term { state: arrow.from, weight: arrow.weight })
   }
 
-  incoming.map(
-    each => weighted_sum(each, arrow => arrow.from, arrow => arrow.weight, rates, max_bits)
-  )
+  incoming.map(terms => weighted_sum(terms, rates, max_bits))
 }
 
 pub spec fn traffic_from(state: Int, arrows: [Arrow], rates: [Int]) -> Int {

@@ -27,7 +27,7 @@ import ./routes {
 }
 import ./steady_state { RelativeVisits, SteadyState, steady_state, steady_states_agree }
 import ./sums {
-  excess, is_sum_in, sum_at_scale, sum_in, total_excess, total_in, value_at, weighted_sum,
+  Term, excess, is_sum_in, sum_at_scale, sum_in, total_excess, total_in, value_at, weighted_sum,
 }
 import ./tally {
   AverageVisits, Tally, every_walk_stops, steps_follow_visits, tallies_agree, tally_walks,
