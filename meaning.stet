@@ -1,4 +1,4 @@
-// The terms that walks.stet's claims use, and the laws that follow from those claims.
+// The terms that the package's public claims use, and the laws that follow from those claims.
 part of walks
 
 pub spec fn Chain.has_state(self, state: Int) -> Bool { 0 <= state < @state_count }

@@ -131,6 +131,6 @@ pub proof fn only_percentages(a: [Percentage], b: [Percentage], exact: [Fraction
 
   // Neither list has a larger figure than the other, so they're the same.
   none_is_larger(a, b, exact, decimals)
-  none_is_larger(b, a, exact, decimals)
+  none_is_larger(b, a, exact, decimals)  // The same holds the other way around.
   prove every at in 0..a.size { a[at] == b[at] } by { a[at].units.equals_by_value(b[at].units) }
 }

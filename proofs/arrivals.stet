@@ -37,9 +37,6 @@ proof fn chance_is_share(arrival: Arrival, walks: Int, arrived: Int, steps: Int)
   require arrival.is_average_of(walks, arrived, steps), walks > 0
   claim arrival.is_possible() == (arrived > 0) and arrival.is_sure() == (arrived == walks)
   claim arrival.is_sound() == (arrived <= walks)
-
-  (top, bottom) = (arrival.chance.numerator.value(), arrival.chance.denominator.value())
-  prove (bottom - top) * walks == (walks - arrived) * bottom
 }
 
 proof fn arrival_follows_routes(
@@ -88,8 +85,6 @@ proof fn weighted_at_scale(
 
   (whole, scale) = (common_numerators(values), denominator_of_sum(values))
   all_over_common_denominator(values)
-  prove every start in starts { excess(whole, bottom, tops, scale, start.state) == 0 }
-
   weighted_in_proportion(starts, whole, bottom, tops, scale)
 }
 
@@ -159,12 +154,6 @@ proof fn mix_follows_starts(arrivals: Arrivals, starts: [Start], mixed: Arrival)
   }
 
   weighted_bounds(starts, counts.arrived, counts.walks)
-  chance_is_share(
-    mixed,
-    weight_of(starts) * counts.walks,
-    weighted(starts, counts.arrived),
-    weighted(starts, counts.steps),
-  )
 }
 
 proof fn sure_mean_is_expected(

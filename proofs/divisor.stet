@@ -12,7 +12,7 @@ pub proof fn gcd_is_greatest(a: Int, b: Int, divisor: Int) {
   }
 }
 
-pub proof fn divides_combination(divisor: Int, x: Int, times_x: Int, y: Int, times_y: Int) {
+proof fn divides_combination(divisor: Int, x: Int, times_x: Int, y: Int, times_y: Int) {
   claim if divides(divisor, x) and divides(divisor, y) {
     divides(divisor, times_x * x + times_y * y)
   }
@@ -32,7 +32,7 @@ proof fn steps_keep_gcd(steps: Steps, x: Int, y: Int) {
 
   if u >= 0 and v >= 0 {
     sign = steps.a * steps.d - steps.b * steps.c
-    prove x == sign * steps.d * u + -sign * steps.b * v by { cases sign == 1 }
+    prove x == sign * steps.d * u + -sign * steps.b * v
     prove y == -sign * steps.c * u + sign * steps.a * v
     gcd_divides_combinations(x, y, steps.a, steps.b, steps.c, steps.d)
     gcd_divides_combinations(u, v, sign * steps.d, -sign * steps.b, -sign * steps.c, sign * steps.a)
@@ -144,7 +144,7 @@ pub proof fn coprime_sum(a: Int, b: Int, times: Int, c: Int) {
   coprime_product(a, b, c)
 }
 
-pub proof fn gcd_is_symmetric(a: Int, b: Int) {
+proof fn gcd_is_symmetric(a: Int, b: Int) {
   require a >= 0, b >= 0
   claim gcd(a, b) == gcd(b, a)
 }

@@ -94,7 +94,7 @@ pub proof fn tops_are_in_proportion(x: Fraction, a: Int, b: Int, c: Int, d: Int)
   claim d * a == b * c and (b <= 0 or b != d or a == c)
 }
 
-pub proof fn ratio_rescales(x: Fraction, a: Int, b: Int, c: Int, d: Int) {
+proof fn ratio_rescales(x: Fraction, a: Int, b: Int, c: Int, d: Int) {
   require x.is_ratio(a, b), b > 0, d * a == b * c
   claim x.is_ratio(c, d)
 }

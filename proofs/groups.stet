@@ -64,7 +64,7 @@ proof fn reaches_are_groups(
   }
 }
 
-pub proof fn groups_are_apart(
+proof fn groups_are_apart(
   state_count: Int,
   arrows: [Arrow],
   groups: [ClosedGroup],

@@ -1,4 +1,4 @@
-// The terms of largest_remainders.stet's claims, and lemmas about estimates.
+// The terms of largest_remainders.stet's claims, and lemmas about the order of remainders.
 part of percentage
 
 // Each cut that's flagged has a remainder, and comes before each that isn't.
@@ -9,6 +9,13 @@ spec fn are_largest(flags: [Bool], cuts: [Cut]) -> Bool {
         and every other in 0..cuts.size { flags[other] or is_before(cuts, one, other) }
     }
   }
+}
+
+spec fn is_before(cuts: [Cut], one: Int, other: Int) -> Bool {
+  0 <= one < cuts.size
+    and 0 <= other < cuts.size
+    and (cuts[one].lead_over(cuts[other]) > 0
+      or (cuts[one].lead_over(cuts[other]) == 0 and one < other))
 }
 
 spec fn are_standings(standings: [Sign], cuts: [Cut]) -> Bool {
@@ -88,6 +95,23 @@ spec fn Estimate.is_above(self, other: Estimate) -> Bool {
 
 spec fn Estimate.is_further_than(self, other: Estimate) -> Bool {
   @shift < other.shift or (@shift == other.shift and @digits.value() > other.digits.value())
+}
+
+proof fn leading_places_keep_order(a: Cut, b: Cut) {
+  claim if a.leading > b.leading { a.lead_over(b) > 0 }
+
+  (bottom, other_bottom) = (a.denominator.value(), b.denominator.value())
+  scaling_keeps_order(a.leading * bottom, a.remainder.value() * (1 << 64), other_bottom)
+  scaling_keeps_order(b.remainder.value() * (1 << 64), (b.leading + 1) * other_bottom, bottom)
+}
+
+proof fn leads_add_up(a: Cut, b: Cut, c: Cut) {
+  claim if a.lead_over(b) >= 0 and b.lead_over(c) >= 0 {
+    a.lead_over(c) >= 0 and (a.lead_over(c) > 0) == (a.lead_over(b) > 0 or b.lead_over(c) > 0)
+  }
+
+  prove a.lead_over(c) * b.denominator.value()
+    == a.lead_over(b) * c.denominator.value() + b.lead_over(c) * a.denominator.value()
 }
 
 proof fn drop_digits(top: Int, bottom: Int, shift: Int, digits: Int, extra: Int, count: Int) {

@@ -17,7 +17,7 @@ proof fn ahead_is_backward(state: Int, arrows: [Arrow], backward: [Arrow], value
 }
 
 // Dropping the arrows of other states changes nothing at this one.
-pub proof fn other_arrows_add_nothing(
+proof fn other_arrows_add_nothing(
   state: Int,
   arrows: [Arrow],
   is_kept: fn(Arrow) -> Bool,

@@ -241,12 +241,7 @@ proof fn sure_walks_stay_sure(
   prove every state in 0..state_count {
     is_level(state, until, counts.arrived, 1, counts.arrived, 0)
   } by {
-    if goals.has(state) {
-      same_values_are_level(state, until, counts.arrived)
-    } else {
-      arrived_are_level(counts, state_count, arrows, goals, state)
-      other_arrows_add_nothing(state, arrows, each => not goals.has(each.from), counts.arrived)
-    }
+    if not goals.has(state) { arrived_are_level(counts, state_count, arrows, goals, state) }
   }
 
   peak_is_kept(state_count, until, counts.arrived, 1, counts.arrived, 0, start)

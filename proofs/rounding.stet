@@ -12,30 +12,6 @@ spec fn Cut.lead_over(self, other: Cut) -> Int {
   @remainder.value() * other.denominator.value() - other.remainder.value() * @denominator.value()
 }
 
-spec fn is_before(cuts: [Cut], one: Int, other: Int) -> Bool {
-  0 <= one < cuts.size
-    and 0 <= other < cuts.size
-    and (cuts[one].lead_over(cuts[other]) > 0
-      or (cuts[one].lead_over(cuts[other]) == 0 and one < other))
-}
-
-proof fn leading_places_keep_order(a: Cut, b: Cut) {
-  claim if a.leading > b.leading { a.lead_over(b) > 0 }
-
-  (bottom, other_bottom) = (a.denominator.value(), b.denominator.value())
-  scaling_keeps_order(a.leading * bottom, a.remainder.value() * (1 << 64), other_bottom)
-  scaling_keeps_order(b.remainder.value() * (1 << 64), (b.leading + 1) * other_bottom, bottom)
-}
-
-proof fn leads_add_up(a: Cut, b: Cut, c: Cut) {
-  claim if a.lead_over(b) >= 0 and b.lead_over(c) >= 0 {
-    a.lead_over(c) >= 0 and (a.lead_over(c) > 0) == (a.lead_over(b) > 0 or b.lead_over(c) > 0)
-  }
-
-  prove a.lead_over(c) * b.denominator.value()
-    == a.lead_over(b) * c.denominator.value() + b.lead_over(c) * a.denominator.value()
-}
-
 // The figure is its cut's whole units, or one more.
 spec fn Percentage.is_from(self, cut: Cut, exact: Fraction, is_raised: Bool) -> Bool {
   cut.is_cut_of(exact, @scale()) and @unit_count() == cut.units.value() + Int(is_raised)

@@ -57,10 +57,6 @@ proof fn steps_to_come(
   traffic_follows_rate(state, until, counts.arrived)
   traffic_follows_rate(state, until, counts.steps)
   if not has_exit(until, state) {
-    if not goals.has(state) {
-      prove every arrow in arrows { arrow.from != state }
-    }
-
     // It's a goal, or it leads to none.
     prove value_at(counts.steps, state) == 0
   } else if leads_to(until, start, state) {

@@ -1,4 +1,4 @@
-// Lemmas about walks that stop as soon as they're in a closed group.
+// Lemmas about a chain's ending chances and long-run shares.
 part of walks
 
 proof fn stops_are_groups(chain: Chain) {
