@@ -141,5 +141,5 @@ A mix of a million starts on the site takes under 0.1 s. Percentages add about 0
 - fraction.stet, divisor.stet and sums.stet do the arithmetic. percentage.stet, rounding.stet and largest_remainders.stet make the percentages.
 - A module's own tests are beside it. tests/ holds the tests that use the package as a caller would, and the separate model. `stet test` runs both kinds.
 - test/ holds the scripts that run and time large chains, and test/common/ has their checks and the chains that they share with the tests. `stet test --scripts` runs them too.
-- slow/ holds the scripts that take over a minute, which you run by hand, as in `stet build slow/long_funnel.stet -o tmp/slow && tmp/slow`.
+- slow/ holds the scripts for the largest cases, which you run by hand, as in `stet build slow/long_funnel.stet -o tmp/slow && tmp/slow`.
 - demo/main.stet has a shop's funnel, Snakes and Ladders and a repair cycle. Run it with `stet run demo/main.stet`.
